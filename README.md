@@ -1,0 +1,3 @@
+# changefeed
+
+A storage engine with a feed of its committed changes. SPEC.md describes it.
