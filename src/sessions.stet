@@ -1,0 +1,190 @@
+// Runs the sessions' steps against the table, and says what to log for each. A write locks its key
+// until it is committed or rolled back, so its "before" is still true when it commits.
+import sorted
+import ./frames { Offset }
+import ./records { Change, Position, Record, TransactionId }
+import ./rows { Rows }
+
+pub type Step =
+  | begin
+  | get(key: Text)
+  | put(key: Text, value: Text)
+  | delete(key: Text)
+  | savepoint(name: Text)
+  | rollback_to(name: Text)
+  | release(name: Text)
+  | commit
+  | rollback
+
+pub table Refusal    | message: Str {
+  not_begun          | "no transaction is open"
+  already_begun      | "a transaction is already open"
+  locked             | "another open transaction has written that key"
+  no_such_savepoint  | "there's no such savepoint"
+  awaiting_rollback  | "an earlier step was refused, so only a rollback can follow"
+  commit_rolled_back | "an earlier step was refused, so the transaction was rolled back"
+}
+
+pub type Reply =
+  | value(key: Text, value: Text?)
+  | committed(position: Position?)  // none if nothing was changed
+  | rolled_back
+  | refused(Refusal)
+
+pub data Outcome { record: Record? = none, reply: Reply? = none }
+
+// A key's latest uncommitted value.
+data Write { owner: TransactionId, value: Text? }
+data Undo { key: Text, previous: Write? }
+data Savepoint { name: Text, changes: Size }
+
+data Transaction {
+  id: TransactionId,
+  undo: List<Undo> = [],  // one for each surviving change
+  savepoints: List<Savepoint> = [],
+  has_failed: Bool = false,
+}
+
+pub type Sessions {
+  pub readonly rows: Rows,  // the committed table
+  pub readonly position: Position,
+  writes: Map<Text, Write> = Map(),
+  open: Map<Text, Transaction> = Map(),
+  by_age: sorted.SortedSet<TransactionId> = sorted.SortedSet.new(),
+}
+
+pub fn Sessions.new(take table: Rows, position: Position) -> Sessions {
+  Sessions { rows: table, position }
+}
+
+pub fn Sessions.oldest_open(self) -> TransactionId? { @by_age.first() }
+
+// The sessions that have a transaction open, oldest first.
+pub fn Sessions.unfinished(self) -> List<Text> {
+  @open.entry_list().sorted_by(entry => entry.value.id).map(entry => copy entry.key)
+}
+
+// Runs one step. Its record, if it has one, has to be logged at the offset `at`.
+pub fn Sessions.run(edit self, session: Str, step: Step, at: Offset) -> Outcome {
+  // Only a commit changes the table, and it takes the next position.
+  claim if result.record is some(:commit(_, position, _)) {
+    step is :commit and position == old @position + 1 and @position == position
+  } else {
+    identical(@rows, old @rows) and @position == old @position
+  }
+
+  @try_step(session, step, at) catch refusal {
+    // Otherwise a later commit would publish the transaction without this step.
+    if edit @open.get(session) is some(transaction) { transaction.has_failed = true }
+    Outcome { reply: :refused(refusal) }
+  }
+}
+
+fn Sessions.try_step(edit self, session: Str, step: Step, at: Offset) -> Outcome {
+  if step is :begin and not @open.has(session) {
+    @open[session] = Transaction { id: at }
+    _ = @by_age.add(at)
+    return Outcome { record: :begin(session) }
+  }
+
+  edit transaction = @open.get(session) else fail Refusal.not_begun
+  match step {
+    :rollback => @abort(session, :rolled_back)
+    :rollback_to(name) => transaction.rollback_to(name, edit @writes)
+    :commit if transaction.has_failed => @abort(session, :refused(:commit_rolled_back))
+    _ if transaction.has_failed => fail Refusal.awaiting_rollback
+    :begin => fail Refusal.already_begun
+    :commit if transaction.undo.is_empty() => @abort(session, :committed(none))
+    :commit => @commit(session)
+    :get(key) => Outcome { reply: :value(key, transaction.read(key, @writes, @rows)) }
+    :put(key, value) => transaction.write(key, value, edit @writes, @rows)
+    :delete(key) => transaction.write(key, none, edit @writes, @rows)
+    :savepoint(name) => transaction.add_savepoint(name)
+    :release(name) => {
+      // Nothing is logged, since the next savepoint's depth tells the decoder.
+      transaction.savepoints.truncate(transaction.depth_of(name))
+      Outcome {}
+    }
+  }
+}
+
+fn Sessions.commit(edit self, session: Str) -> Outcome {
+  transaction = @close(session)
+  for undo in transaction.undo {
+    // A key that was changed twice is gone from `writes` the second time.
+    if @writes.swap_remove(undo.key) is some(write) { rows.set(edit @rows, undo.key, write.value) }
+  }
+
+  @position += 1
+  Outcome {
+    record: :commit(transaction.id, @position, @oldest_open()),
+    reply: :committed(@position),
+  }
+}
+
+fn Sessions.abort(edit self, session: Str, take reply: Reply) -> Outcome {
+  var transaction = @close(session)
+  transaction.undo_to(0, edit @writes)
+  Outcome { record: :abort(transaction.id), reply }
+}
+
+fn Sessions.close(edit self, session: Str) -> Transaction {
+  transaction = @open.swap_remove(session) else panic("only an open transaction is closed")
+  _ = @by_age.remove(transaction.id)
+  transaction
+}
+
+fn Transaction.read(self, key: Str, writes: Map<Text, Write>, committed: Rows) -> Text? {
+  if writes.get(key) is some(write) and write.owner == @id {
+    write.value
+  } else {
+    committed.get(key)
+  }
+}
+
+fn Transaction.write(
+  edit self,
+  key: Str,
+  take after: Text?,
+  edit writes: Map<Text, Write>,
+  committed: Rows,
+) -> Outcome {
+  if writes.get(key) is some(write) and write.owner != @id { fail Refusal.locked }
+
+  before = @read(key, writes, committed)
+  if before is none and after is none { return Outcome {} }
+
+  @undo.push(Undo { key, previous: writes.put(key, Write { owner: @id, value: after }) })
+  Outcome { record: :change(@id, Change { key, before, after }) }
+}
+
+fn Transaction.add_savepoint(edit self, name: Str) -> Outcome {
+  depth = @savepoints.size
+  @savepoints.push(Savepoint { name, changes: @undo.size })
+  Outcome { record: :savepoint(@id, depth) }
+}
+
+// If a name was used twice, it means the later savepoint.
+fn Transaction.depth_of(self, name: Str) -> Size {
+  @savepoints.find_last_where(savepoint => savepoint.name == name)
+    else fail Refusal.no_such_savepoint
+}
+
+// The savepoint stays, and those made after it go.
+fn Transaction.rollback_to(edit self, name: Str, edit writes: Map<Text, Write>) -> Outcome {
+  depth = @depth_of(name)
+  @undo_to(@savepoints[depth].changes, edit writes)
+  @savepoints.truncate(depth + 1)
+  @has_failed = false
+  Outcome { record: :rollback_to(@id, depth) }
+}
+
+fn Transaction.undo_to(edit self, changes: Size, edit writes: Map<Text, Write>) {
+  while @undo.size > changes and @undo.pop() is some(undo) {
+    if undo.previous is some(write) {
+      writes[undo.key] = write
+    } else {
+      _ = writes.swap_remove(undo.key)
+    }
+  }
+}
