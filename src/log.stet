@@ -1,0 +1,107 @@
+// The shared log: one stream of framed records, cut into files of a fixed size so that its start
+// can be freed. Segment n has the bytes from n * size on, and a record may span segments.
+import bytes
+import io
+import ./frames { Damaged, Offset }
+import ./records { Record }
+
+pub type SegmentBytes = Size where it >= 1, "has to be at least 1"
+
+pub data Segments { folder: Path, size: SegmentBytes }
+
+fn segment_name(number: Size) -> Text { "log-{number.zero_pad(12)}" }
+
+pub fn segment_number(file_name: Str) -> Size? {
+  number = try Size.of(try (try file_name.strip_prefix("log-")).parse_digits(10))
+  if segment_name(number) == file_name { number } else { none }
+}
+
+fn Segments.path(self, number: Size) -> Path { "{@folder}/{segment_name(number)}" }
+
+fn cut_short(number: Size) -> Damaged { Damaged { problem: "{segment_name(number)} is cut short" } }
+
+fn Segments.read(self, start: Offset, size: Size) -> List<u8> {
+  var found = List<u8>()
+  while found.size < size {
+    at = start + found.size
+    number = at / @size
+    wanted = min(size - found.size, @size - at % @size)
+    found.append(io.open(@path(number)).read_exact(at % @size, wanted) else fail cut_short(number))
+  }
+
+  found
+}
+
+// A record, and the bytes of the log that it takes up.
+pub data Entry { start: Offset, end: Offset, record: Record }
+
+pub type Reader { segments: Segments, frames: frames.Reader }
+
+pub fn Reader.new(segments: Segments, start: Offset, end: Offset) -> Reader {
+  Reader { segments, frames: frames.Reader("the log", start, end) }
+}
+
+pub fn Reader.next(edit self) -> Entry? {
+  start = @frames.at
+  payload = try @frames.next((at, size) => @segments.read(at, size))
+  record = bytes.try_decode<Record>(payload)
+    else fail Damaged { problem: "the log has an unknown record at byte {start}" }
+  Entry { start, end: @frames.at, record }
+}
+
+data OpenSegment { number: Size, file: io.File }
+
+// Only one may exist at a time. After a failure it mustn't be used again.
+pub type Writer {
+  segments: Segments,
+  written: Offset,
+  unwritten: List<u8> = [],
+  current: OpenSegment? = none,
+}
+
+// Continues the log from `end`, which has to be durable. What lies beyond it was left by a writer
+// that died, and may be torn, so it's dropped unread.
+pub fn Writer.open(segments: Segments, end: Offset) -> Writer {
+  for name in io.list_names(segments.folder) {
+    if segment_number(name) is some(number) and number > end / segments.size {
+      io.remove(segments.path(number))
+    }
+  }
+
+  Writer { segments, written: end }
+}
+
+// Where the next record will go.
+pub fn Writer.end(self) -> Offset { @written + @unwritten.size }
+
+// Adds a record in memory. It reaches the disk at the next `sync`.
+pub fn Writer.add(edit self, record: Record) {
+  frames.put(edit @unwritten, @end(), bytes.encode(record))
+}
+
+// Makes every record that has been added durable.
+pub fn Writer.sync(edit self) {
+  var done = 0
+  while done < @unwritten.size {
+    at = @written + done
+    within = at % @segments.size
+    size = min(@unwritten.size - done, @segments.size - within)
+    segment = @take_segment(at / @segments.size, within)
+    segment.file.write_at(within, @unwritten[done..done + size])
+    segment.file.sync()
+    @current = segment
+    done += size
+  }
+
+  @written += done
+  @unwritten.clear()
+}
+
+fn Writer.take_segment(edit self, number: Size, kept_bytes: Size) -> OpenSegment {
+  if @current.take() is some(segment) and segment.number == number { return segment }
+
+  file = io.open_to_write(@segments.path(number))
+  if file.size() < kept_bytes { fail cut_short(number) }
+  file.resize(kept_bytes)
+  OpenSegment { number, file }
+}
