@@ -1,0 +1,87 @@
+// Byte strings that overflow to disk. Each keeps less than one block in memory, and its full blocks
+// go to one temporary file that all share. The file has no name, so a kill leaves no data behind.
+import file_changes
+import io
+import ./frames { Damaged }
+
+pub type BlockBytes = Size where it >= 1, "has to be at least 1"
+
+// Its bytes are those of its blocks, in order, and then its tail. It can't be copied, since two
+// copies would free the same blocks.
+pub unique type Spool { blocks: List<Size> = [], tail: List<u8> = [] }
+
+pub fn Spool.new() -> Spool { Spool {} }
+
+pub type Store {
+  folder: Path,
+  block_bytes: BlockBytes,
+  file: io.File? = none,  // open only while a block is in use
+  block_count: Size = 0,
+  free_blocks: List<Size> = [],
+}
+
+pub fn Store.new(take folder: Path, block_bytes: BlockBytes) -> Store {
+  Store { folder, block_bytes }
+}
+
+pub fn Store.size_of(self, spool: Spool) -> Size {
+  spool.blocks.size * @block_bytes + spool.tail.size
+}
+
+pub fn Store.add(edit self, edit spool: Spool, data: [u8]) {
+  // However large a spool grows, less than a block of it stays in memory.
+  claim if succeeds { spool.tail.size < @block_bytes }
+
+  spool.tail.extend(data)
+  var spilled = 0
+  while spool.tail.size - spilled >= @block_bytes {
+    spool.blocks.push(@write_block(spool.tail[spilled..spilled + @block_bytes]))
+    spilled += @block_bytes
+  }
+
+  // A new list gives back the room that a long value took.
+  if spilled > 0 { spool.tail = copy spool.tail[spilled..] }
+}
+
+fn Store.write_block(edit self, data: [u8]) -> Size {
+  if @file is none { @file = file_changes.create_unnamed(@folder) }
+  block = @free_blocks.pop() else @block_count
+  @block_count = max(@block_count, block + 1)
+  file = @file else panic("the file was just opened")
+  file.write_at(block * @block_bytes, data)
+  block
+}
+
+pub fn Store.read(self, spool: Spool, start: Size, size: Size) -> List<u8> {
+  require start + size <= @size_of(spool)
+
+  var found = List<u8>()
+  while found.size < size {
+    at = start + found.size
+    within = at % @block_bytes
+    wanted = min(size - found.size, @block_bytes - within)
+    if spool.blocks.get(at / @block_bytes) is some(block) {
+      file = @file else panic("the file is open while a spool has a block")
+      found.append(file.read_exact(block * @block_bytes + within, wanted)
+        else fail Damaged { problem: "the spill file is cut short" })
+    } else {
+      found.extend(spool.tail[within..within + wanted])
+    }
+  }
+
+  found
+}
+
+// Keeps a spool's first `size` bytes.
+pub fn Store.truncate(edit self, edit spool: Spool, size: Size) {
+  require size <= @size_of(spool)
+
+  whole_blocks = size / @block_bytes
+  if whole_blocks == spool.blocks.size { return spool.tail.truncate(size % @block_bytes) }
+
+  spool.tail = @read(spool, whole_blocks * @block_bytes, size % @block_bytes)
+  @free_blocks.append(spool.blocks.split_off(whole_blocks))
+  if @free_blocks.size == @block_count { self = Store(@folder, @block_bytes) }
+}
+
+pub fn Store.discard(edit self, take spool: Spool) { @truncate(edit spool, 0) }

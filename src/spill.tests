@@ -1,0 +1,49 @@
+import system { FakeDisk }
+
+with Fs, Disk, FileInfo, FileControl = FakeDisk.new()
+
+type SmallBlock = Int where 1 <= it <= 9
+type Which = left | middle | right
+type Edit = add(Which, List<u8>) | truncate(Which, u8)
+
+test "spools that share a file agree with plain lists" (block: SmallBlock, edits: List<Edit>) {
+  var store = Store(".", block)
+  var spools = List.filled_by(3, _ => Spool()), plain = List.filled(3, List<u8>())
+  for step in edits {
+    match step {
+      :add(which, data) => {
+        store.add(edit spools[Int(which)], data)
+        plain[Int(which)].extend(data)
+      }
+      :truncate(which, kept) => {
+        size = Int(kept) % (plain[Int(which)].size + 1)
+        store.truncate(edit spools[Int(which)], size)
+        plain[Int(which)].truncate(size)
+      }
+    }
+
+    for i, spool in spools {
+      size = store.size_of(spool)
+      expect store.read(spool, 0, size) == plain[i]
+      expect store.read(spool, size / 3, size / 2) == plain[i][size / 3..size / 3 + size / 2]
+    }
+  }
+}
+
+test "freed blocks are used again, and the file goes with the last of them" {
+  var store = Store(".", 4), lasting = Spool()
+  store.add(edit lasting, "abc")
+  expect store.file is none
+
+  store.add(edit lasting, "d")
+  for _ in 0..10 {
+    var passing = Spool()
+    store.add(edit passing, "12345678")
+    store.discard(passing)
+  }
+
+  expect store.file?.size() == 12
+  expect io.list_names(".").is_empty()
+  store.discard(lasting)
+  expect store.file is none
+}
