@@ -24,3 +24,16 @@ pub type Record =
   | abort(id: TransactionId)
 
 pub Record is Bytes { is_saved = true }
+
+// A place between two records, from which decoding can resume.
+pub data Cursor {
+  position: Position = 0,  // the last commit before it
+  offset: Offset = 0,
+  restart: Offset = 0,  // where the oldest transaction that's open here began, or else `offset`
+} where restart <= offset
+
+pub Cursor is Bytes { is_saved = true }
+
+pub fn Cursor.at(position: Position, offset: Offset, oldest_open: TransactionId?) -> Cursor {
+  Cursor { position, offset, restart: oldest_open else offset }
+}
