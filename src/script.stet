@@ -1,0 +1,44 @@
+// The lines of a script, such as `ann: put color dark red`.
+import ./sessions { Step }
+
+pub type Line = blank | step(session: Text, step: Step)
+
+pub table Mistake | message: Str {
+  not_utf8        | "it isn't UTF-8"
+  no_session      | "expected SESSION: STEP"
+  unknown_step    | "expected begin, get KEY, put KEY VALUE, delete KEY, savepoint NAME, rollback to NAME, release NAME, commit or rollback"
+}
+
+pub fn parse(line: [u8]) -> Line {
+  text = line.utf8() else fail Mistake.not_utf8
+  (first, rest) = cut_word(text)
+  if first.is_empty() or first.starts_with("#") { return :blank }
+
+  if first.strip_suffix(":") is some(session) and not session.is_empty() {
+    return :step(session, parse_step(rest))
+  }
+
+  fail Mistake.no_session
+}
+
+fn parse_step(text: Str) -> Step {
+  match text.words().list() {
+    ["begin"] => :begin
+    ["get", key] => :get(key)
+    ["put", key, _, ..] => :put(key, cut_word(cut_word(text).1).1)
+    ["delete", key] => :delete(key)
+    ["savepoint", name] => :savepoint(name)
+    ["rollback", "to", name] => :rollback_to(name)
+    ["release", name] => :release(name)
+    ["commit"] => :commit
+    ["rollback"] => :rollback
+    else => fail Mistake.unknown_step
+  }
+}
+
+// Returns the first word and the rest, both without the spaces around them.
+fn cut_word(text: Str) -> (Str, Str) {
+  trimmed = text.trim()
+  word = trimmed.words().first() else ""
+  (word, trimmed[word.size..].trim())
+}

@@ -1,0 +1,28 @@
+test parse {
+  ""                       => :blank
+  "  # ann: begin"         => :blank
+  "ann: begin"             => :step("ann", :begin)
+  "ann: get k"             => :step("ann", :get("k"))
+  " ann:\tput  k  a  # é " => :step("ann", :put("k", "a  # é"))
+  "ann: put put put"       => :step("ann", :put("put", "put"))
+  "ann: delete k"          => :step("ann", :delete("k"))
+  "ann: savepoint to"      => :step("ann", :savepoint("to"))
+  "ann: rollback to s"     => :step("ann", :rollback_to("s"))
+  "ann: release s"         => :step("ann", :release("s"))
+  "ann: commit"            => :step("ann", :commit)
+  "ann: rollback"          => :step("ann", :rollback)
+}
+
+test "a malformed line is refused" {
+  expect parse([0xff]) fails :not_utf8
+  expect parse(each("begin", ": begin", "ann:begin")) fails :no_session
+  expect parse(
+    each("ann:", "ann: put k", "ann: rollback to", "ann: commit now", "ann: get a b")
+  ) fails :unknown_step
+}
+
+test "any space that separates words also ends a key" (byte: u8) {
+  parsed = parse(concat(["ann: put k", [byte], "v w"])) catch _ { return }
+  expect parsed is :step(_, :put(key, value))
+    and (key, value) == if byte.is_space() { ("k", "v w") } else { ("k{Char(byte)}v", "w") }
+}
