@@ -82,6 +82,9 @@ fn Decoder.apply<E>(edit self, entry: log.Entry, emit: fn(Event) fails E) {
       gathered = @open.swap_remove(id) else return check_is_past(@start, entry)
       @store.discard(take gathered.changes)
     }
+    :abort_all => for _, gathered in take replace(edit @open, Map()) {
+      @store.discard(take gathered.changes)
+    }
     :commit(id, position, _) => {
       gathered = @open.swap_remove(id) else return check_is_past(@start, entry)
       if entry.start >= @start.offset {

@@ -1,1 +1,86 @@
-fn main() {}
+// The command line. README.md describes the commands.
+import cli
+import io
+import system
+import ./database { Database, FolderProblem }
+import ./engine { Engine }
+import ./frames { Damaged }
+import ./log
+import ./output
+import ./script
+import ./spill
+
+// A table of keys and values, with a feed of its committed changes.
+data Options {
+  folder: cli.File,
+  spill_bytes: spill.BlockBytes = 65_536,  // decode a transaction on disk once it is this large
+  command: Command,
+}
+
+type Command =
+  | init(Init)                    // create a database in an empty folder
+  | run(script: cli.FileOrDash?)  // run a script of sessions' steps, or else standard input
+  | table                         // print the committed table
+
+data Init {
+  segment_bytes: log.SegmentBytes = 4_194_304,  // the size of each file of the log
+}
+
+Options is cli.Cli { folder as "DIR", command as "COMMAND" }
+Init is cli.Cli
+
+data BadLine { number: Size, mistake: script.Mistake }
+data LinesRefused { count: Size }
+
+fn print_table(store: Database) {
+  (current, table) = store.latest()
+  output.print_snapshot(table, current.head.position)
+}
+
+fn run_script(store: Database, take input: io.Reader) {
+  var engine = Engine.open(store), number: Size = 0
+  loop {
+    // Whoever writes to a pipe may be waiting for our replies. A file's lines share their syncs.
+    if input.size() is none and not input.buffered().has('\n') { engine.flush() }
+    text = input.read_line() else break
+    number += 1
+    line = script.parse(text) catch mistake {
+      engine.finish(number)
+      fail BadLine { number, mistake }
+    }
+
+    match line {
+      :blank => {}
+      :step(session, step) => engine.run(number, session, step)
+    }
+  }
+
+  engine.finish(number)
+  if engine.refusals > 0 { fail LinesRefused { count: engine.refusals } }
+}
+
+fn report(exit_code: u8, message: Str) -> u8 {
+  io.report(exit_code, "changefeed: {system.unquoted_line(message)}")
+}
+
+fn main() -> u8 {
+  options = cli.read<Options>("changefeed") catch e { return cli.report(e) }
+  store = Database { folder: options.folder.path(), spill_bytes: options.spill_bytes }
+  {
+    match options.command {
+      :init(init) => store.create(init.segment_bytes)
+      :run(file) => run_script(store, io.reader_or_stdin(file?.path()))
+      :table => print_table(store)
+    }
+  } catch e {
+    return match e {
+      LinesRefused(refused) => report(1, "refused {refused.count.with_noun("line", "lines")}")
+      BadLine(bad) => report(2, "line {bad.number}: {bad.mistake.message}")
+      FolderProblem(problem) => report(2, problem.message)
+      Damaged(damage) => report(3, "the database is damaged: {damage.problem}")
+      io.Error(error) => report(3, error.unquoted())
+    }
+  }
+
+  0
+}

@@ -22,6 +22,7 @@ pub type Record =
   | rollback_to(id: TransactionId, depth: Size)
   | commit(id: TransactionId, position: Position, oldest_open: TransactionId?)
   | abort(id: TransactionId)
+  | abort_all  // The last writer died with transactions open.
 
 pub Record is Bytes { is_saved = true }
 
@@ -36,4 +37,8 @@ pub Cursor is Bytes { is_saved = true }
 
 pub fn Cursor.at(position: Position, offset: Offset, oldest_open: TransactionId?) -> Cursor {
   Cursor { position, offset, restart: oldest_open else offset }
+}
+
+pub fn Cursor.is_at_or_before(self, other: Cursor) -> Bool {
+  @position <= other.position and @offset <= other.offset and @restart <= other.restart
 }

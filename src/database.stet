@@ -1,0 +1,98 @@
+// A database's folder. Any number of processes may use it at once, and they take short turns at its
+// catalog.
+import bytes
+import file_trees
+import io
+import ./catalog { Catalog }
+import ./decoder { Decoder }
+import ./frames { Damaged }
+import ./log
+import ./records { Cursor }
+import ./rows { Rows }
+import ./spill
+
+pub table FolderProblem | message: Str {
+  not_a_database        | "there's no database in that folder"
+  not_empty             | "a new database needs an empty folder"
+}
+
+pub data Database { folder: Path, spill_bytes: spill.BlockBytes }
+
+fn Database.catalog_path(self) -> Path { "{@folder}/catalog" }
+
+pub fn Database.create(self, segment_bytes: log.SegmentBytes) {
+  io.make_folders(@folder)
+  _turn = @take_turn()
+  if not io.list_names(@folder).all(name => file_trees.is_unfinished(name)) {
+    fail FolderProblem.not_empty
+  }
+
+  @save(Catalog(segment_bytes))
+}
+
+// Nothing may be printed during a turn, since the output's reader may be waiting for one too.
+fn Database.take_turn(self) -> io.Lock {
+  io.lock("{@folder}/") catch io.Error { reason: :missing, .. } {
+    fail FolderProblem.not_a_database
+  }
+}
+
+// Waits until no other process is writing to the log, and keeps them out.
+pub fn Database.become_writer(self) -> io.Lock {
+  _ = @catalog()  // So that a mistyped folder isn't left with a lock file.
+  io.lock("{@folder}/writer.lock")
+}
+
+pub fn Database.catalog(self) -> Catalog {
+  claim if succeeds { io.sync returned _ }
+
+  saved = io.read(@catalog_path()) catch io.Error { reason: :missing, .. } {
+    fail FolderProblem.not_a_database
+  }
+
+  // Whoever saved it may not have synced its name yet, and a power cut mustn't take back anything
+  // that we go on to show.
+  io.sync(@folder)
+
+  var reader = frames.Reader("the catalog", 0, saved.size)
+  if reader.next((at, size) => copy saved[at..at + size]) is some(payload)
+      and bytes.try_decode<Catalog>(payload) is some(found) {
+    return found
+  }
+
+  fail Damaged { problem: "the catalog can't be read" }
+}
+
+fn Database.save(self, changed: Catalog) {
+  var frame = List<u8>()
+  frames.put(edit frame, 0, bytes.encode(changed))
+  io.save(@catalog_path(), frame)
+}
+
+// Changes the catalog durably, and returns it.
+pub fn Database.update<E>(self, change: fn(edit Catalog) fails E) -> Catalog {
+  _turn = @take_turn()
+  var current = @catalog()
+  change(edit current)
+  @save(current)
+  current
+}
+
+pub fn Database.segments(self, current: Catalog) -> log.Segments {
+  log.Segments { folder: @folder, size: current.segment_bytes }
+}
+
+pub fn Database.decoder(self, current: Catalog, start: Cursor) -> Decoder {
+  Decoder(@segments(current), start, @spill_bytes)
+}
+
+// Returns the catalog, and the table at its head.
+pub fn Database.latest(self) -> (Catalog, Rows) {
+  current = @catalog()
+  var table = Rows(), replay = @decoder(current, Cursor {})
+  replay.advance(current.head.position, current.head.offset, event => {
+    if event is :change(change) { rows.apply(edit table, change) }
+  })
+
+  (current, table)
+}

@@ -1,0 +1,82 @@
+// The database's one writer. It logs the sessions' steps in batches, and holds their replies back
+// until the batch is durable.
+import io
+import ./database { Database }
+import ./log
+import ./output { Message }
+import ./records { Cursor }
+import ./sessions { Sessions, Step }
+
+const batch_bytes = 1 << 20
+
+// After a failure it mustn't be used again.
+pub type Engine {
+  database: Database,
+  lock: io.Lock,
+  sessions: Sessions,
+  writer: log.Writer,
+  published: Cursor,
+  replies: Text = "",
+  pub readonly refusals: Size = 0,
+}
+
+pub fn Engine.open(store: Database) -> Engine {
+  lock = store.become_writer()
+  (current, table) = store.latest()
+  head = current.head
+  var writer = log.Writer.open(store.segments(current), head.offset)
+  if head.restart < head.offset { writer.add(:abort_all) }
+  Engine {
+    database: store,
+    lock,
+    sessions: Sessions(table, head.position),
+    writer,
+    published: head,
+  }
+}
+
+// Runs a step from that line of the script.
+pub fn Engine.run(edit self, line: Size, session: Str, step: Step) {
+  outcome = @sessions.run(session, step, @writer.end())
+  if outcome.record is some(record) { @writer.add(record) }
+  if outcome.reply is some(reply) {
+    match reply {
+      :value(key, value) => @reply(:value(output.Value { session, key, value }))
+      :committed(position) => @reply(:committed(output.Committed { session, position }))
+      :rolled_back => @reply(:rolled_back(output.RolledBack { session }))
+      :refused(refusal) => @refuse(line, refusal.message)
+    }
+  }
+
+  if @writer.end() - @published.offset + @replies.size >= batch_bytes { @flush() }
+}
+
+fn Engine.reply(edit self, message: Message) { @replies.add(message.line()) }
+
+pub fn Engine.refuse(edit self, line: Size, reason: Str) {
+  @refusals += 1
+  @reply(:refused(output.Refused { line, reason }))
+}
+
+// Makes the steps so far durable, shows them to other processes, and then prints their replies.
+pub fn Engine.flush(edit self) {
+  claim before Database.update(_, _) { log.Writer.sync returned _ }
+  claim before io.write_stdout(_) {
+    Database.update returned _ or (old @published).offset == (old @writer).end()
+  }
+
+  head = Cursor.at(@sessions.position, @writer.end(), @sessions.oldest_open())
+  if head != @published {
+    @writer.sync()
+    _ = @database.update(current => current.move_head(head))
+    @published = head
+  }
+
+  if not @replies.is_empty() { io.write_stdout(replace(edit @replies, "")) }
+}
+
+// Rolls back what the script left open.
+pub fn Engine.finish(edit self, last_line: Size) {
+  for session in @sessions.unfinished() { @run(last_line, session, :rollback) }
+  @flush()
+}

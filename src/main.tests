@@ -1,0 +1,119 @@
+// These tests run the real main on a simulated machine.
+import server/scenarios {
+  CommandResult, HostProcess, becomes_true, read_file_bytes, run_command, start_command, write_file,
+}
+
+with scenarios
+
+// Starts with an empty database in db, whose segments hold only a few records each.
+fn with_database(scene: fn()) {
+  scenarios.run(main, autostart: false, () => {
+    expect succeed("init --segment-bytes 64") == ""
+    scene()
+  })
+}
+
+// Runs a command on db that has to succeed, and returns what it printed.
+fn succeed(command: Str, input: Str = "") -> Text {
+  ended = run_command("db {command}", input: input)
+  expect ended.stderr == "" and ended.exit_code == 0
+  ended.stdout
+}
+
+fn lines(all: [Str]) -> Text { all.map(line => "{line}\n").join("") }
+
+fn snapshot(position: Int, table: [(Str, Str)]) -> Text {
+  var text = "\{\"type\":\"snapshot_begin\",\"position\":{position}}\n"
+  for (key, value) in table {
+    text.add("\{\"type\":\"row\",\"key\":\"{key}\",\"value\":\"{value}\"}\n")
+  }
+
+  text + "\{\"type\":\"snapshot_end\",\"position\":{position}}\n"
+}
+
+// Gives a running script more lines, and waits until they are durable.
+fn type_lines(writer: HostProcess, typed: [Str]) {
+  replies = writer.stdout().count("probe")
+  writer.type_text(lines(typed) + lines(["probe: begin", "probe: rollback"]))
+  expect becomes_true(1m, () => writer.stdout().count("probe") > replies)
+}
+
+test "sessions mix their steps, and only what they commit is kept" {
+  with_database(() => {
+    write_file("script", lines([
+      "ann: begin",
+      "bo: begin",
+      "ann: put b \"two\" words",
+      "bo: put a 1",
+      "bo: get b",
+      "bo: commit",
+      "ann: get a",
+      "cy: begin",
+      "cy: commit",
+      "ann: get b",
+    ]))
+    expect succeed("run script") == lines([
+      `{"type":"value","session":"bo","key":"b","value":null}`,
+      `{"type":"committed","session":"bo","position":1}`,
+      `{"type":"value","session":"ann","key":"a","value":"1"}`,
+      `{"type":"committed","session":"cy","position":null}`,
+      `{"type":"value","session":"ann","key":"b","value":"\"two\" words"}`,
+      `{"type":"rolled_back","session":"ann"}`,
+    ])
+    expect succeed("table") == snapshot(1, [("a", "1")])
+  })
+}
+
+test "a kill rolls back what was open, and keeps what was reported" {
+  with_database(() => {
+    writer = start_command("db run")
+    type_lines(writer, ["ann: begin", "ann: put a 1", "bo: begin", "bo: put c 2", "bo: commit"])
+    expect succeed("table") == snapshot(1, [("c", "2")])
+    writer.signal(:kill)
+    _ = succeed("run", lines(["ann: begin", "ann: put b 3", "ann: commit"]))
+    expect succeed("table") == snapshot(2, [("b", "3"), ("c", "2")])
+  })
+}
+
+test "a refused line lets the script go on, and a malformed one stops it" {
+  with_database(() => {
+    expect run_command("db run", input: "ann: put a 1\nann: begin\nann: put a 2\nann: commit")
+      == CommandResult {
+        exit_code: 1,
+        stdout: lines([
+          `{"type":"refused","line":1,"reason":"no transaction is open"}`,
+          `{"type":"committed","session":"ann","position":1}`,
+        ]),
+        stderr: "changefeed: refused 1 line\n",
+      }
+
+    stopped = run_command("db run", input: "ann: begin\nann: put a 3\nann: pu b 3\nann: commit\n")
+    expect stopped.exit_code == 2 and stopped.stderr.starts_with("changefeed: line 3: expected")
+    expect succeed("table") == snapshot(1, [("a", "2")])
+  })
+}
+
+test "a wrong folder is refused" {
+  with_database(() => {
+    expect run_command("db init") == CommandResult {
+      exit_code: 2,
+      stderr: "changefeed: a new database needs an empty folder\n",
+    }
+
+    expect run_command("other {each("table", "run")}")
+      == CommandResult { exit_code: 2, stderr: "changefeed: there's no database in that folder\n" }
+    expect run_command("other init --segment-bytes 0").exit_code == 2
+  })
+}
+
+test "a damaged file is reported, and no table is made up" {
+  with_database(() => {
+    _ = succeed("run", lines(["ann: begin", "ann: put a 1", "ann: commit"]))
+    name = each("db/catalog", "db/log-000000000000")
+    var saved = read_file_bytes(name) else panic("the file exists")
+    saved[each(0, 3, 10, 20)] ^= 1
+    write_file(name, saved)
+    ended = run_command("db table")
+    expect ended.exit_code == 3 and ended.stdout == "" and ended.stderr.contains("is damaged")
+  })
+}

@@ -1,0 +1,37 @@
+// All that the commands print: one JSON object on each line, whose "type" says what it is.
+import io
+import json { Json }
+import ./records { Position }
+import ./rows { Rows }
+
+pub type Message =
+  | value(Value)
+  | committed(Committed)
+  | rolled_back(RolledBack)
+  | refused(Refused)
+  | snapshot_begin(At)
+  | row(Row)
+  | snapshot_end(At)
+
+pub Message is Json { tag = :member("type") }
+
+pub data Value { session: Text, key: Text, value: Text? }
+pub data Committed { session: Text, position: Position? }
+pub data RolledBack { session: Text }
+pub data Refused { line: Size, reason: Text }
+pub data At { position: Position }
+pub data Row { key: Text, value: Text }
+
+pub Value is Json { writes_null = true }
+pub Committed is Json { writes_null = true }
+
+pub fn Message.line(self) -> Text { json.encode(self) + "\n" }
+
+// Prints a table in the order of its keys.
+pub fn print_snapshot(table: Rows, position: Position) {
+  io.with_stdout(print => {
+    print(Message.snapshot_begin(At { position }).line())
+    for key in table.keys().sorted() { print(Message.row(Row { key, value: table[key] }).line()) }
+    print(Message.snapshot_end(At { position }).line())
+  })
+}
