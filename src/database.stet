@@ -1,13 +1,15 @@
 // A database's folder. Any number of processes may use it at once, and they take short turns at its
 // catalog.
 import bytes
+import file_changes
 import file_trees
 import io
 import ./catalog { Catalog }
+import ./checkpoints
 import ./decoder { Decoder }
 import ./frames { Damaged }
 import ./log
-import ./records { Cursor }
+import ./records { Cursor, Position }
 import ./rows { Rows }
 import ./spill
 
@@ -86,13 +88,34 @@ pub fn Database.decoder(self, current: Catalog, start: Cursor) -> Decoder {
   Decoder(@segments(current), start, @spill_bytes)
 }
 
-// Returns the catalog, and the table at its head.
-pub fn Database.latest(self) -> (Catalog, Rows) {
-  current = @catalog()
-  var table = Rows(), replay = @decoder(current, Cursor {})
-  replay.advance(current.head.position, current.head.offset, event => {
+// Rebuilds the table at `target`, from the checkpoint `base` and the commits since.
+fn Database.table_at(self, current: Catalog, base: Cursor, target: Position) -> Rows {
+  var table = checkpoints.load(@folder, base.position), replay = @decoder(current, base)
+  replay.advance(target, current.head.offset, event => {
     if event is :change(change) { rows.apply(edit table, change) }
   })
 
-  (current, table)
+  table
+}
+
+// Returns the catalog, and the table at its head.
+pub fn Database.latest(self) -> (Catalog, Rows) {
+  _turn = @take_turn()  // Otherwise a new checkpoint could free the files that we're reading.
+  current = @catalog()
+  (current, @table_at(current, current.checkpoint, current.head.position))
+}
+
+// Removes the files that nobody needs. It takes no turn, since what one catalog has let go is
+// never needed by a later one. If a crash brings a file back, the next sweep removes it.
+pub fn Database.sweep(self, saved: Catalog) {
+  for name in io.list_names(@folder) {
+    if is_unneeded(saved, name) { io.remove("{@folder}/{name}", durable: false) }
+  }
+
+  _ = file_changes.remove_temps(@folder)
+}
+
+fn is_unneeded(saved: Catalog, name: Str) -> Bool {
+  if log.segment_number(name) is some(number) { return saved.can_remove_segment(number) }
+  checkpoints.position_of(name) is some(position) and saved.can_remove_table(position)
 }

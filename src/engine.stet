@@ -1,6 +1,7 @@
 // The database's one writer. It logs the sessions' steps in batches, and holds their replies back
 // until the batch is durable.
 import io
+import ./checkpoints
 import ./database { Database }
 import ./log
 import ./output { Message }
@@ -16,6 +17,9 @@ pub type Engine {
   sessions: Sessions,
   writer: log.Writer,
   published: Cursor,
+  checkpoint: Cursor,
+  checkpoint_bytes: Size,
+  segment_bytes: log.SegmentBytes,
   replies: Text = "",
   pub readonly refusals: Size = 0,
 }
@@ -32,6 +36,9 @@ pub fn Engine.open(store: Database) -> Engine {
     sessions: Sessions(table, head.position),
     writer,
     published: head,
+    checkpoint: current.checkpoint,
+    checkpoint_bytes: checkpoints.size(store.folder, current.checkpoint.position),
+    segment_bytes: current.segment_bytes,
   }
 }
 
@@ -58,8 +65,30 @@ pub fn Engine.refuse(edit self, line: Size, reason: Str) {
   @reply(:refused(output.Refused { line, reason }))
 }
 
-// Makes the steps so far durable, shows them to other processes, and then prints their replies.
+// Ends a batch, and takes a checkpoint if one is due.
 pub fn Engine.flush(edit self) {
+  @publish()
+
+  // Saving the table pays once it spares recovery, or frees, as much log as it writes.
+  gain = max(@published.offset - @checkpoint.offset, @published.restart - @checkpoint.restart)
+  if gain >= max(@checkpoint_bytes, @segment_bytes) { @take_checkpoint() }
+}
+
+// Saves the committed table, so that recovery no longer needs the log that led to it.
+pub fn Engine.take_checkpoint(edit self) {
+  @publish()
+  if @published.position > @checkpoint.position {
+    checkpoints.save(@database.folder, @published.position, @sessions.rows)
+    @checkpoint_bytes = checkpoints.size(@database.folder, @published.position)
+  }
+
+  saved = @database.update(current => current.checkpoint_head())
+  @checkpoint = saved.checkpoint
+  @database.sweep(saved)
+}
+
+// Makes the steps so far durable, shows them to other processes, and then prints their replies.
+fn Engine.publish(edit self) {
   claim before Database.update(_, _) { log.Writer.sync returned _ }
   claim before io.write_stdout(_) {
     Database.update returned _ or (old @published).offset == (old @writer).end()

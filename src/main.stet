@@ -21,6 +21,8 @@ type Command =
   | init(Init)                    // create a database in an empty folder
   | run(script: cli.FileOrDash?)  // run a script of sessions' steps, or else standard input
   | table                         // print the committed table
+  | status                        // print the latest position, and what holds the log
+  | checkpoint                    // save the table, and free the log that nobody needs
 
 data Init {
   segment_bytes: log.SegmentBytes = 4_194_304,  // the size of each file of the log
@@ -32,9 +34,14 @@ Init is cli.Cli
 data BadLine { number: Size, mistake: script.Mistake }
 data LinesRefused { count: Size }
 
-fn print_table(store: Database) {
-  (current, table) = store.latest()
-  output.print_snapshot(table, current.head.position)
+fn answer(store: Database, request: script.Request) {
+  match request {
+    :table => {
+      (current, table) = store.latest()
+      output.print_snapshot(table, current.head.position)
+    }
+    :status => output.print_status(store.catalog())
+  }
 }
 
 fn run_script(store: Database, take input: io.Reader) {
@@ -52,6 +59,11 @@ fn run_script(store: Database, take input: io.Reader) {
     match line {
       :blank => {}
       :step(session, step) => engine.run(number, session, step)
+      :checkpoint => engine.take_checkpoint()
+      :request(request) => {
+        engine.flush()
+        answer(store, request)
+      }
     }
   }
 
@@ -70,7 +82,12 @@ fn main() -> u8 {
     match options.command {
       :init(init) => store.create(init.segment_bytes)
       :run(file) => run_script(store, io.reader_or_stdin(file?.path()))
-      :table => print_table(store)
+      :table => answer(store, :table)
+      :status => answer(store, :status)
+      :checkpoint => {
+        var engine = Engine.open(store)
+        engine.take_checkpoint()
+      }
     }
   } catch e {
     return match e {

@@ -1,6 +1,9 @@
 // These tests run the real main on a simulated machine.
+import io
+import json
 import server/scenarios {
-  CommandResult, HostProcess, becomes_true, read_file_bytes, run_command, start_command, write_file,
+  CommandResult, HostProcess, becomes_true, main_host, read_file_bytes, run_command, start_command,
+  write_file,
 }
 
 with scenarios
@@ -20,7 +23,7 @@ fn succeed(command: Str, input: Str = "") -> Text {
   ended.stdout
 }
 
-fn lines(all: [Str]) -> Text { all.map(line => "{line}\n").join("") }
+fn lines(all: [Text]) -> Text { all.map(line => "{line}\n").join("") }
 
 fn snapshot(position: Int, table: [(Str, Str)]) -> Text {
   var text = "\{\"type\":\"snapshot_begin\",\"position\":{position}}\n"
@@ -32,7 +35,7 @@ fn snapshot(position: Int, table: [(Str, Str)]) -> Text {
 }
 
 // Gives a running script more lines, and waits until they are durable.
-fn type_lines(writer: HostProcess, typed: [Str]) {
+fn type_lines(writer: HostProcess, typed: [Text]) {
   replies = writer.stdout().count("probe")
   writer.type_text(lines(typed) + lines(["probe: begin", "probe: rollback"]))
   expect becomes_true(1m, () => writer.stdout().count("probe") > replies)
@@ -115,5 +118,55 @@ test "a damaged file is reported, and no table is made up" {
     write_file(name, saved)
     ended = run_command("db table")
     expect ended.exit_code == 3 and ended.stdout == "" and ended.stderr.contains("is damaged")
+  })
+}
+
+fn files_named(prefix: Str) -> List<Text> {
+  main_host().run_function(() => io.list_names("db").filter(name => name.starts_with(prefix)))
+}
+
+fn status(field: Str) -> Int { json.parse(succeed("status")).at(field).int() }
+
+// A transaction that sets one key.
+fn put(key: Str, value: Str) -> List<Text> { ["w: begin", "w: put {key} {value}", "w: commit"] }
+
+test "the log is freed as it grows, without being asked" {
+  with_database(() => {
+    for round in 0..10 { _ = succeed("run", lines(put("a", "{round}"))) }
+    expect status("log_end") > 5 * 64
+    expect files_named("log-").size <= 2 and files_named("table-").size == 1
+    expect succeed("table") == snapshot(10, [("a", "9")])
+  })
+}
+
+test "an open transaction holds its log across checkpoints, and commits whole" {
+  with_database(() => {
+    writer = start_command("db run")
+    type_lines(writer, put("a", "1".repeat(200)))
+    began = status("log_end")
+    type_lines(
+      writer,
+      ["slow: begin", "slow: put s 1"] + put("a", "2".repeat(200)) + ["checkpoint"],
+    )
+    expect status("checkpoint") == 2 and status("open_since") == began
+    expect status("log_start") == began
+    expect files_named("log-")[0] == "log-{(began / 64).zero_pad(12)}"
+
+    type_lines(writer, ["slow: put t 1", "slow: commit"])
+    writer.signal(:kill)
+    expect succeed("table") == snapshot(3, [("a", "2".repeat(200)), ("s", "1"), ("t", "1")])
+  })
+}
+
+test "a killed transaction holds its log only until the next writer" {
+  with_database(() => {
+    writer = start_command("db run")
+    type_lines(writer, ["slow: begin", "slow: put s {"1".repeat(500)}"])
+    writer.signal(:kill)
+    expect status("log_start") == 0
+
+    _ = succeed("checkpoint")
+    expect status("log_start") == status("log_end") and files_named("log-").size <= 1
+    expect succeed("table") == snapshot(0, [])
   })
 }

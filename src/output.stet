@@ -1,6 +1,8 @@
 // All that the commands print: one JSON object on each line, whose "type" says what it is.
 import io
 import json { Json }
+import ./catalog { Catalog }
+import ./frames { Offset }
 import ./records { Position }
 import ./rows { Rows }
 
@@ -12,6 +14,7 @@ pub type Message =
   | snapshot_begin(At)
   | row(Row)
   | snapshot_end(At)
+  | status(Status)
 
 pub Message is Json { tag = :member("type") }
 
@@ -22,6 +25,15 @@ pub data Refused { line: Size, reason: Text }
 pub data At { position: Position }
 pub data Row { key: Text, value: Text }
 
+pub data Status {
+  position: Position,
+  checkpoint: Position,
+  log_start: Offset,
+  log_end: Offset,
+  open_since: Offset?,
+}
+
+pub Status is Json { writes_null = true }
 pub Value is Json { writes_null = true }
 pub Committed is Json { writes_null = true }
 
@@ -34,4 +46,17 @@ pub fn print_snapshot(table: Rows, position: Position) {
     for key in table.keys().sorted() { print(Message.row(Row { key, value: table[key] }).line()) }
     print(Message.snapshot_end(At { position }).line())
   })
+}
+
+pub fn print_status(current: Catalog) {
+  head = current.head
+  status = Status {
+    position: head.position,
+    checkpoint: current.checkpoint.position,
+    log_start: current.freed,
+    log_end: head.offset,
+    open_since: if head.restart < head.offset { head.restart } else { none },
+  }
+
+  io.write_stdout(Message.status(status).line())
 }

@@ -1,11 +1,14 @@
 // The lines of a script, such as `ann: put color dark red`.
 import ./sessions { Step }
 
-pub type Line = blank | step(session: Text, step: Step)
+// These do the same in a script as on the command line.
+pub type Request = table | status
+
+pub type Line = blank | step(session: Text, step: Step) | checkpoint | request(Request)
 
 pub table Mistake | message: Str {
   not_utf8        | "it isn't UTF-8"
-  no_session      | "expected SESSION: STEP"
+  unknown_line    | "expected SESSION: STEP, or a command and its operands"
   unknown_step    | "expected begin, get KEY, put KEY VALUE, delete KEY, savepoint NAME, rollback to NAME, release NAME, commit or rollback"
 }
 
@@ -18,7 +21,12 @@ pub fn parse(line: [u8]) -> Line {
     return :step(session, parse_step(rest))
   }
 
-  fail Mistake.no_session
+  match text.words().list() {
+    ["checkpoint"] => :checkpoint
+    ["table"] => :request(:table)
+    ["status"] => :request(:status)
+    else => fail Mistake.unknown_line
+  }
 }
 
 fn parse_step(text: Str) -> Step {

@@ -11,11 +11,14 @@ test parse {
   "ann: release s"         => :step("ann", :release("s"))
   "ann: commit"            => :step("ann", :commit)
   "ann: rollback"          => :step("ann", :rollback)
+  "checkpoint"             => :checkpoint
+  "table"                  => :request(:table)
+  "table: begin"           => :step("table", :begin)
 }
 
 test "a malformed line is refused" {
   expect parse([0xff]) fails :not_utf8
-  expect parse(each("begin", ": begin", "ann:begin")) fails :no_session
+  expect parse(each("begin", ": begin", "ann:begin")) fails :unknown_line
   expect parse(
     each("ann:", "ann: put k", "ann: rollback to", "ann: commit now", "ann: get a b")
   ) fails :unknown_step
