@@ -5,14 +5,38 @@ import ./frames { Offset }
 import ./log
 import ./records { Cursor, Position }
 
+// The snapshot is the table at the cursor's position, and the feed is every later commit. So one
+// number joins them, and there can be no gap. The snapshot isn't stored: it's rebuilt from the
+// checkpoint `snapshot_base` whenever it's asked for.
+pub data Subscriber { cursor: Cursor, snapshot_base: Cursor? }
+
+// The first byte of the log that its snapshot or its feed reads.
+pub fn Subscriber.needs_log_from(self) -> Offset { (@snapshot_base else @cursor).restart }
+
+pub table SubscriberRefusal | message: Str {
+  unknown                   | "there's no such subscriber"
+  taken                     | "that subscriber already exists"
+}
+
 pub type Catalog {
   pub readonly segment_bytes: log.SegmentBytes,
   pub readonly head: Cursor = Cursor {},        // the end of the durable log
   pub readonly checkpoint: Cursor = Cursor {},  // where the table was last saved
-  pub readonly freed: Offset = 0,               // the log before this may be gone
+  pub readonly subscribers: Map<Text, Subscriber> = Map(),
+  pub readonly freed: Offset = 0,  // the log before this may be gone
 }
   // The log is kept for recovery, and so for every open transaction.
   claim @freed <= @checkpoint.restart and @checkpoint.is_at_or_before(@head)
+
+  // It's kept for every subscriber's feed, and for its snapshot.
+  claim every _, subscriber in @subscribers {
+    @freed <= subscriber.cursor.restart and subscriber.cursor.is_at_or_before(@head)
+  }
+  claim every _, subscriber in @subscribers {
+    if subscriber.snapshot_base is some(base) {
+      @freed <= base.restart and base.is_at_or_before(subscriber.cursor)
+    }
+  }
 
 pub Catalog is Bytes { is_saved = true }
 
@@ -21,21 +45,78 @@ pub fn Catalog.new(segment_bytes: log.SegmentBytes) -> Catalog { Catalog { segme
 // Publishes the log up to `head`.
 pub fn Catalog.move_head(edit self, head: Cursor) {
   require @head.is_at_or_before(head)
-  claim @head == head
+  claim @head == head and @freed == old @freed
+
+  // No subscriber skips a commit, or loses its snapshot.
+  claim every name, was in old @subscribers {
+    @subscribers.get(name) is some(now)
+      and now.cursor.position == was.cursor.position
+      and now.snapshot_base == was.snapshot_base
+  }
 
   @head = head
+
+  // One who has every commit mustn't hold the log of transactions that were since rolled back.
+  for _, edit subscriber in @subscribers {
+    if subscriber.cursor.position == head.position { subscriber.cursor = head }
+  }
 }
 
 // Records that the table has been saved as it is at the head.
 pub fn Catalog.checkpoint_head(edit self) {
   claim @checkpoint == @head and @head == old @head
-  claim @freed >= old @freed
+  claim @freed >= old @freed and @frees_all_it_can()
+  claim identical(@subscribers, old @subscribers)
 
   @checkpoint = @head
   @free_unneeded()
 }
 
-fn Catalog.free_unneeded(edit self) { @freed = @checkpoint.restart }
+pub fn Catalog.subscriber(self, name: Str) -> Subscriber {
+  @subscribers.get(name) else fail SubscriberRefusal.unknown
+}
+
+pub fn Catalog.subscribe(edit self, name: Str) {
+  claim fails == (old @subscribers).has(name)
+  claim if succeeds {
+    @subscribers.get(name) == Subscriber { cursor: @head, snapshot_base: @checkpoint }
+  }
+
+  claim @changed_only(name, old self)
+
+  if @subscribers.has(name) { fail SubscriberRefusal.taken }
+  @subscribers[name] = Subscriber { cursor: @head, snapshot_base: @checkpoint }
+}
+
+pub fn Catalog.unsubscribe(edit self, name: Str) {
+  claim succeeds == (old @subscribers).has(name)
+  claim if succeeds { not @subscribers.has(name) and @frees_all_it_can() }
+  claim @changed_only(name, old self)
+
+  if @subscribers.swap_remove(name) is none { fail SubscriberRefusal.unknown }
+  @free_unneeded()
+}
+
+spec fn Catalog.changed_only(self, name: Str, was: Catalog) -> Bool {
+  @head == was.head
+    and @checkpoint == was.checkpoint
+    and @freed >= was.freed
+    and every other: Text {
+      other == name or @subscribers.get(other) == was.subscribers.get(other)
+    }
+}
+
+// Somebody needs the first byte that's kept.
+spec fn Catalog.frees_all_it_can(self) -> Bool {
+  @freed == @checkpoint.restart
+    or any _, subscriber in @subscribers { @freed == subscriber.needs_log_from() }
+}
+
+fn Catalog.free_unneeded(edit self) {
+  var needed = @checkpoint.restart
+  for _, subscriber in @subscribers { needed = min(needed, subscriber.needs_log_from()) }
+  @freed = needed
+}
 
 pub fn Catalog.can_remove_segment(self, number: Size) -> Bool {
   claim result == ((number + 1) * @segment_bytes <= @freed)
@@ -45,10 +126,26 @@ pub fn Catalog.can_remove_segment(self, number: Size) -> Bool {
     (number + 1) * @segment_bytes <= min(@head.restart, @checkpoint.restart)
   }
 
+  // Nor does one that a subscriber's feed or snapshot would read.
+  claim every _, subscriber in @subscribers {
+    if result {
+      (number + 1) * @segment_bytes <= subscriber.cursor.restart
+        and if subscriber.snapshot_base is some(base) {
+          (number + 1) * @segment_bytes <= base.restart
+        }
+    }
+  }
+
   number < @freed / @segment_bytes
 }
 
 // A later table than the checkpoint's has to stay, since the writer may be about to record it.
 pub fn Catalog.can_remove_table(self, position: Position) -> Bool {
+  claim if result { position != @checkpoint.position }
+  claim every _, subscriber in @subscribers {
+    if result and subscriber.snapshot_base is some(base) { base.position != position }
+  }
+
   position < @checkpoint.position
+    and not @subscribers.any((_, subscriber) => subscriber.snapshot_base?.position == position)
 }

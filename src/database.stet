@@ -89,7 +89,7 @@ pub fn Database.decoder(self, current: Catalog, start: Cursor) -> Decoder {
 }
 
 // Rebuilds the table at `target`, from the checkpoint `base` and the commits since.
-fn Database.table_at(self, current: Catalog, base: Cursor, target: Position) -> Rows {
+pub fn Database.table_at(self, current: Catalog, base: Cursor, target: Position) -> Rows {
   var table = checkpoints.load(@folder, base.position), replay = @decoder(current, base)
   replay.advance(target, current.head.offset, event => {
     if event is :change(change) { rows.apply(edit table, change) }

@@ -2,11 +2,13 @@
 import cli
 import io
 import system
+import ./catalog { SubscriberRefusal }
 import ./database { Database, FolderProblem }
 import ./engine { Engine }
+import ./feed
 import ./frames { Damaged }
 import ./log
-import ./output
+import ./output { Message }
 import ./script
 import ./spill
 
@@ -23,6 +25,13 @@ type Command =
   | table                         // print the committed table
   | status                        // print the latest position, and what holds the log
   | checkpoint                    // save the table, and free the log that nobody needs
+  | subscribe(name: Text)         // add a subscriber, whose snapshot is the table as it is now
+  | feed(name: Text, Feed)        // print what a subscriber hasn't acknowledged
+  | unsubscribe(name: Text)       // drop a subscriber, and free what it held
+
+data Feed {
+  limit: Size?,  // stop after this many transactions
+}
 
 data Init {
   segment_bytes: log.SegmentBytes = 4_194_304,  // the size of each file of the log
@@ -30,6 +39,7 @@ data Init {
 
 Options is cli.Cli { folder as "DIR", command as "COMMAND" }
 Init is cli.Cli
+Feed is cli.Cli
 
 data BadLine { number: Size, mistake: script.Mistake }
 data LinesRefused { count: Size }
@@ -41,6 +51,12 @@ fn answer(store: Database, request: script.Request) {
       output.print_snapshot(table, current.head.position)
     }
     :status => output.print_status(store.catalog())
+    :subscribe(name) => {
+      position = feed.subscribe(store, name)
+      io.write_stdout(Message.subscribed(output.Subscribed { name, position }).line())
+    }
+    :unsubscribe(name) => feed.unsubscribe(store, name)
+    :feed(name, limit) => feed.print(store, name, limit)
   }
 }
 
@@ -62,7 +78,9 @@ fn run_script(store: Database, take input: io.Reader) {
       :checkpoint => engine.take_checkpoint()
       :request(request) => {
         engine.flush()
-        answer(store, request)
+        answer(store, request) catch SubscriberRefusal(refusal) {
+          engine.refuse(number, refusal.message)
+        }
       }
     }
   }
@@ -84,6 +102,9 @@ fn main() -> u8 {
       :run(file) => run_script(store, io.reader_or_stdin(file?.path()))
       :table => answer(store, :table)
       :status => answer(store, :status)
+      :subscribe(name) => answer(store, :subscribe(name))
+      :feed(name, wanted) => answer(store, :feed(name, wanted.limit))
+      :unsubscribe(name) => answer(store, :unsubscribe(name))
       :checkpoint => {
         var engine = Engine.open(store)
         engine.take_checkpoint()
@@ -92,6 +113,7 @@ fn main() -> u8 {
   } catch e {
     return match e {
       LinesRefused(refused) => report(1, "refused {refused.count.with_noun("line", "lines")}")
+      SubscriberRefusal(refusal) => report(1, refusal.message)
       BadLine(bad) => report(2, "line {bad.number}: {bad.mistake.message}")
       FolderProblem(problem) => report(2, problem.message)
       Damaged(damage) => report(3, "the database is damaged: {damage.problem}")

@@ -170,3 +170,74 @@ test "a killed transaction holds its log only until the next writer" {
     expect succeed("table") == snapshot(0, [])
   })
 }
+
+// What a feed prints for a transaction. Each change is a key, its old value and its new one.
+fn transaction(position: Int, session: Str, changes: [(Str, Str?, Str?)]) -> Text {
+  var text = "\{\"type\":\"begin\",\"position\":{position},\"session\":\"{session}\"}\n"
+  for (key, before, after) in changes {
+    values = "\"before\":{quoted(before)},\"after\":{quoted(after)}"
+    text.add("\{\"type\":\"change\",\"key\":\"{key}\",{values}}\n")
+  }
+
+  text + "\{\"type\":\"commit\",\"position\":{position}}\n"
+}
+
+fn quoted(value: Str?) -> Text {
+  if value is some(text) { "\"{text}\"" } else { "null" }
+}
+
+test "a transaction that is open at the snapshot arrives whole in the feed" {
+  with_database(() => {
+    writer = start_command("db run")
+    type_lines(writer, put("a", "1") + ["slow: begin", "slow: put s 1"] + put("b", "2"))
+    expect succeed("subscribe search")
+      == lines([`{"type":"subscribed","name":"search","position":2}`])
+
+    type_lines(
+      writer,
+      put("a", "3") + [
+        "slow: savepoint mark",
+        "slow: put a never",
+        "slow: rollback to mark",
+        "slow: delete b",
+        "slow: commit",
+        "checkpoint",
+      ],
+    )
+    start = snapshot(2, [("a", "1"), ("b", "2")]) + transaction(3, "w", [("a", "1", "3")])
+    expect succeed("feed search --limit 1") == start
+    expect succeed("--spill-bytes {each(5, 1000)} feed search")
+      == start + transaction(4, "slow", [("s", none, "1"), ("b", "2", none)])
+  })
+}
+
+test "a subscriber holds its checkpoint and its log until it is dropped" {
+  with_database(() => {
+    _ = succeed("run", lines(put("a", "0") + ["checkpoint", "subscribe search"]))
+    for round in 1..5 {
+      _ = succeed("run", lines(put("a", "{round}") + ["checkpoint"]))
+    }
+
+    expect files_named("table-") == ["table-000000000001", "table-000000000005"]
+    expect succeed("feed search --limit 0") == snapshot(1, [("a", "0")])
+    expect succeed("feed search").ends_with(transaction(5, "w", [("a", "3", "4")]))
+
+    _ = succeed("unsubscribe search")
+    expect files_named("table-") == ["table-000000000005"] and files_named("log-").size <= 1
+  })
+}
+
+test "an unknown subscriber, or a name that's taken, is refused" {
+  with_database(() => {
+    expect run_command("db {each("feed", "unsubscribe")} nobody")
+      == CommandResult { exit_code: 1, stderr: "changefeed: there's no such subscriber\n" }
+    expect run_command("db run", input: "subscribe a\nsubscribe a\n") == CommandResult {
+      exit_code: 1,
+      stdout: lines([
+        `{"type":"subscribed","name":"a","position":0}`,
+        `{"type":"refused","line":2,"reason":"that subscriber already exists"}`,
+      ]),
+      stderr: "changefeed: refused 1 line\n",
+    }
+  })
+}

@@ -2,6 +2,7 @@
 import io
 import json { Json }
 import ./catalog { Catalog }
+import ./decoder { Event }
 import ./frames { Offset }
 import ./records { Position }
 import ./rows { Rows }
@@ -14,6 +15,10 @@ pub type Message =
   | snapshot_begin(At)
   | row(Row)
   | snapshot_end(At)
+  | begin(Begin)
+  | change(Changed)
+  | commit(At)
+  | subscribed(Subscribed)
   | status(Status)
 
 pub Message is Json { tag = :member("type") }
@@ -24,6 +29,9 @@ pub data RolledBack { session: Text }
 pub data Refused { line: Size, reason: Text }
 pub data At { position: Position }
 pub data Row { key: Text, value: Text }
+pub data Begin { position: Position, session: Text }
+pub data Changed { key: Text, before: Text?, after: Text? }
+pub data Subscribed { name: Text, position: Position }
 
 pub data Status {
   position: Position,
@@ -31,11 +39,29 @@ pub data Status {
   log_start: Offset,
   log_end: Offset,
   open_since: Offset?,
+  subscribers: List<SubscriberStatus>,
+}
+
+pub data SubscriberStatus {
+  name: Text,
+  position: Position,
+  needs_snapshot: Bool,
+  needs_log_from: Offset,
 }
 
 pub Status is Json { writes_null = true }
+pub Changed is Json { writes_null = true }
 pub Value is Json { writes_null = true }
 pub Committed is Json { writes_null = true }
+
+pub fn Message.of(event: Event) -> Message {
+  match event {
+    :begin(position, session) => :begin(Begin { position, session })
+    :change(change) =>
+      :change(Changed { key: change.key, before: change.before, after: change.after })
+    :commit(position) => :commit(At { position })
+  }
+}
 
 pub fn Message.line(self) -> Text { json.encode(self) + "\n" }
 
@@ -56,6 +82,14 @@ pub fn print_status(current: Catalog) {
     log_start: current.freed,
     log_end: head.offset,
     open_since: if head.restart < head.offset { head.restart } else { none },
+    subscribers: current.subscribers
+      .map((name, subscriber) => SubscriberStatus {
+        name,
+        position: subscriber.cursor.position,
+        needs_snapshot: subscriber.snapshot_base is not none,
+        needs_log_from: subscriber.needs_log_from(),
+      })
+      .sorted_by(subscriber => subscriber.name[..]),
   }
 
   io.write_stdout(Message.status(status).line())

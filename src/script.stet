@@ -2,7 +2,12 @@
 import ./sessions { Step }
 
 // These do the same in a script as on the command line.
-pub type Request = table | status
+pub type Request =
+  | table
+  | status
+  | subscribe(name: Text)
+  | unsubscribe(name: Text)
+  | feed(name: Text, limit: Size?)
 
 pub type Line = blank | step(session: Text, step: Step) | checkpoint | request(Request)
 
@@ -25,6 +30,9 @@ pub fn parse(line: [u8]) -> Line {
     ["checkpoint"] => :checkpoint
     ["table"] => :request(:table)
     ["status"] => :request(:status)
+    ["subscribe", name] => :request(:subscribe(name))
+    ["unsubscribe", name] => :request(:unsubscribe(name))
+    ["feed", name] => :request(:feed(name, none))
     else => fail Mistake.unknown_line
   }
 }
