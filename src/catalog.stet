@@ -16,6 +16,8 @@ pub fn Subscriber.needs_log_from(self) -> Offset { (@snapshot_base else @cursor)
 pub table SubscriberRefusal | message: Str {
   unknown                   | "there's no such subscriber"
   taken                     | "that subscriber already exists"
+  not_committed             | "no transaction has committed at that position yet"
+  already_past              | "the subscriber is already past that position"
 }
 
 pub type Catalog {
@@ -86,6 +88,17 @@ pub fn Catalog.subscribe(edit self, name: Str) {
 
   if @subscribers.has(name) { fail SubscriberRefusal.taken }
   @subscribers[name] = Subscriber { cursor: @head, snapshot_base: @checkpoint }
+}
+
+// Moves a subscriber on to `cursor`. Any acknowledgment covers its snapshot too.
+pub fn Catalog.acknowledge(edit self, name: Str, cursor: Cursor) {
+  require @subscribers.get(name) is some(was) and was.cursor.is_at_or_before(cursor)
+  require cursor.is_at_or_before(@head)
+  claim @subscribers.get(name) == Subscriber { cursor, snapshot_base: none }
+  claim @changed_only(name, old self) and @frees_all_it_can()
+
+  @subscribers[name] = Subscriber { cursor, snapshot_base: none }
+  @free_unneeded()
 }
 
 pub fn Catalog.unsubscribe(edit self, name: Str) {

@@ -1,9 +1,12 @@
 // What subscribers ask of the database. None of it needs the writer's lock, so it works while a
 // script is running.
 import io
+import ./catalog { Catalog, SubscriberRefusal }
 import ./database { Database }
+import ./frames { Damaged }
+import ./log
 import ./output { Message }
-import ./records { Position }
+import ./records { Cursor, Position }
 
 // Returns the position of the new subscriber's snapshot.
 pub fn subscribe(store: Database, name: Str) -> Position {
@@ -12,6 +15,37 @@ pub fn subscribe(store: Database, name: Str) -> Position {
 
 pub fn unsubscribe(store: Database, name: Str) {
   store.sweep(store.update(current => current.unsubscribe(name)))
+}
+
+// Records durably that the subscriber has its snapshot and every transaction up to `position`.
+pub fn acknowledge(store: Database, name: Str, position: Position) {
+  saved = store.update(current => {
+    cursor = find_cursor(store, current, current.subscriber(name).cursor, position)
+    current.acknowledge(name, cursor)
+  })
+
+  store.sweep(saved)
+}
+
+// Finds where a feed resumes after `position`, by reading on from `from`.
+fn find_cursor(store: Database, current: Catalog, from: Cursor, position: Position) -> Cursor {
+  claim if succeeds {
+    result.position == position and from.position <= position <= current.head.position
+  }
+
+  if position < from.position { fail SubscriberRefusal.already_past }
+  if position > current.head.position { fail SubscriberRefusal.not_committed }
+  if position == current.head.position { return current.head }
+  if position == from.position { return from }
+
+  var reader = log.Reader(store.segments(current), from.offset, current.head.offset)
+  while reader.next() is some(entry) {
+    if entry.record is :commit(_, committed, oldest_open) and committed == position {
+      return Cursor.at(position, entry.end, oldest_open)
+    }
+  }
+
+  fail Damaged { problem: "the log has no commit {position}" }
 }
 
 // Prints what the subscriber hasn't acknowledged: its snapshot, and at most `limit` transactions.

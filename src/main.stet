@@ -9,6 +9,7 @@ import ./feed
 import ./frames { Damaged }
 import ./log
 import ./output { Message }
+import ./records { Position }
 import ./script
 import ./spill
 
@@ -20,14 +21,15 @@ data Options {
 }
 
 type Command =
-  | init(Init)                    // create a database in an empty folder
+  | init(Init)  // create a database in an empty folder
   | run(script: cli.FileOrDash?)  // run a script of sessions' steps, or else standard input
-  | table                         // print the committed table
-  | status                        // print the latest position, and what holds the log
-  | checkpoint                    // save the table, and free the log that nobody needs
-  | subscribe(name: Text)         // add a subscriber, whose snapshot is the table as it is now
-  | feed(name: Text, Feed)        // print what a subscriber hasn't acknowledged
-  | unsubscribe(name: Text)       // drop a subscriber, and free what it held
+  | table  // print the committed table
+  | status  // print the latest position, and what holds the log
+  | checkpoint  // save the table, and free the log that nobody needs
+  | subscribe(name: Text)  // add a subscriber, whose snapshot is the table as it is now
+  | feed(name: Text, Feed)  // print what a subscriber hasn't acknowledged
+  | ack(name: Text, position: Position)  // resume a subscriber's feed after this position
+  | unsubscribe(name: Text)  // drop a subscriber, and free what it held
 
 data Feed {
   limit: Size?,  // stop after this many transactions
@@ -57,6 +59,7 @@ fn answer(store: Database, request: script.Request) {
     }
     :unsubscribe(name) => feed.unsubscribe(store, name)
     :feed(name, limit) => feed.print(store, name, limit)
+    :ack(name, position) => feed.acknowledge(store, name, position)
   }
 }
 
@@ -104,6 +107,7 @@ fn main() -> u8 {
       :status => answer(store, :status)
       :subscribe(name) => answer(store, :subscribe(name))
       :feed(name, wanted) => answer(store, :feed(name, wanted.limit))
+      :ack(name, position) => answer(store, :ack(name, position))
       :unsubscribe(name) => answer(store, :unsubscribe(name))
       :checkpoint => {
         var engine = Engine.open(store)

@@ -2,9 +2,11 @@
 import io
 import json
 import server/scenarios {
-  CommandResult, HostProcess, becomes_true, main_host, read_file_bytes, run_command, start_command,
-  write_file,
+  CommandResult, HostProcess, becomes_true, main_host, power_loss, read_file_bytes, run_command,
+  start_command, write_file,
 }
+import ./model { Model, Turn }
+import ./sessions { Step }
 
 with scenarios
 
@@ -239,5 +241,115 @@ test "an unknown subscriber, or a name that's taken, is refused" {
       ]),
       stderr: "changefeed: refused 1 line\n",
     }
+  })
+}
+
+test "a feed resumes after its acknowledged position, with a transaction that began before it" {
+  with_database(() => {
+    _ = succeed("run", lines(put("a", "0".repeat(100)) + ["subscribe search"]))
+    began = status("log_end")
+    _ = succeed(
+      "run",
+      lines(["slow: begin", "slow: put s 1"] + put("b", "1") + ["slow: commit", "checkpoint"]),
+    )
+    expect succeed("ack search 2") == ""
+    power_loss()
+    expect status("log_start") == began
+    expect succeed("feed search") == transaction(3, "slow", [("s", none, "1")])
+
+    _ = succeed("ack search 2")  // It can be repeated.
+    expect run_command("db ack search 1").stderr.contains("already past")
+    expect run_command("db ack search 4").stderr.contains("no transaction has committed")
+    _ = succeed("ack search 3")
+    expect succeed("feed search") == "" and status("log_start") == status("log_end")
+  })
+}
+
+test "a subscriber who has every commit doesn't hold what is rolled back later" {
+  with_database(() => {
+    _ = succeed("run", lines(["subscribe search", "ack search 0"]))
+    _ = succeed("run", lines(["w: begin", "w: put a {"1".repeat(500)}", "w: rollback"]))
+    expect files_named("log-").size <= 1
+    _ = succeed("run", lines(put("a", "2")))
+    expect succeed("feed search") == transaction(1, "w", [("a", none, "2")])
+  })
+}
+
+type Team = search | audit
+
+// A subscriber's first action subscribes it, and later ones acknowledge some of its feed.
+type Action = work(List<Turn>) | visit(Team, u8) | checkpoint | kill | cut_power
+type Actions = List<Action> where it.size <= 14
+
+data Place { position: Int, needs_snapshot: Bool }
+
+fn script_line(session: Str, step: Step) -> Text {
+  words = match step {
+    :put(key, value) => "put {key} {value}"
+    :get(word) | :delete(word) | :savepoint(word) | :release(word) => "{step.name} {word}"
+    :rollback_to(name) => "rollback to {name}"
+    :begin | :commit | :rollback => "{step.name}"
+  }
+
+  "{session}: {words}"
+}
+
+fn model_snapshot(model: Model, position: Int) -> Text {
+  table = model.table_at(position)
+  keys = table.keys().sorted()
+  snapshot(position, keys.map(key => (key[..], table[key][..])))
+}
+
+fn model_feed(model: Model, place: Place) -> Text {
+  var text = if place.needs_snapshot { model_snapshot(model, place.position) } else { "" }
+  for index in place.position..model.history.size {
+    committed = model.history[index]
+    changes =
+      committed.changes.map(it => (it.key[..], it.before.map(v => v[..]), it.after.map(v => v[..])))
+    text.add(transaction(index + 1, committed.session, changes))
+  }
+
+  text
+}
+
+test "the table and every feed agree with the model" (actions: Actions) {
+  set_time_limit(300s)
+  with_database(() => {
+    var model = Model(), places = Map<Team, Place>(), writer = start_command("db run")
+    for action in actions {
+      match action {
+        :work(turns) => {
+          var typed = List<Text>()
+          for turn in turns.first_items(30) {
+            for step in model.steps_for(turn) {
+              _ = model.run(turn.who.name, step)
+              typed.push(script_line(turn.who.name, step))
+            }
+          }
+
+          type_lines(writer, typed)
+        }
+        :visit(team, luck) => if places.get(team) is some(place) {
+          position = place.position + Int(luck) % (model.history.size - place.position + 1)
+          _ = succeed("ack {team.name} {position}")
+          places[team] = Place { position, needs_snapshot: false }
+        } else {
+          _ = succeed("subscribe {team.name}")
+          places[team] = Place { position: model.history.size, needs_snapshot: true }
+        }
+        :checkpoint => type_lines(writer, ["checkpoint"])
+        :kill | :cut_power => {
+          if action is :kill { writer.signal(:kill) } else { power_loss() }
+          model.crash()
+          writer = start_command("db run")
+        }
+      }
+
+      for team, place in places {
+        expect succeed("--spill-bytes 30 feed {team.name}") == model_feed(model, place)
+      }
+    }
+
+    expect succeed("table") == model_snapshot(model, model.history.size)
   })
 }

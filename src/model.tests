@@ -30,6 +30,8 @@ pub type Model { pub readonly history: List<Committed> = [], open: Map<Text, Lis
 
 pub fn Model.new() -> Model { Model {} }
 
+pub fn Model.crash(edit self) { @open.clear() }
+
 pub fn Model.steps_for(self, turn: Turn) -> List<Step> {
   step: Step = match turn.move {
     :put(key, value) => :put(key.name, "{value}")

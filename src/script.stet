@@ -1,4 +1,5 @@
 // The lines of a script, such as `ann: put color dark red`.
+import ./records { Position }
 import ./sessions { Step }
 
 // These do the same in a script as on the command line.
@@ -8,12 +9,14 @@ pub type Request =
   | subscribe(name: Text)
   | unsubscribe(name: Text)
   | feed(name: Text, limit: Size?)
+  | ack(name: Text, position: Position)
 
 pub type Line = blank | step(session: Text, step: Step) | checkpoint | request(Request)
 
 pub table Mistake | message: Str {
   not_utf8        | "it isn't UTF-8"
   unknown_line    | "expected SESSION: STEP, or a command and its operands"
+  bad_position    | "a position is a whole number"
   unknown_step    | "expected begin, get KEY, put KEY VALUE, delete KEY, savepoint NAME, rollback to NAME, release NAME, commit or rollback"
 }
 
@@ -33,9 +36,13 @@ pub fn parse(line: [u8]) -> Line {
     ["subscribe", name] => :request(:subscribe(name))
     ["unsubscribe", name] => :request(:unsubscribe(name))
     ["feed", name] => :request(:feed(name, none))
+    ["ack", name, digits] =>
+      :request(:ack(name, parse_position(digits) else fail Mistake.bad_position))
     else => fail Mistake.unknown_line
   }
 }
+
+fn parse_position(digits: Str) -> Position? { Position.of(try digits.parse_digits(10)) }
 
 fn parse_step(text: Str) -> Step {
   match text.words().list() {

@@ -13,11 +13,13 @@ test parse {
   "ann: rollback"          => :step("ann", :rollback)
   "checkpoint"             => :checkpoint
   "table"                  => :request(:table)
+  "ack search 12"          => :request(:ack("search", 12))
   "table: begin"           => :step("table", :begin)
 }
 
 test "a malformed line is refused" {
   expect parse([0xff]) fails :not_utf8
+  expect parse("ack search {each("-1", "x", "99999999999999999999")}") fails :bad_position
   expect parse(each("begin", ": begin", "ann:begin")) fails :unknown_line
   expect parse(
     each("ann:", "ann: put k", "ann: rollback to", "ann: commit now", "ann: get a b")
