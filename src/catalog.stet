@@ -18,6 +18,7 @@ pub table SubscriberRefusal | message: Str {
   taken                     | "that subscriber already exists"
   not_committed             | "no transaction has committed at that position yet"
   already_past              | "the subscriber is already past that position"
+  overtaken                 | "another command has moved the subscriber past this feed"
 }
 
 pub type Catalog {

@@ -1,12 +1,15 @@
 // What subscribers ask of the database. None of it needs the writer's lock, so it works while a
 // script is running.
 import io
+import tasks
 import ./catalog { Catalog, SubscriberRefusal }
 import ./database { Database }
 import ./frames { Damaged }
 import ./log
 import ./output { Message }
 import ./records { Cursor, Position }
+
+const poll_interval = 50ms
 
 // Returns the position of the new subscriber's snapshot.
 pub fn subscribe(store: Database, name: Str) -> Position {
@@ -49,19 +52,32 @@ fn find_cursor(store: Database, current: Catalog, from: Cursor, position: Positi
 }
 
 // Prints what the subscriber hasn't acknowledged: its snapshot, and at most `limit` transactions.
-// It takes no turn, since the subscriber's own place in the catalog holds all that it reads.
-pub fn print(store: Database, name: Str, limit: Size?) {
-  current = store.catalog()
+// With `follows`, it waits for more until it has reached the limit. It takes no turn, since the
+// subscriber's own place in the catalog holds all that it reads.
+pub fn print(store: Database, name: Str, limit: Size?, follows: Bool) {
+  var current = store.catalog()
   subscriber = current.subscriber(name)
   start = subscriber.cursor
   if subscriber.snapshot_base is some(base) {
     output.print_snapshot(store.table_at(current, base, start.position), start.position)
   }
 
-  waiting = current.head.position - start.position
-  target = start.position + min(waiting, limit else waiting)
   var decoder = store.decoder(current, start)
-  io.with_stdout(write => {
-    decoder.advance(target, current.head.offset, event => write(Message.of(event).line()))
-  })
+  loop {
+    available = current.head.position - start.position
+    target = start.position + min(available, limit else available)
+    io.with_stdout(write => {
+      decoder.advance(target, current.head.offset, event => write(Message.of(event).line()))
+    })
+
+    if not follows or target - start.position == limit { return }
+    if tasks.sleep(poll_interval) is not :woke { return }
+
+    current = store.catalog()
+    cursor = current.subscriber(name).cursor
+    if cursor.position > decoder.position { fail SubscriberRefusal.overtaken }
+
+    // The log in between held only transactions that were rolled back, and may have been freed.
+    if cursor.restart > decoder.offset { decoder = store.decoder(current, cursor) }
+  }
 }

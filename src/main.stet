@@ -33,6 +33,7 @@ type Command =
 
 data Feed {
   limit: Size?,  // stop after this many transactions
+  follow: Bool,  // wait for more transactions
 }
 
 data Init {
@@ -58,7 +59,7 @@ fn answer(store: Database, request: script.Request) {
       io.write_stdout(Message.subscribed(output.Subscribed { name, position }).line())
     }
     :unsubscribe(name) => feed.unsubscribe(store, name)
-    :feed(name, limit) => feed.print(store, name, limit)
+    :feed(name, limit, follows) => feed.print(store, name, limit, follows)
     :ack(name, position) => feed.acknowledge(store, name, position)
   }
 }
@@ -106,7 +107,7 @@ fn main() -> u8 {
       :table => answer(store, :table)
       :status => answer(store, :status)
       :subscribe(name) => answer(store, :subscribe(name))
-      :feed(name, wanted) => answer(store, :feed(name, wanted.limit))
+      :feed(name, wanted) => answer(store, :feed(name, wanted.limit, wanted.follow))
       :ack(name, position) => answer(store, :ack(name, position))
       :unsubscribe(name) => answer(store, :unsubscribe(name))
       :checkpoint => {

@@ -275,6 +275,38 @@ test "a subscriber who has every commit doesn't hold what is rolled back later" 
   })
 }
 
+test "a follower gets each commit as it comes, even after the log behind it is freed" {
+  with_database(() => {
+    _ = succeed("subscribe search")
+    follower = start_command("db feed search --follow --limit 3")
+    writer = start_command("db run")
+    type_lines(writer, ["slow: begin", "slow: put s 1"] + put("a", "1"))
+    var expected = snapshot(0, []) + transaction(1, "w", [("a", none, "1")])
+    expect becomes_true(1s, () => follower.stdout() == expected)
+
+    type_lines(writer, ["ack search 1", "slow: commit"])
+    expected += transaction(2, "slow", [("s", none, "1")])
+    expect becomes_true(1s, () => follower.stdout() == expected)
+
+    type_lines(writer, ["ack search 2", "w: begin", "w: put b {"1".repeat(500)}", "w: rollback"])
+    type_lines(writer, ["checkpoint"] + put("a", "2") + put("a", "3"))
+    expect follower.wait_for_exit(1s) == 0
+    expect follower.stdout() == expected + transaction(3, "w", [("a", "1", "2")])
+  })
+}
+
+test "a follower stops, and leaves no gap, if its subscriber is moved past it or dropped" {
+  with_database(() => {
+    _ = succeed("subscribe search")
+    follower = start_command("db feed search --follow")
+    expect becomes_true(1s, () => follower.stdout() == snapshot(0, []))
+    follower.signal(:stop)  // Or it could print the commit before the acknowledgment comes.
+    _ = succeed("run", lines(each(put("a", "1") + ["ack search 1"], ["unsubscribe search"])))
+    follower.signal(:cont)
+    expect follower.wait_for_exit(1s) == 1 and follower.stdout() == snapshot(0, [])
+  })
+}
+
 type Team = search | audit
 
 // A subscriber's first action subscribes it, and later ones acknowledge some of its feed.

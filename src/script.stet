@@ -8,7 +8,7 @@ pub type Request =
   | status
   | subscribe(name: Text)
   | unsubscribe(name: Text)
-  | feed(name: Text, limit: Size?)
+  | feed(name: Text, limit: Size?, follows: Bool)
   | ack(name: Text, position: Position)
 
 pub type Line = blank | step(session: Text, step: Step) | checkpoint | request(Request)
@@ -35,7 +35,7 @@ pub fn parse(line: [u8]) -> Line {
     ["status"] => :request(:status)
     ["subscribe", name] => :request(:subscribe(name))
     ["unsubscribe", name] => :request(:unsubscribe(name))
-    ["feed", name] => :request(:feed(name, none))
+    ["feed", name] => :request(:feed(name, none, false))
     ["ack", name, digits] =>
       :request(:ack(name, parse_position(digits) else fail Mistake.bad_position))
     else => fail Mistake.unknown_line
