@@ -1,8 +1,7 @@
 // The real main under kills, power cuts and a failing disk, and beside other copies of itself.
+import json
 import tasks
-import server/scenarios {
-  check_all_or_nothing, check_concurrent, power_loss, run_command, write_file,
-}
+import server/scenarios { check_all_or_nothing, check_concurrent, power_loss, run_command }
 import ./main
 
 with scenarios
@@ -75,4 +74,87 @@ test "whatever fails, a database is created or not" {
 test "two commands at once act as if one ran after the other" (first: Command, second: Command) {
   set_time_limit(300s)
   with_history(() => check_concurrent(first.arguments, second.arguments, reads: reads))
+}
+
+// A subscriber's own copy of the table. It applies a snapshot or a transaction only once it has
+// seen its last line, and skips what it has already.
+data Replica { table: Map<Text, Text> = Map(), position: Int? = none }
+
+fn Replica.read(edit self, printed: Str) {
+  var draft = copy @table
+  for line in printed.lines().filter(line => line.ends_with("}")) {
+    message = json.parse(line)
+    match message.at("type").text() {
+      "snapshot_begin" => draft.clear()
+      "row" => draft[message.at("key").text()] = message.at("value").text()
+      "snapshot_end" => if @position is none {
+        self = Replica { table: draft, position: message.at("position").int() }
+      }
+      "begin" => draft = copy @table
+      "change" => {
+        key = message.at("key").text()
+        _ = draft.swap_remove(key)
+        if message.at("after").opt_text() is some(value) { draft[key] = value }
+      }
+      else => {
+        position = message.at("position").int()
+        expect @position is some(held) and position <= held + 1
+        if @position == position - 1 { self = Replica { table: draft, position } }
+      }
+    }
+  }
+}
+
+fn Replica.catch_up(edit self, name: Str) {
+  @read(run_command("db --spill-bytes 16 feed {name}").stdout)
+  if @position is some(position) { _ = run_command("db ack {name} {position}") }
+}
+
+fn replica_of_table() -> Replica {
+  var replica = Replica {}
+  replica.read(succeed("table"))
+  replica
+}
+
+test "whatever fails, nothing that was reported or seen is lost, and replicas end up exact" {
+  set_time_limit(300s)
+  with_history(() => {
+    (reported, search, audit) = simulate(
+      () => tasks.all(
+        () => run_command("db run", input: "{one_commit}\ncheckpoint\n").stdout,
+        () => {
+          var replica = Replica {}
+          for _ in 0..2 { replica.catch_up("search") }
+          replica
+        },
+        () => {
+          var replica = Replica {}
+          _ = run_command("db subscribe audit")
+          replica.catch_up("audit")
+          replica
+        },
+      )
+    )
+
+    // Bytes that only seemed to be saved would show once they are built on and the power fails.
+    _ = succeed("run", "w: begin\nw: put later 1\nw: commit\n")
+    power_loss()
+    truth = replica_of_table()
+    has_commit = truth.position == 5
+    expect has_commit or not reported.contains("committed")
+    expect truth.table == Map.of_pairs(
+      if has_commit {
+        [("a", "3"), ("later", "1")]
+      } else {
+        [("a", "2"), ("s", "1"), ("later", "1")]
+      }
+    )
+
+    _ = run_command("db subscribe audit")
+    for (name, seen) in [("search", search), ("audit", audit)] {
+      var replica = copy seen
+      replica.read(succeed("feed {name}"))
+      expect replica == truth
+    }
+  })
 }
