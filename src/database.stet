@@ -13,6 +13,8 @@ import ./records { Cursor, Position }
 import ./rows { Rows }
 import ./spill
 
+const reserve_bytes = 1 << 16
+
 pub table FolderProblem | message: Str {
   not_a_database        | "there's no database in that folder"
   not_empty             | "a new database needs an empty folder"
@@ -118,4 +120,20 @@ pub fn Database.sweep(self, saved: Catalog) {
 fn is_unneeded(saved: Catalog, name: Str) -> Bool {
   if log.segment_number(name) is some(number) { return saved.can_remove_segment(number) }
   checkpoints.position_of(name) is some(position) and saved.can_remove_table(position)
+}
+
+fn Database.reserve_path(self) -> Path { "{@folder}/reserve" }
+
+// Freeing log takes a save of the catalog first. So some room is set aside before the log grows,
+// or a disk that it had filled could never be emptied.
+pub fn Database.keep_reserve(self) {
+  if not io.exists(@reserve_path()) { io.save(@reserve_path(), List.filled(reserve_bytes, u8(0))) }
+}
+
+// Runs work that may free log. If the disk is full, it gives up the reserve and runs it again.
+pub fn Database.using_reserve<E>(self, work: fn() fails E | io.Error) {
+  work() catch io.Error { reason: :full, .. } {
+    io.remove(@reserve_path())
+    work()
+  }
 }

@@ -5,7 +5,7 @@ import io
 import ./frames { Damaged, Offset }
 import ./records { Record }
 
-pub type SegmentBytes = Size where it >= 1, "has to be at least 1"
+pub type SegmentBytes = Int where it >= 1
 
 pub data Segments { folder: Path, size: SegmentBytes }
 

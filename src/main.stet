@@ -58,14 +58,15 @@ fn answer(store: Database, request: script.Request) {
       position = feed.subscribe(store, name)
       io.write_stdout(Message.subscribed(output.Subscribed { name, position }).line())
     }
-    :unsubscribe(name) => feed.unsubscribe(store, name)
+    :unsubscribe(name) => store.using_reserve(() => feed.unsubscribe(store, name))
     :feed(name, limit, follows) => feed.print(store, name, limit, follows)
-    :ack(name, position) => feed.acknowledge(store, name, position)
+    :ack(name, position) => store.using_reserve(() => feed.acknowledge(store, name, position))
   }
 }
 
 fn run_script(store: Database, take input: io.Reader) {
   var engine = Engine.open(store), number: Size = 0
+  store.keep_reserve()
   loop {
     // Whoever writes to a pipe may be waiting for our replies. A file's lines share their syncs.
     if input.size() is none and not input.buffered().has('\n') { engine.flush() }
@@ -110,10 +111,10 @@ fn main() -> u8 {
       :feed(name, wanted) => answer(store, :feed(name, wanted.limit, wanted.follow))
       :ack(name, position) => answer(store, :ack(name, position))
       :unsubscribe(name) => answer(store, :unsubscribe(name))
-      :checkpoint => {
+      :checkpoint => store.using_reserve(() => {
         var engine = Engine.open(store)
         engine.take_checkpoint()
-      }
+      })
     }
   } catch e {
     return match e {

@@ -307,6 +307,22 @@ test "a follower stops, and leaves no gap, if its subscriber is moved past it or
   })
 }
 
+test "a stalled subscriber can let go of the log even when the disk is full" {
+  with_database(() => {
+    _ = succeed("run", lines(["subscribe search"] + put("a", "1".repeat(500)) + ["checkpoint"]))
+    main_host().edit_disk(disk => disk.free_bytes = 0)
+    stopped = run_command("db run", input: lines(put("a", "2")))
+    expect stopped.exit_code == 3 and stopped.stdout == ""
+
+    main_host().edit_disk(disk => disk.free_bytes = 0)
+    _ = succeed(each("ack search 1", "unsubscribe search"))
+    expect files_named("log-").size <= 1
+    _ = succeed("run", lines(put("b", "3")))
+    expect succeed("table") == snapshot(2, [("a", "1".repeat(500)), ("b", "3")])
+    expect files_named("reserve").size == 1
+  })
+}
+
 type Team = search | audit
 
 // A subscriber's first action subscribes it, and later ones acknowledge some of its feed.

@@ -4,7 +4,7 @@ import file_changes
 import io
 import ./frames { Damaged }
 
-pub type BlockBytes = Size where it >= 1, "has to be at least 1"
+pub type BlockBytes = Int where it >= 1
 
 // Its bytes are those of its blocks, in order, and then its tail. It can't be copied, since two
 // copies would free the same blocks.
