@@ -1,5 +1,5 @@
 import system { FakeDisk }
-import ./model { Model, Turn }
+import ./model { Model, Turn, long_story }
 import ./records { Record }
 import ./sessions { Sessions }
 
@@ -21,11 +21,13 @@ fn events_of(model: Model, after: Position) -> List<Event> {
 
 test "from any point in the log, the feed is the model's later commits" (
   turns: List<Turn>,
+  seed: u64,
   luck: u8,
 ) {
+  set_time_limit(120s)
   var writer = log.Writer.open(segments(), 0), sessions = Sessions(Map(), 0), model = Model()
   var cursors: List<Cursor> = [Cursor {}]
-  for turn in turns {
+  for turn in turns + long_story(seed) {
     for step in model.steps_for(turn) {
       _ = model.run(turn.who.name, step)
       if sessions.run(turn.who.name, step, writer.end()).record is some(record) {

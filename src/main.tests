@@ -5,7 +5,7 @@ import server/scenarios {
   CommandResult, HostProcess, becomes_true, main_host, power_loss, read_file_bytes, run_command,
   start_command, write_file,
 }
-import ./model { Model, Turn }
+import ./model { Model, Turn, long_story }
 import ./sessions { Step }
 
 with scenarios
@@ -326,7 +326,7 @@ test "a stalled subscriber can let go of the log even when the disk is full" {
 type Team = search | audit
 
 // A subscriber's first action subscribes it, and later ones acknowledge some of its feed.
-type Action = work(List<Turn>) | visit(Team, u8) | checkpoint | kill | cut_power
+type Action = work(seed: u64) | visit(Team, u8) | checkpoint | kill | cut_power
 type Actions = List<Action> where it.size <= 14
 
 data Place { position: Int, needs_snapshot: Bool }
@@ -366,9 +366,9 @@ test "the table and every feed agree with the model" (actions: Actions) {
     var model = Model(), places = Map<Team, Place>(), writer = start_command("db run")
     for action in actions {
       match action {
-        :work(turns) => {
+        :work(seed) => {
           var typed = List<Text>()
-          for turn in turns.first_items(30) {
+          for turn in long_story(seed).first_items(30) {
             for step in model.steps_for(turn) {
               _ = model.run(turn.who.name, step)
               typed.push(script_line(turn.who.name, step))

@@ -1,5 +1,6 @@
 // A slow and obvious model of the sessions, which calls none of the engine's code. A transaction is
 // just the list of what it has done, and rolling back cuts that list.
+import random
 import ./records { Change }
 import ./sessions { Refusal, Reply, Step }
 
@@ -21,6 +22,29 @@ pub type Move =
 
 // Most turns begin a transaction if they need one, or hardly any would get as far as a commit.
 pub data Turn { who: Who, move: Move, luck: u8 }
+
+// Generated lists are mostly too short to nest savepoints in transactions that overlap.
+pub fn long_story(seed: u64) -> List<Turn> {
+  var rng = random.new(seed), turns = List<Turn>()
+  for _ in 0..120 {
+    key = KeyName.all[rng.below(3)]
+    mark = MarkName.all[rng.below(2)]
+    move: Move = match rng.below(16) {
+      0..=3 => :put(key, u8(rng.below(256)))
+      4 => :delete(key)
+      5 => :get(key)
+      6..=9 => :savepoint(mark)
+      10 | 11 => :rollback_to(mark)
+      12 => :release(mark)
+      13 | 14 => :commit
+      else => :rollback
+    }
+
+    turns.push(Turn { who: Who.all[rng.below(3)], move, luck: 0 })
+  }
+
+  turns
+}
 
 pub data Committed { session: Text, changes: List<Change> }
 

@@ -1,8 +1,8 @@
-import ./model { Model, Turn }
+import ./model { Model, Turn, long_story }
 
-test "sessions agree with the model" (turns: List<Turn>) {
+test "sessions agree with the model" (turns: List<Turn>, seed: u64) {
   var sessions = Sessions(Map(), 0), model = Model(), at = 0
-  for turn in turns {
+  for turn in turns + long_story(seed) {
     for step in model.steps_for(turn) {
       expect sessions.run(turn.who.name, step, at).reply == model.run(turn.who.name, step)
       expect sessions.rows == model.table_at(model.history.size)
