@@ -18,3 +18,24 @@ SPEC.md is a brief, so these were decided here.
 5. After a kill or a power cut, my feed resumes right after the position that I acknowledged.
 6. A commit that was reported, or that any subscriber saw, is never lost.
 7. Log that I or an open transaction still need is never freed.
+
+## Other rules
+- A commit with no surviving change takes no position, and isn't in the feed. Its reply's position
+  is null.
+- The feed has every surviving write in order, even two to one key, or one that keeps the value.
+  Deleting a key that doesn't exist is no change, and locks nothing.
+- `commit` after a refused step rolls the transaction back, and counts as refused.
+- A savepoint stays after a rollback to it. If a name is used twice, it means the later one.
+  `release` forgets that savepoint and those after it, and keeps their changes.
+- A value can't be empty, span lines, or begin or end with a space.
+- What a script committed before a malformed line stays committed.
+- A commit that wasn't reported, because of a kill or a failing disk, may or may not have happened.
+- A killed writer's open transactions hold their log until the next `run` or `checkpoint`.
+- Repeating an `ack` succeeds. One for an earlier position is refused, so that a subscriber who has
+  lost data finds out. One for a position that was committed but never printed is believed.
+- A feed ends with an error, and never skips, if another command drops its subscriber or
+  acknowledges past it and the feed can't go on.
+- On a full disk, `ack`, `unsubscribe` and `checkpoint` use a reserve of 64 KiB, which the next `run`
+  sets aside again. A checkpoint after new commits still needs room for the table, and a feed needs
+  room to spill unless `--spill-bytes` is raised.
+- A damaged file is reported when it's read, and is never repaired.

@@ -323,6 +323,21 @@ test "a stalled subscriber can let go of the log even when the disk is full" {
   })
 }
 
+const shop_script: [u8] = embed "../examples/shop.script"
+
+test "the README's example, and a script that is its own subscriber" {
+  with_database(() => {
+    write_file("script", shop_script)
+    _ = succeed("run script")
+    last = transaction(3, "bo", [("scone", none, "2.50")])
+    expect succeed("feed search")
+      == snapshot(1, [("tea", "3.00")]) + transaction(2, "ann", [("tea", "3.00", "3.20")]) + last
+
+    printed = succeed("run", lines(["ack search 2", "feed search", "status"]))
+    expect printed == last + succeed("status")
+  })
+}
+
 type Team = search | audit
 
 // A subscriber's first action subscribes it, and later ones acknowledge some of its feed.
