@@ -75,6 +75,8 @@ fn Database.save(self, changed: Catalog) {
 
 // Changes the catalog durably, and returns it.
 pub fn Database.update<E>(self, change: fn(edit Catalog) fails E) -> Catalog {
+  claim if succeeds { io.save returned _ }
+
   _turn = @take_turn()
   var current = @catalog()
   change(edit current)

@@ -44,6 +44,8 @@ pub fn Engine.open(store: Database) -> Engine {
 
 // Runs a step from that line of the script.
 pub fn Engine.run(edit self, line: Size, session: Str, step: Step) {
+  claim never uses Stdout except [Engine.publish]
+
   outcome = @sessions.run(session, step, @writer.end())
   if outcome.record is some(record) { @writer.add(record) }
   if outcome.reply is some(reply) {
