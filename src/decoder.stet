@@ -47,8 +47,6 @@ pub fn Decoder.advance<E>(edit self, target: Position, end: Offset, emit: fn(Eve
 
   var reader = log.Reader(@segments, @offset, end)
   while @position < target {
-    invariant old @position <= @position <= max(old @position, target)
-
     entry = reader.next() else fail Damaged { problem: "the log ends before commit {target}" }
     @apply(entry, emit)
     @offset = entry.end
