@@ -76,6 +76,25 @@ test "two commands at once act as if one ran after the other" (first: Command, s
   with_history(() => check_concurrent(first.arguments, second.arguments, reads: reads))
 }
 
+// Some races need two commands to be halfway through, which `check_concurrent` never tries.
+test "commands that overlap in any order all succeed" {
+  set_time_limit(300s)
+  with_history(() => {
+    _ = succeed("subscribe audit")
+    alone = succeed("feed search")
+    (fed, _, _) = simulate(
+      only: [],
+      () => tasks.all(
+        () => succeed("--spill-bytes 16 feed search --limit 2"),
+        () => succeed("ack audit 3"),
+        () => succeed("checkpoint"),
+      ),
+    )
+
+    expect fed == alone
+  })
+}
+
 // A subscriber's own copy of the table. It applies a snapshot or a transaction only once it has
 // seen its last line, and skips what it has already.
 data Replica { table: Map<Text, Text> = Map(), position: Int? = none }

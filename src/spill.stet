@@ -4,6 +4,8 @@ import file_changes
 import io
 import ./frames { Damaged }
 
+const max_tries = 100
+
 pub type BlockBytes = Int where it >= 1
 
 // Its bytes are those of its blocks, in order, and then its tail. It can't be copied, since two
@@ -44,12 +46,21 @@ pub fn Store.add(edit self, edit spool: Spool, data: [u8]) {
 }
 
 fn Store.write_block(edit self, data: [u8]) -> Size {
-  if @file is none { @file = file_changes.create_unnamed(@folder) }
+  if @file is none { @file = create_file(@folder) }
   block = @free_blocks.pop() else @block_count
   @block_count = max(@block_count, block + 1)
   file = @file else panic("the file was just opened")
   file.write_at(block * @block_bytes, data)
   block
+}
+
+// A new file has a name for a moment, in which another process's sweep may take it for a leftover.
+fn create_file(folder: Path) -> io.File {
+  for _ in 1..max_tries {
+    return file_changes.create_unnamed(folder) catch io.Error { reason: :busy, .. } { continue }
+  }
+
+  file_changes.create_unnamed(folder)
 }
 
 pub fn Store.read(self, spool: Spool, start: Size, size: Size) -> List<u8> {

@@ -47,3 +47,17 @@ test "freed blocks are used again, and the file goes with the last of them" {
   store.discard(lasting)
   expect store.file is none
 }
+
+// Another process's sweep locks a temporary file to see whether it's in use.
+test "a spool spills even if a sweep gets to the new file first" {
+  var store = Store(".", 4), spool = Spool()
+  for _ in 0..each(1, 3) { Disk.lock.answer_next(:failed(:busy)) }
+  store.add(edit spool, "abcde")
+  expect store.read(spool, 0, 5) == "abcde".bytes
+}
+
+test "a folder that is always busy is reported" {
+  var store = Store(".", 4), spool = Spool()
+  for _ in 0..max_tries { Disk.lock.answer_next(:failed(:busy)) }
+  expect store.add(edit spool, "abcde") fails io.Error { reason: :busy, .. }
+}
