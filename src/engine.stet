@@ -73,12 +73,19 @@ pub fn Engine.flush(edit self) {
 
   // Saving the table pays once it spares recovery, or frees, as much log as it writes.
   gain = max(@published.offset - @checkpoint.offset, @published.restart - @checkpoint.restart)
-  if gain >= max(@checkpoint_bytes, @segment_bytes) { @take_checkpoint() }
+  if gain >= max(@checkpoint_bytes, @segment_bytes) { @save_checkpoint() }
 }
 
-// Saves the committed table, so that recovery no longer needs the log that led to it.
+// Takes a checkpoint that was asked for, even on a full disk.
 pub fn Engine.take_checkpoint(edit self) {
   @publish()
+  store = copy @database
+  store.using_reserve(() => @save_checkpoint())
+}
+
+// Saves the committed table, so that recovery no longer needs the log that led to it. Every step
+// has to be published first. Unlike the rest, this can be tried again after a failure.
+fn Engine.save_checkpoint(edit self) {
   if @published.position > @checkpoint.position {
     checkpoints.save(@database.folder, @published.position, @sessions.rows)
     @checkpoint_bytes = checkpoints.size(@database.folder, @published.position)

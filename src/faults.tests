@@ -76,6 +76,15 @@ test "two commands at once act as if one ran after the other" (first: Command, s
   with_history(() => check_concurrent(first.arguments, second.arguments, reads: reads))
 }
 
+test "a checkpoint doesn't free the files from which the table is being read" {
+  with_history(() => {
+    _ = succeed("unsubscribe search")  // Its snapshot would hold those files anyway.
+    _ = succeed("checkpoint")
+    _ = succeed("run", "w: begin\nw: put b 1\nw: commit\n")
+    check_concurrent("db table", "db checkpoint", reads: ["db table"])
+  })
+}
+
 // Some races need two commands to be halfway through, which `check_concurrent` never tries.
 test "commands that overlap in any order all succeed" {
   set_time_limit(300s)

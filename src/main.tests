@@ -123,6 +123,22 @@ test "a damaged file is reported, and no table is made up" {
   })
 }
 
+test "a table isn't rebuilt from a log that belongs to another" {
+  with_database(() => {
+    expect run_command("other init").exit_code == 0
+    expect run_command("other run", input: lines(put("a", "9") + ["checkpoint"])).exit_code == 0
+    _ = succeed("run", lines(put("a", "1") + ["checkpoint"] + put("a", "2") + ["subscribe search"]))
+
+    // Every checksum is right, so only the change's "before" can tell.
+    name = "table-000000000001"
+    write_file("db/{name}", read_file_bytes("other/{name}") else panic("the file exists"))
+    expect run_command("db {each("table", "feed search", "run", "checkpoint")}") == CommandResult {
+      exit_code: 3,
+      stderr: "changefeed: the database is damaged: the log doesn't match the table\n",
+    }
+  })
+}
+
 fn files_named(prefix: Str) -> List<Text> {
   main_host().run_function(() => io.list_names("db").filter(name => name.starts_with(prefix)))
 }
@@ -320,6 +336,32 @@ test "a stalled subscriber can let go of the log even when the disk is full" {
     _ = succeed("run", lines(put("b", "3")))
     expect succeed("table") == snapshot(2, [("a", "1".repeat(500)), ("b", "3")])
     expect files_named("reserve").size == 1
+  })
+}
+
+test "a checkpoint can free log even when the disk is full" {
+  with_database(() => {
+    // The table is larger than the second transaction's log, so no checkpoint follows that.
+    _ = succeed("run", lines(put("a", "1".repeat(1000))))
+    _ = succeed("run", lines(put("b", "2".repeat(300))))
+    expect status("checkpoint") == 1 and files_named("log-").size > 4
+
+    main_host().edit_disk(disk => disk.free_bytes = 0)
+    _ = if each(true, false) { succeed("checkpoint") } else { succeed("run", "checkpoint\n") }
+    expect status("checkpoint") == 2 and files_named("log-").size <= 1
+    expect succeed("table") == snapshot(2, [("a", "1".repeat(1000)), ("b", "2".repeat(300))])
+  })
+}
+
+test "a checkpoint frees a killed transaction's log even when the disk is full" {
+  with_database(() => {
+    writer = start_command("db run")
+    type_lines(writer, ["slow: begin", "slow: put s {"1".repeat(500)}"])
+    writer.signal(:kill)
+
+    main_host().edit_disk(disk => disk.free_bytes = 0)
+    _ = succeed("checkpoint")
+    expect status("log_start") == status("log_end") and files_named("log-").size <= 1
   })
 }
 
