@@ -71,6 +71,12 @@ test "whatever fails, a database is created or not" {
   })
 }
 
+test "of two commands that create one database, only one succeeds" {
+  scenarios.run(main.main, autostart: false, () => {
+    check_concurrent("db init", "db init --segment-bytes 64")
+  })
+}
+
 test "two commands at once act as if one ran after the other" (first: Command, second: Command) {
   set_time_limit(300s)
   with_history(() => check_concurrent(first.arguments, second.arguments, reads: reads))

@@ -1,4 +1,5 @@
 // These tests run the real main on a simulated machine.
+import file_changes
 import io
 import json
 import server/scenarios {
@@ -362,6 +363,84 @@ test "a checkpoint frees a killed transaction's log even when the disk is full" 
     main_host().edit_disk(disk => disk.free_bytes = 0)
     _ = succeed("checkpoint")
     expect status("log_start") == status("log_end") and files_named("log-").size <= 1
+  })
+}
+
+test "a second writer waits for the first, and carries on from its last commit" {
+  with_database(() => {
+    first = start_command("db run")
+    type_lines(first, ["subscribe search", "slow: begin", "slow: put a 1"])
+    write_file("script", lines(put("a", "2")))
+    second = start_command("db run script")
+    expect second.wait_for_exit(5s) is none and second.stdout() == ""
+
+    type_lines(first, ["slow: commit"])
+    first.close_input()
+    expect second.wait_for_exit(5s) == 0
+    expect succeed("feed search")
+      == snapshot(0, [])
+        + transaction(1, "slow", [("a", none, "1")])
+        + transaction(2, "w", [("a", "1", "2")])
+  })
+}
+
+test "a script's file keeps what it committed before a malformed line" {
+  with_database(() => {
+    write_file("script", lines(put("a", "1") + ["nonsense"] + put("a", "2")))
+    stopped = run_command("db run script")
+    expect stopped.exit_code == 2
+    expect stopped.stdout == lines([`{"type":"committed","session":"w","position":1}`])
+    expect succeed("table") == snapshot(1, [("a", "1")])
+  })
+}
+
+test "acknowledging part of a feed frees that part of the log" {
+  with_database(() => {
+    _ = succeed("run", lines(["subscribe search"] + put("a", "1".repeat(500))))
+    middle = status("log_end")
+    _ = succeed(
+      "run",
+      lines(["slow: begin", "slow: put s 1"] + put("b", "2") + ["slow: commit", "checkpoint"]),
+    )
+    _ = succeed("ack search {each(1, 2)}")
+    expect status("log_start") == middle
+    expect files_named("log-")[0] == "log-{(middle / 64).zero_pad(12)}"
+  })
+}
+
+test "a feed needs room to spill only the transactions that are open together" {
+  with_database(() => {
+    _ = succeed("run", lines(["subscribe search"] + put("a", "1")))
+    is_killed = each(true, false)
+    for _ in 0..3 {
+      writer = start_command("db run")
+      type_lines(writer, ["big: begin", "big: put never {"1".repeat(1000)}"])
+      if not is_killed { type_lines(writer, ["big: rollback"]) }
+      writer.signal(:kill)
+    }
+
+    _ = succeed("run", lines(put("a", "2")))
+    expected = snapshot(0, [])
+      + transaction(1, "w", [("a", none, "1")])
+      + transaction(2, "w", [("a", "1", "2")])
+    main_host().edit_disk(disk => disk.free_bytes = 0)
+    expect succeed("--spill-bytes 2000 feed search") == expected
+    expect run_command("db --spill-bytes 100 feed search").stderr.contains("the disk is full")
+
+    main_host().edit_disk(disk => disk.free_bytes = 1500)
+    expect succeed("--spill-bytes 100 feed search") == expected
+  })
+}
+
+test "a sweep removes a temporary file that a kill left, and no file of the user's" {
+  with_database(() => {
+    theirs: [Str] = ["log-0", "log-000000000000.bak", "notes", "table-1"]
+    for name in theirs { write_file("db/{name}", "mine") }
+    leftover = main_host().run_function(() => file_changes.create_temp("db").0)
+    _ = succeed("run", lines(put("a", "1".repeat(500)) + put("a", "2") + ["checkpoint"]))
+    left = files_named("")
+    expect not left.has(leftover) and not left.has("log-000000000000")
+    expect theirs.all(name => left.has(name))
   })
 }
 
