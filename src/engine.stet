@@ -1,11 +1,13 @@
 // The database's one writer. It logs the sessions' steps in batches, and holds their replies back
 // until the batch is durable.
 import io
+import ./catalog { Catalog }
 import ./checkpoints
 import ./database { Database }
+import ./history { draft_of }
 import ./log
 import ./output { Message }
-import ./records { Cursor }
+import ./records { Cursor, TransactionId }
 import ./sessions { Sessions, Step }
 
 const batch_bytes = 1 << 20
@@ -23,6 +25,9 @@ pub type Engine {
   replies: Text = "",
   pub readonly refusals: Size = 0,
 }
+  // What's logged is just what the sessions' steps gave, after any end to a dead writer's work.
+  claim @writer.added == @sessions.log
+    or @writer.added.first()?.record == :abort_all and @writer.added[1..] == @sessions.log
 
 pub fn Engine.open(store: Database) -> Engine {
   lock = store.become_writer()
@@ -99,6 +104,16 @@ fn Engine.save_checkpoint(edit self) {
 // Makes the steps so far durable, shows them to other processes, and then prints their replies.
 fn Engine.publish(edit self) {
   claim before Database.update(_, _) { log.Writer.sync returned _ }
+
+  // The catalog is told to keep the log of every transaction that's open.
+  claim before Catalog.move_head(_, head) {
+    head.offset == (old @writer).end()
+      and head.position == old @sessions.position
+      and every id: TransactionId {
+        if draft_of(old @sessions.log, id) is not none { head.restart <= id }
+      }
+  }
+
   claim before io.write_stdout(_) {
     Database.update returned _ or (old @published).offset == (old @writer).end()
   }

@@ -36,6 +36,16 @@ fn find_cursor(store: Database, current: Catalog, from: Cursor, position: Positi
     result.position == position and from.position <= position <= current.head.position
   }
 
+  // It's a place that the catalog has, or else the one that the writer logged with that commit.
+  claim if succeeds {
+    result == current.head or result == from or any log.Reader.next(_) returned some(entry) {
+      entry.record is :commit(_, committed, oldest_open)
+        and committed == position
+        and result.offset == entry.end
+        and result.restart == (oldest_open else entry.end)
+    }
+  }
+
   if position < from.position { fail SubscriberRefusal.already_past }
   if position > current.head.position { fail SubscriberRefusal.not_committed }
   if position == current.head.position { return current.head }

@@ -3,6 +3,7 @@
 import bytes
 import io
 import ./frames { Damaged, Offset }
+import ./history { Logged }
 import ./records { Record }
 
 pub type SegmentBytes = Int where it >= 1
@@ -57,7 +58,9 @@ pub type Writer {
   written: Offset,
   unwritten: List<u8> = [],
   current: OpenSegment? = none,
+  pub readonly added: ProofOnly<List<Logged>> = proof_only([]),
 }
+  claim every logged in @added { logged.at < @written + @unwritten.size }
 
 // Continues the log from `end`, which has to be durable. What lies beyond it was left by a writer
 // that died, and may be torn, so it's dropped unread.
@@ -72,11 +75,19 @@ pub fn Writer.open(segments: Segments, end: Offset) -> Writer {
 }
 
 // Where the next record will go.
-pub fn Writer.end(self) -> Offset { @written + @unwritten.size }
+pub fn Writer.end(self) -> Offset {
+  claim every logged in @added { logged.at < result }
+
+  @written + @unwritten.size
+}
 
 // Adds a record in memory. It reaches the disk at the next `sync`.
 pub fn Writer.add(edit self, record: Record) {
-  frames.put(edit @unwritten, @end(), bytes.encode(record))
+  claim @added == old @added + [Logged { at: (old self).end(), record }]
+
+  at = @end()
+  frames.put(edit @unwritten, at, bytes.encode(record))
+  @added = proof_only(@added + [Logged { at, record }])
 }
 
 // Makes every record that has been added durable.

@@ -2,6 +2,7 @@
 // until it is committed or rolled back, so its "before" is still true when it commits.
 import sorted
 import ./frames { Offset }
+import ./history { Logged, draft_of, is_oldest_open }
 import ./records { Change, Position, Record, TransactionId }
 import ./rows { Rows }
 
@@ -50,14 +51,33 @@ pub type Sessions {
   pub readonly position: Position,
   writes: Map<Text, Write> = Map(),
   open: Map<Text, Transaction> = Map(),
-  by_age: sorted.SortedSet<TransactionId> = sorted.SortedSet.new(),
+  by_age: sorted.SortedMap<TransactionId, ()> = sorted.SortedMap.new(),
+  // every record that `run` has returned
+  pub readonly log: ProofOnly<List<Logged>> = proof_only([]),
 }
+  // The transactions that are open here are just those that the log has open.
+  claim every session, transaction in @open {
+    draft_of(@log, transaction.id) is some(draft) and draft.session == session
+  }
+  claim every id: TransactionId {
+    if draft_of(@log, id) is some(draft) {
+      @open.get(draft.session) is some(transaction) and transaction.id == id
+    }
+  }
+  claim @by_age.is_valid()
+  claim every id: TransactionId { @by_age.has(id) == (draft_of(@log, id) is not none) }
 
 pub fn Sessions.new(take table: Rows, position: Position) -> Sessions {
+  claim result.log.is_empty()
+
   Sessions { rows: table, position }
 }
 
-pub fn Sessions.oldest_open(self) -> TransactionId? { @by_age.first() }
+pub fn Sessions.oldest_open(self) -> TransactionId? {
+  claim is_oldest_open(@log, result)
+
+  @by_age.first()?.key
+}
 
 // The sessions that have a transaction open, oldest first.
 pub fn Sessions.unfinished(self) -> List<Text> {
@@ -66,6 +86,12 @@ pub fn Sessions.unfinished(self) -> List<Text> {
 
 // Runs one step. Its record, if it has one, has to be logged at the offset `at`.
 pub fn Sessions.run(edit self, session: Str, step: Step, at: Offset) -> Outcome {
+  proved require every logged in @log { logged.at < at }
+  claim @log == with_record(old @log, at, result.record)
+
+  // A commit says where a feed that resumes after it has to start reading.
+  claim if result.record is some(:commit(_, _, oldest)) { is_oldest_open(@log, oldest) }
+
   // Only a commit changes the table, and it takes the next position.
   claim if result.record is some(:commit(_, position, _)) {
     step is :commit and position == old @position + 1 and @position == position
@@ -80,22 +106,24 @@ pub fn Sessions.run(edit self, session: Str, step: Step, at: Offset) -> Outcome 
   }
 }
 
+pub spec fn with_record(log: [Logged], at: Offset, record: Record?) -> [Logged] {
+  if record is some(added) { log + [Logged { at, record: added }] } else { log }
+}
+
 fn Sessions.try_step(edit self, session: Str, step: Step, at: Offset) -> Outcome {
-  if step is :begin and not @open.has(session) {
-    @open[session] = Transaction { id: at }
-    _ = @by_age.add(at)
-    return Outcome { record: :begin(session) }
-  }
+  proved require every logged in @log { logged.at < at }
+
+  if step is :begin and not @open.has(session) { return @begin(session, at) }
 
   edit transaction = @open.get(session) else fail Refusal.not_begun
-  match step {
-    :rollback => @abort(session, :rolled_back)
+  outcome = match step {
+    :rollback => return @abort(session, at, :rolled_back)
     :rollback_to(name) => transaction.rollback_to(name, edit @writes)
-    :commit if transaction.has_failed => @abort(session, :refused(:commit_rolled_back))
+    :commit if transaction.has_failed => return @abort(session, at, :refused(:commit_rolled_back))
     _ if transaction.has_failed => fail Refusal.awaiting_rollback
     :begin => fail Refusal.already_begun
-    :commit if transaction.undo.is_empty() => @abort(session, :committed(none))
-    :commit => @commit(session)
+    :commit if transaction.undo.is_empty() => return @abort(session, at, :committed(none))
+    :commit => return @commit(session, at)
     :get(key) => Outcome { reply: :value(key, transaction.read(key, @writes, @rows)) }
     :put(key, value) => transaction.write(key, value, edit @writes, @rows)
     :delete(key) => transaction.write(key, none, edit @writes, @rows)
@@ -106,31 +134,48 @@ fn Sessions.try_step(edit self, session: Str, step: Step, at: Offset) -> Outcome
       Outcome {}
     }
   }
+
+  @log = proof_only(with_record(@log, at, outcome.record))
+  outcome
 }
 
-fn Sessions.commit(edit self, session: Str) -> Outcome {
-  transaction = @close(session)
+fn Sessions.begin(edit self, session: Str, at: Offset) -> Outcome {
+  proved require not @open.has(session) and every logged in @log { logged.at < at }
+
+  proof history.draft_has_a_begin(@log, at)
+  @open[session] = Transaction { id: at }
+  _ = @by_age.put(at, ())
+  @log = proof_only(with_record(@log, at, :begin(session)))
+  Outcome { record: :begin(session) }
+}
+
+fn Sessions.commit(edit self, session: Str, at: Offset) -> Outcome {
+  transaction = close(edit @open, edit @by_age, session)
   for undo in transaction.undo {
     // A key that was changed twice is gone from `writes` the second time.
     if @writes.swap_remove(undo.key) is some(write) { rows.set(edit @rows, undo.key, write.value) }
   }
 
   @position += 1
-  Outcome {
-    record: :commit(transaction.id, @position, @oldest_open()),
-    reply: :committed(@position),
-  }
+  record = Record.commit(transaction.id, @position, @by_age.first()?.key)
+  @log = proof_only(with_record(@log, at, record))
+  Outcome { record, reply: :committed(@position) }
 }
 
-fn Sessions.abort(edit self, session: Str, take reply: Reply) -> Outcome {
-  var transaction = @close(session)
+fn Sessions.abort(edit self, session: Str, at: Offset, take reply: Reply) -> Outcome {
+  var transaction = close(edit @open, edit @by_age, session)
   transaction.undo_to(0, edit @writes)
+  @log = proof_only(with_record(@log, at, :abort(transaction.id)))
   Outcome { record: :abort(transaction.id), reply }
 }
 
-fn Sessions.close(edit self, session: Str) -> Transaction {
-  transaction = @open.swap_remove(session) else panic("only an open transaction is closed")
-  _ = @by_age.remove(transaction.id)
+fn close(
+  edit open: Map<Text, Transaction>,
+  edit by_age: sorted.SortedMap<TransactionId, ()>,
+  session: Str,
+) -> Transaction {
+  transaction = open.swap_remove(session) else panic("only an open transaction is closed")
+  _ = by_age.remove(transaction.id)
   transaction
 }
 
