@@ -91,6 +91,8 @@ pub spec fn value_after(changes: [Change], key: Text, was: Text?) -> Text? {
 
 // Whether each of that key's changes has the value that they hold by then as its "before".
 pub spec fn befores_match(changes: [Change], key: Text, was: Text?) -> Bool {
+  claim if last_change(changes, key) is none { result }
+
   last = changes.last() else return true
   earlier = changes[..changes.size - 1]
   befores_match(earlier, key, was)

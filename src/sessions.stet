@@ -2,9 +2,14 @@
 // until it is committed or rolled back, so its "before" is still true when it commits.
 import sorted
 import ./frames { Offset }
-import ./history { Logged, draft_of, is_oldest_open }
+import ./history {
+  Draft, Logged, are_numbered, befores_match, changes_in, commits, draft_of, is_oldest_open,
+  is_whole, last_change, value_after,
+}
 import ./records { Change, Position, Record, TransactionId }
 import ./rows { Rows }
+
+part proofs/sessions
 
 pub type Step =
   | begin
@@ -39,12 +44,14 @@ data Write { owner: TransactionId, value: Text? }
 data Undo { key: Text, previous: Write? }
 data Savepoint { name: Text, changes: Size }
 
-data Transaction {
+type Transaction {
   id: TransactionId,
   undo: List<Undo> = [],  // one for each surviving change
   savepoints: List<Savepoint> = [],
   has_failed: Bool = false,
+  changes: ProofOnly<List<Change>> = proof_only([]),  // those that survive
 }
+  claim can_undo(@id, @undo, @changes)
 
 pub type Sessions {
   pub readonly rows: Rows,  // the committed table
@@ -52,25 +59,48 @@ pub type Sessions {
   writes: Map<Text, Write> = Map(),
   open: Map<Text, Transaction> = Map(),
   by_age: sorted.SortedMap<TransactionId, ()> = sorted.SortedMap.new(),
-  // every record that `run` has returned
-  pub readonly log: ProofOnly<List<Logged>> = proof_only([]),
+  pub readonly first_rows: ProofOnly<Rows>,
+  pub readonly first_position: ProofOnly<Position>,
+  pub readonly log: ProofOnly<List<Logged>> = proof_only([]),  // what `run` has returned since
 }
+  // The table is the first one plus the log's feed, in which every "before" is right.
+  claim every key: Text {
+    @rows.get(key) == value_after(changes_in(commits(@log, 0)), key, @first_rows.get(key))
+  }
+  claim every key: Text {
+    befores_match(changes_in(commits(@log, 0)), key, @first_rows.get(key))
+  }
+
+  // That feed has every position since the first, in order.
+  claim are_numbered(commits(@log, 0), @first_position) and is_whole(@log, 0)
+  claim @position == @first_position + commits(@log, 0).size
   // The transactions that are open here are just those that the log has open.
   claim every session, transaction in @open {
-    draft_of(@log, transaction.id) is some(draft) and draft.session == session
+    draft_of(@log, transaction.id) is some(draft)
+      and draft.session == session
+      and transaction.matches(draft)
   }
+  claim every _, transaction in @open { has_locks(transaction.id, transaction.changes, @writes) }
+  claim every _, transaction in @open { transaction.follows(@rows) }
   claim every id: TransactionId {
     if draft_of(@log, id) is some(draft) {
       @open.get(draft.session) is some(transaction) and transaction.id == id
     }
   }
+  claim every _, write in @writes { draft_of(@log, write.owner) is not none }
   claim @by_age.is_valid()
   claim every id: TransactionId { @by_age.has(id) == (draft_of(@log, id) is not none) }
 
 pub fn Sessions.new(take table: Rows, position: Position) -> Sessions {
-  claim result.log.is_empty()
+  claim result.log.is_empty() and result.first_position == position
+  claim identical(result.first_rows, table)
 
-  Sessions { rows: table, position }
+  Sessions {
+    first_rows: proof_only(table),
+    first_position: proof_only(position),
+    rows: table,
+    position,
+  }
 }
 
 pub fn Sessions.oldest_open(self) -> TransactionId? {
@@ -151,14 +181,19 @@ fn Sessions.begin(edit self, session: Str, at: Offset) -> Outcome {
 
 fn Sessions.commit(edit self, session: Str, at: Offset) -> Outcome {
   transaction = close(edit @open, edit @by_age, session)
-  for undo in transaction.undo {
-    // A key that was changed twice is gone from `writes` the second time.
-    if @writes.swap_remove(undo.key) is some(write) { rows.set(edit @rows, undo.key, write.value) }
-  }
-
+  transaction.write_through(edit @writes, edit @rows)
   @position += 1
   record = Record.commit(transaction.id, @position, @by_age.first()?.key)
+  spec fed = changes_in(commits(@log, 0))
   @log = proof_only(with_record(@log, at, record))
+  prove changes_in(commits(@log, 0)) == fed + transaction.changes
+  prove every key: Text {
+    @rows.get(key) == value_after(fed + transaction.changes, key, @first_rows.get(key))
+      and befores_match(fed + transaction.changes, key, @first_rows.get(key))
+  } by {
+    history.changes_join(fed, transaction.changes, key, @first_rows.get(key))
+  }
+
   Outcome { record, reply: :committed(@position) }
 }
 
@@ -179,6 +214,34 @@ fn close(
   transaction
 }
 
+fn Transaction.write_through(self, edit writes: Map<Text, Write>, edit committed: Rows) {
+  proved require has_locks(@id, @changes, writes)
+  claim every key: Text {
+    committed.get(key) == value_after(@changes, key, (old committed).get(key))
+  }
+
+  claim has_locks(@id, [], writes) and keeps_others(@id, old writes, writes)
+
+  for done, undo in @undo {
+    invariant every key: Text {
+      if last_change(@changes[..done], key) is none {
+        writes.get(key) == (old writes).get(key) and committed.get(key) == (old committed).get(key)
+      } else {
+        not writes.has(key)
+          and last_change(@changes, key) is some(change)
+          and committed.get(key) == change.after
+      }
+    }
+
+    proof prefix_has_no_other_key(@changes, done + 1, undo.key)
+
+    // A key that was changed twice is gone from `writes` the second time.
+    if writes.swap_remove(undo.key) is some(write) {
+      rows.set(edit committed, undo.key, write.value)
+    }
+  }
+}
+
 fn Transaction.read(self, key: Str, writes: Map<Text, Write>, committed: Rows) -> Text? {
   if writes.get(key) is some(write) and write.owner == @id {
     write.value
@@ -194,11 +257,16 @@ fn Transaction.write(
   edit writes: Map<Text, Write>,
   committed: Rows,
 ) -> Outcome {
+  proved require has_locks(@id, @changes, writes) and @follows(committed)
+  claim has_locks(@id, @changes, writes) and @follows(committed)
+  claim keeps_others(@id, old writes, writes)
+
   if writes.get(key) is some(write) and write.owner != @id { fail Refusal.locked }
 
   before = @read(key, writes, committed)
   if before is none and after is none { return Outcome {} }
 
+  @changes = proof_only(@changes + [Change { key, before, after }])
   @undo.push(Undo { key, previous: writes.put(key, Write { owner: @id, value: after }) })
   Outcome { record: :change(@id, Change { key, before, after }) }
 }
@@ -217,6 +285,8 @@ fn Transaction.depth_of(self, name: Str) -> Size {
 
 // The savepoint stays, and those made after it go.
 fn Transaction.rollback_to(edit self, name: Str, edit writes: Map<Text, Write>) -> Outcome {
+  proved require has_locks(@id, @changes, writes)
+
   depth = @depth_of(name)
   @undo_to(@savepoints[depth].changes, edit writes)
   @savepoints.truncate(depth + 1)
@@ -224,8 +294,20 @@ fn Transaction.rollback_to(edit self, name: Str, edit writes: Map<Text, Write>) 
   Outcome { record: :rollback_to(@id, depth) }
 }
 
-fn Transaction.undo_to(edit self, changes: Size, edit writes: Map<Text, Write>) {
-  while @undo.size > changes and @undo.pop() is some(undo) {
+fn Transaction.undo_to(edit self, kept: Size, edit writes: Map<Text, Write>) {
+  proved require has_locks(@id, @changes, writes)
+  claim @changes == (old @changes)[..min(kept, old @changes.size)]
+  claim has_locks(@id, @changes, writes) and keeps_others(@id, old writes, writes)
+  claim every table: Rows {
+    if (old self).follows(table) { @follows(table) }
+  }
+
+  while @undo.size > kept and @undo.pop() is some(undo) {
+    invariant can_undo(@id, @undo, @changes)
+    invariant @changes.is_prefix_of(old @changes) and @changes.size >= min(kept, old @changes.size)
+    invariant has_locks(@id, @changes, writes) and keeps_others(@id, old writes, writes)
+
+    @changes = proof_only(@changes[..@changes.size - 1])
     if undo.previous is some(write) {
       writes[undo.key] = write
     } else {
