@@ -3,8 +3,8 @@
 import sorted
 import ./frames { Offset }
 import ./history {
-  Draft, Logged, are_numbered, befores_match, changes_in, commits, draft_of, is_oldest_open,
-  is_whole, last_change, value_after,
+  Committed, Draft, Logged, are_numbered, befores_match, changes_in, commits, draft_of,
+  is_oldest_open, is_whole, last_change, value_after,
 }
 import ./records { Change, Position, Record, TransactionId }
 import ./rows { Rows }
@@ -119,6 +119,18 @@ pub fn Sessions.run(edit self, session: Str, step: Step, at: Offset) -> Outcome 
   proved require every logged in @log { logged.at < at }
   claim @log == with_record(old @log, at, result.record)
 
+  claim @feeds_what_is_reported(old self, session, step, result.reply)
+
+  // A step is refused only for a reason, and otherwise does what it says, to its own session alone.
+  claim (result.reply is some(:refused(_))) == (old self).has_to_refuse(session, step)
+  claim if result.reply is some(:refused(_)) {
+    is_spoiled((old @open).get(session), @open.get(session), step)
+  } else {
+    is_done((old @open).get(session), @open.get(session), step, old @rows, result.reply)
+  }
+
+  claim @changed_only(session, old self)
+
   // A commit says where a feed that resumes after it has to start reading.
   claim if result.record is some(:commit(_, _, oldest)) { is_oldest_open(@log, oldest) }
 
@@ -136,6 +148,98 @@ pub fn Sessions.run(edit self, session: Str, step: Step, at: Offset) -> Outcome 
   }
 }
 
+// The feed gets a transaction just when its commit is reported, with all that survives of it.
+spec fn Sessions.feeds_what_is_reported(
+  self,
+  was: Sessions,
+  session: Text,
+  step: Step,
+  reply: Reply?,
+) -> Bool {
+  if reply is some(:committed(some(position))) {
+    step is :commit
+      and was.open.get(session) is some(ended)
+      and commits(@log, 0)
+        == commits(was.log, 0) + [Committed { position, session, changes: ended.changes }]
+  } else {
+    commits(@log, 0) == commits(was.log, 0)
+  }
+}
+
+spec fn Sessions.changed_only(self, session: Text, was: Sessions) -> Bool {
+  every other: Text {
+    other == session or identical(@open.get(other), was.open.get(other))
+  }
+}
+
+spec fn Sessions.has_to_refuse(self, session: Str, step: Step) -> Bool {
+  transaction = @open.get(session) else return step is not :begin
+  match step {
+    :begin => true
+    :rollback => false
+    :rollback_to(name) => transaction.latest(name) is none
+    _ if transaction.has_failed => true
+    :release(name) => transaction.latest(name) is none
+    :put(key, _) | :delete(key) => any other, theirs in @open {
+      other != session and last_change(theirs.changes, key) is not none
+    }
+    :get(_) | :savepoint(_) | :commit => false
+  }
+}
+
+spec fn Transaction.latest(self, name: Text) -> Int? {
+  @savepoints.find_last_where(savepoint => savepoint.name == name)
+}
+
+// A refused commit ends the transaction. After any other refusal, it's as it was but can't commit.
+spec fn is_spoiled(was: Transaction?, now: Transaction?, step: Step) -> Bool {
+  if was is some(open) and step is not :commit {
+    now is some(kept) and kept.has_failed and kept.holds(open.changes, open.savepoints)
+  } else {
+    now is none
+  }
+}
+
+spec fn is_done(
+  before: Transaction?,
+  after: Transaction?,
+  step: Step,
+  table: Rows,
+  reply: Reply?,
+) -> Bool {
+  was = before else return after is some(begun) and not begun.has_failed and begun.holds([], [])
+  now = after else return match step {
+    :commit => reply is some(:committed(position)) and (position is none) == was.changes.is_empty()
+    else => step is :rollback and reply == :rolled_back
+  }
+
+  not now.has_failed and match step {
+    :get(key) => now.holds(was.changes, was.savepoints)
+      and reply == :value(key, value_after(was.changes, key, table.get(key)))
+    :put(key, value) => now.holds(with_write(was.changes, key, value, table), was.savepoints)
+    :delete(key) => now.holds(with_write(was.changes, key, none, table), was.savepoints)
+    :savepoint(name) =>
+      now.holds(was.changes, was.savepoints + [Savepoint { name, changes: was.undo.size }])
+    :rollback_to(name) => was.latest(name) is some(depth)
+      and now.holds(
+        was.changes.first_items(was.savepoints[depth].changes),
+        was.savepoints[..depth + 1],
+      )
+    :release(name) =>
+      was.latest(name) is some(depth) and now.holds(was.changes, was.savepoints[..depth])
+    :begin | :commit | :rollback => false
+  }
+}
+
+spec fn Transaction.holds(self, changes: [Change], savepoints: [Savepoint]) -> Bool {
+  @changes == changes and @savepoints == savepoints
+}
+
+spec fn with_write(changes: [Change], key: Text, after: Text?, table: Rows) -> [Change] {
+  before = value_after(changes, key, table.get(key))
+  if before is none and after is none { changes } else { changes + [Change { key, before, after }] }
+}
+
 pub spec fn with_record(log: [Logged], at: Offset, record: Record?) -> [Logged] {
   if record is some(added) { log + [Logged { at, record: added }] } else { log }
 }
@@ -143,6 +247,39 @@ pub spec fn with_record(log: [Logged], at: Offset, record: Record?) -> [Logged] 
 fn Sessions.try_step(edit self, session: Str, step: Step, at: Offset) -> Outcome {
   proved require every logged in @log { logged.at < at }
 
+  claim if fails {
+    identical(self, old self) and not (step is :commit and @open.has(session))
+  }
+
+  claim (fails or result.reply is some(:refused(_))) == (old self).has_to_refuse(session, step)
+  claim if succeeds {
+    @log == with_record(old @log, at, result.record) and @changed_only(session, old self)
+  }
+
+  claim if succeeds {
+    @feeds_what_is_reported(old self, session, step, result.reply)
+  }
+
+  claim if succeeds {
+    if result.reply is some(:refused(_)) {
+      step is :commit and not @open.has(session)
+    } else {
+      is_done((old @open).get(session), @open.get(session), step, old @rows, result.reply)
+    }
+  }
+
+  claim if succeeds {
+    if result.record is some(:commit(_, position, oldest)) {
+      step is :commit
+        and position == old @position + 1
+        and @position == position
+        and is_oldest_open(@log, oldest)
+    } else {
+      identical(@rows, old @rows) and @position == old @position
+    }
+  }
+
+  proof if step is :put(key, _) | :delete(key) { locks_have_owners(self, session, key) }
   if step is :begin and not @open.has(session) { return @begin(session, at) }
 
   edit transaction = @open.get(session) else fail Refusal.not_begun
@@ -180,6 +317,16 @@ fn Sessions.begin(edit self, session: Str, at: Offset) -> Outcome {
 }
 
 fn Sessions.commit(edit self, session: Str, at: Offset) -> Outcome {
+  claim (old @open).get(session) is some(ended)
+    and result.record is some(:commit(id, position, oldest))
+    and id == ended.id
+    and position == @position
+    and is_oldest_open(@log, oldest)
+  claim result.reply == :committed(@position) and @position == old @position + 1
+  claim @log == with_record(old @log, at, result.record)
+  claim @feeds_what_is_reported(old self, session, :commit, result.reply)
+  claim not @open.has(session) and @changed_only(session, old self)
+
   transaction = close(edit @open, edit @by_age, session)
   transaction.write_through(edit @writes, edit @rows)
   @position += 1
@@ -198,6 +345,12 @@ fn Sessions.commit(edit self, session: Str, at: Offset) -> Outcome {
 }
 
 fn Sessions.abort(edit self, session: Str, at: Offset, take reply: Reply) -> Outcome {
+  claim result.record is some(:abort(_)) and result.reply == reply
+  claim @log == with_record(old @log, at, result.record)
+    and commits(@log, 0) == commits(old @log, 0)
+  claim identical(@rows, old @rows) and @position == old @position
+  claim not @open.has(session) and @changed_only(session, old self)
+
   var transaction = close(edit @open, edit @by_age, session)
   transaction.undo_to(0, edit @writes)
   @log = proof_only(with_record(@log, at, :abort(transaction.id)))

@@ -48,3 +48,12 @@ proof fn prefix_has_no_other_key(changes: [Change], size: Int, key: Text) {
   require 0 <= size <= changes.size
   claim if last_change(changes[..size], key) is not none { last_change(changes, key) is not none }
 }
+
+proof fn locks_have_owners(sessions: Sessions, session: Text, key: Text) {
+  claim if sessions.open.get(session) is some(mine) {
+    (sessions.writes.get(key) is some(write) and write.owner != mine.id)
+      == any other, theirs in sessions.open {
+        other != session and last_change(theirs.changes, key) is not none
+      }
+  }
+}
