@@ -42,7 +42,13 @@ pub fn Reader.new(segments: Segments, start: Offset, end: Offset) -> Reader {
   Reader { segments, frames: frames.Reader("the log", start, end) }
 }
 
+pub spec fn Reader.at(self) -> Offset { @frames.at }
+
 pub fn Reader.next(edit self) -> Entry? {
+  claim if succeeds and result is some(entry) {
+    entry.start == (old self).at() and entry.end == @at()
+  }
+
   start = @frames.at
   payload = try @frames.next((at, size) => @segments.read(at, size))
   record = bytes.try_decode<Record>(payload)
