@@ -94,6 +94,13 @@ pub fn Database.decoder(self, current: Catalog, start: Cursor) -> Decoder {
 
 // Rebuilds the table at `target`, from the checkpoint `base` and the commits since.
 pub fn Database.table_at(self, current: Catalog, base: Cursor, target: Position) -> Rows {
+  // The replay starts where the checkpoint was saved, and checks each change's "before".
+  claim before Decoder.advance(replay, wanted, _, _) {
+    replay.start == base and wanted == target and checkpoints.load(_, base.position) returned _
+  }
+
+  claim never uses rows.set except [rows.apply]
+
   var table = checkpoints.load(@folder, base.position), replay = @decoder(current, base)
   replay.advance(target, current.head.offset, event => {
     if event is :change(change) { rows.apply(edit table, change) }

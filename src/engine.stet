@@ -91,6 +91,18 @@ pub fn Engine.take_checkpoint(edit self) {
 // Saves the committed table, so that recovery no longer needs the log that led to it. Every step
 // has to be published first. Unlike the rest, this can be tried again after a failure.
 fn Engine.save_checkpoint(edit self) {
+  proved require @published.position == @sessions.position
+  claim @published == old @published and @sessions.position == old @sessions.position
+
+  // The file has the table at the position in its name, and is saved before the catalog names it.
+  claim before checkpoints.save(_, position, table) {
+    position == old @sessions.position and identical(table, old @sessions.rows)
+  }
+
+  claim before Catalog.checkpoint_head(_) {
+    checkpoints.save returned _ or old @sessions.position <= old @checkpoint.position
+  }
+
   if @published.position > @checkpoint.position {
     checkpoints.save(@database.folder, @published.position, @sessions.rows)
     @checkpoint_bytes = checkpoints.size(@database.folder, @published.position)
@@ -103,6 +115,7 @@ fn Engine.save_checkpoint(edit self) {
 
 // Makes the steps so far durable, shows them to other processes, and then prints their replies.
 fn Engine.publish(edit self) {
+  claim if succeeds { @published.position == @sessions.position }
   claim before Database.update(_, _) { log.Writer.sync returned _ }
 
   // The catalog is told to keep the log of every transaction that's open.

@@ -4,7 +4,8 @@ import io
 import tasks
 import ./catalog { Catalog, SubscriberRefusal }
 import ./database { Database }
-import ./frames { Damaged }
+import ./decoder { Decoder }
+import ./frames { Damaged, Offset }
 import ./log
 import ./output { Message }
 import ./records { Cursor, Position }
@@ -65,6 +66,29 @@ fn find_cursor(store: Database, current: Catalog, from: Cursor, position: Positi
 // With `follows`, it waits for more until it has reached the limit. It takes no turn, since the
 // subscriber's own place in the catalog holds all that it reads.
 pub fn print(store: Database, name: Str, limit: Size?, follows: Bool) {
+  // The snapshot is rebuilt at the subscriber's position, and one that's due comes before the feed.
+  claim before output.print_snapshot(table, position) {
+    last Catalog.subscriber(_, name) returned place
+      and place.cursor.position == position
+      and last Database.table_at(_, _, base, target) returned rebuilt
+      and identical(rebuilt, table)
+      and target == position
+      and place.snapshot_base == base
+  }
+
+  // The feed starts right after that position, and each part of it where the last one ended.
+  claim before print_through(decoder, _, _) {
+    if print_through called {
+      last print_through(earlier, _, _) returned _ and decoder.position == earlier.position
+    } else {
+      last Catalog.subscriber(_, name) returned place
+        and decoder.position == place.cursor.position
+        and (place.snapshot_base is none or output.print_snapshot returned _)
+    }
+  }
+
+  claim never uses Stdout except [output.print_snapshot, print_through]
+
   var current = store.catalog()
   subscriber = current.subscriber(name)
   start = subscriber.cursor
@@ -76,10 +100,7 @@ pub fn print(store: Database, name: Str, limit: Size?, follows: Bool) {
   loop {
     available = current.head.position - start.position
     target = start.position + min(available, limit else available)
-    io.with_stdout(write => {
-      decoder.advance(target, current.head.offset, event => write(Message.of(event).line()))
-    })
-
+    print_through(edit decoder, target, current.head.offset)
     if not follows or target - start.position == limit { return }
     if tasks.sleep(poll_interval) is not :woke { return }
 
@@ -88,6 +109,17 @@ pub fn print(store: Database, name: Str, limit: Size?, follows: Bool) {
     if cursor.position > decoder.position { fail SubscriberRefusal.overtaken }
 
     // The log in between held only transactions that were rolled back, and may have been freed.
-    if cursor.restart > decoder.offset { decoder = store.decoder(current, cursor) }
+    if cursor.position == decoder.position and cursor.restart > decoder.offset {
+      decoder = store.decoder(current, cursor)
+    }
   }
+}
+
+fn print_through(edit decoder: Decoder, target: Position, end: Offset) {
+  proved require decoder.is_sound()
+  claim if succeeds {
+    decoder.is_sound() and decoder.position == max(old decoder.position, target)
+  }
+
+  io.with_stdout(write => decoder.advance(target, end, event => write(Message.of(event).line())))
 }
