@@ -41,6 +41,13 @@ pub type Catalog {
     }
   }
 
+  // What one catalog lets go, no later one needs. So a sweep may go by one that's out of date.
+  claim every method {
+    @freed >= old @freed and @segment_bytes == old @segment_bytes and every position: Position {
+      if (old self).can_remove_table(position) { @can_remove_table(position) }
+    }
+  }
+
 pub Catalog is Bytes { is_saved = true }
 
 pub fn Catalog.new(segment_bytes: log.SegmentBytes) -> Catalog { Catalog { segment_bytes } }

@@ -10,9 +10,11 @@ type Piece = row(key: Text, value: Text) | end(position: Position)
 
 Piece is Bytes { is_saved = true }
 
-fn file_name(position: Position) -> Text { "table-{position.zero_pad(12)}" }
+pub fn file_name(position: Position) -> Text { "table-{position.zero_pad(12)}" }
 
 pub fn position_of(name: Str) -> Position? {
+  claim every position: Position { (result == position) == (file_name(position) == name) }
+
   position = try Size.of(try (try name.strip_prefix("table-")).parse_digits(10))
   if file_name(position) == name { position } else { none }
 }

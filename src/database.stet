@@ -7,7 +7,7 @@ import io
 import ./catalog { Catalog }
 import ./checkpoints
 import ./decoder { Decoder }
-import ./frames { Damaged }
+import ./frames { Damaged, Offset }
 import ./log
 import ./records { Cursor, Position }
 import ./rows { Rows }
@@ -76,6 +76,12 @@ fn Database.save(self, changed: Catalog) {
 // Changes the catalog durably, and returns it.
 pub fn Database.update<E>(self, change: fn(edit Catalog) fails E) -> Catalog {
   claim if succeeds { io.save returned _ }
+  claim if succeeds {
+    last Database.save(_, saved) returned _ and identical(saved, result)
+  }
+
+  claim before Database.catalog(_) { Database.take_turn returned _ }
+  claim never uses Stdout
 
   _turn = @take_turn()
   var current = @catalog()
@@ -111,6 +117,15 @@ pub fn Database.table_at(self, current: Catalog, base: Cursor, target: Position)
 
 // Returns the catalog, and the table at its head.
 pub fn Database.latest(self) -> (Catalog, Rows) {
+  claim before Database.catalog(_) { Database.take_turn returned _ }
+  claim never uses Stdout
+  claim if succeeds {
+    last Database.table_at(_, _, base, target) returned table
+      and identical(table, result.1)
+      and base == result.0.checkpoint
+      and target == result.0.head.position
+  }
+
   _turn = @take_turn()  // Otherwise a new checkpoint could free the files that we're reading.
   current = @catalog()
   (current, @table_at(current, current.checkpoint, current.head.position))
@@ -119,14 +134,49 @@ pub fn Database.latest(self) -> (Catalog, Rows) {
 // Removes the files that nobody needs. It takes no turn, since what one catalog has let go is
 // never needed by a later one. If a crash brings a file back, the next sweep removes it.
 pub fn Database.sweep(self, saved: Catalog) {
+  claim before Database.remove(_, name) { is_ours(name) and not is_needed(saved, name) }
+  claim never uses files except [files.read, Database.remove, file_changes.remove_temps]
+
   for name in io.list_names(@folder) {
-    if is_unneeded(saved, name) { io.remove("{@folder}/{name}", durable: false) }
+    if is_unneeded(saved, name) { @remove(name) }
   }
 
   _ = file_changes.remove_temps(@folder)
 }
 
+fn Database.remove(self, name: Str) { io.remove("{@folder}/{name}", durable: false) }
+
+spec fn is_ours(name: Str) -> Bool {
+  any number: Size {
+    name == log.segment_name(number) or name == checkpoints.file_name(number)
+  }
+}
+
+// Whether recovery, an open transaction or a subscriber may read that file, now or later.
+spec fn is_needed(saved: Catalog, name: Str) -> Bool {
+  is_log_from(saved, saved.checkpoint.restart, name)
+    or is_log_from(saved, saved.head.restart, name)
+    or (any later: Position {
+      later >= saved.checkpoint.position and name == checkpoints.file_name(later)
+    })
+    or any _, subscriber in saved.subscribers {
+      is_log_from(saved, subscriber.cursor.restart, name)
+        or (subscriber.snapshot_base is some(base)
+          and (is_log_from(saved, base.restart, name)
+            or name == checkpoints.file_name(base.position)))
+    }
+}
+
+// Whether that file holds any byte of the log from `start` on.
+spec fn is_log_from(saved: Catalog, start: Offset, name: Str) -> Bool {
+  any at: Offset {
+    at >= start and name == log.segment_name(at / saved.segment_bytes)
+  }
+}
+
 fn is_unneeded(saved: Catalog, name: Str) -> Bool {
+  claim if result { is_ours(name) and not is_needed(saved, name) }
+
   if log.segment_number(name) is some(number) { return saved.can_remove_segment(number) }
   checkpoints.position_of(name) is some(position) and saved.can_remove_table(position)
 }

@@ -30,6 +30,19 @@ pub type Engine {
     or @writer.added.first()?.record == :abort_all and @writer.added[1..] == @sessions.log
 
 pub fn Engine.open(store: Database) -> Engine {
+  // Only the one writer cuts the log's torn end off, at a head that it read after it took over.
+  claim before Database.latest(_) { Database.become_writer returned _ }
+  claim before log.Writer.open(_, end) {
+    last Database.latest returned found and end == found.0.head.offset
+  }
+
+  // Its sessions go on from the table at that head.
+  claim if succeeds {
+    last Database.latest returned found
+      and identical(result.sessions.first_rows, found.1)
+      and result.sessions.first_position == found.0.head.position
+  }
+
   lock = store.become_writer()
   (current, table) = store.latest()
   head = current.head

@@ -10,14 +10,18 @@ pub type SegmentBytes = Int where it >= 1
 
 pub data Segments { folder: Path, size: SegmentBytes }
 
-fn segment_name(number: Size) -> Text { "log-{number.zero_pad(12)}" }
+pub fn segment_name(number: Size) -> Text { "log-{number.zero_pad(12)}" }
 
 pub fn segment_number(file_name: Str) -> Size? {
+  claim every number: Size { (result == number) == (segment_name(number) == file_name) }
+
   number = try Size.of(try (try file_name.strip_prefix("log-")).parse_digits(10))
   if segment_name(number) == file_name { number } else { none }
 }
 
 fn Segments.path(self, number: Size) -> Path { "{@folder}/{segment_name(number)}" }
+
+fn Segments.remove(self, number: Size) { io.remove(@path(number)) }
 
 fn cut_short(number: Size) -> Damaged { Damaged { problem: "{segment_name(number)} is cut short" } }
 
@@ -71,9 +75,13 @@ pub type Writer {
 // Continues the log from `end`, which has to be durable. What lies beyond it was left by a writer
 // that died, and may be torn, so it's dropped unread.
 pub fn Writer.open(segments: Segments, end: Offset) -> Writer {
+  // It removes only segments that lie wholly beyond the end.
+  claim before Segments.remove(_, number) { number * segments.size > end }
+  claim never uses files except [files.read, Segments.remove]
+
   for name in io.list_names(segments.folder) {
     if segment_number(name) is some(number) and number > end / segments.size {
-      io.remove(segments.path(number))
+      segments.remove(number)
     }
   }
 

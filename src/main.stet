@@ -3,6 +3,7 @@ import cli
 import io
 import system
 import ./catalog { SubscriberRefusal }
+import ./checkpoints
 import ./database { Database, FolderProblem }
 import ./engine { Engine }
 import ./feed
@@ -12,6 +13,27 @@ import ./output { Message }
 import ./records { Position }
 import ./script
 import ./spill
+
+// Files are swept only by a catalog that has been saved.
+claim before Database.sweep(_, swept) {
+  last Database.update returned saved and identical(saved, swept)
+}
+
+// Nothing else changes a file.
+claim never uses files except [
+  files.read,
+  io.make_folders,
+  io.lock,
+  io.sync,
+  Database.save,
+  Database.sweep,
+  Database.keep_reserve,
+  Database.using_reserve,
+  checkpoints.save,
+  log.Writer.open,
+  log.Writer.sync,
+  spill.Store.write_block,
+]
 
 // A table of keys and values, with a feed of its committed changes.
 data Options {
