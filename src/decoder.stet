@@ -98,6 +98,8 @@ pub fn Decoder.advance<E>(edit self, target: Position, end: Offset, emit: fn(Eve
   var reader = log.Reader(@segments, @offset, end)
   while @position < target {
     invariant @is_sound() and @start == old @start and reader.at() == @offset
+
+    // Between records, no transaction is half emitted.
     invariant if (old self).has_emitted_feed() and reads_back() { @has_emitted_feed() }
 
     entry = reader.next() else fail Damaged { problem: "the log ends before commit {target}" }

@@ -138,12 +138,8 @@ pub proof fn only_commits_are_fed(log: [Logged], from: Offset, fed: Committed) {
   earlier = log[..log.size - 1]
   if commits(earlier, from).has(fed) {
     only_commits_are_fed(earlier, from, fed)
-    prove every id: TransactionId {
-      if is_committed_by(earlier, id, fed) { is_committed_by(log, id, fed) }
-    }
   } else if last.record is :commit(id, _, _) {
     drafts_are_logged(earlier, id)
-    prove is_committed_by(log, id, fed)
   }
 }
 
@@ -170,7 +166,6 @@ pub proof fn freed_log_is_not_needed(
 
   if later.is_empty() {
     nothing_commits_before(kept, from)
-    nothing_commits_before(freed + kept, from)
     return
   }
 
@@ -212,5 +207,4 @@ pub proof fn snapshot_plus_feed_is_table(
 
   feed_splits(earlier, later, cut)
   changes_join(changes_in(commits(earlier, 0)), feed, key, first)
-  prove all == changes_in(commits(earlier, 0)) + feed
 }
