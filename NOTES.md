@@ -36,6 +36,8 @@ SPEC.md is a brief, so these were decided here.
 - A feed ends with an error, and never skips, if another command drops its subscriber or
   acknowledges past it and the feed can't go on.
 - On a full disk, `ack`, `unsubscribe` and `checkpoint` use a reserve of 64 KiB, which the next `run`
-  sets aside again. A checkpoint after new commits still needs room for the table, and a feed needs
-  room to spill unless `--spill-bytes` is raised.
+  sets aside again. They do so in a script too, but a checkpoint that `run` takes by itself doesn't.
+  A checkpoint after new commits still needs room for the table, and a feed needs room to spill
+  unless `--spill-bytes` is raised.
+- A feed isn't disturbed by other subscribers' commands, or by a checkpoint.
 - A damaged file is reported when it's read, and is never repaired.

@@ -76,21 +76,58 @@ too. The feed doesn't: it decoded a transaction of 2 million changes and 230 MB 
 
 ## What's proved, and what's only tested
 
-Proved:
+src/history.stet says what a log means: which transactions it has open, and which have committed,
+with which changes. The writer and the decoder are each proved against that. The proofs are about
+records, so they stop where bytes go to a file or come from one. `stet prove --list-claims` has the
+exact words.
+
+Proved of that meaning:
+- A feed has only changes that were logged by a transaction that committed, and a rollback to a
+  savepoint leaves none of those that were made since.
+- Wherever the log is cut, the table there plus the feed from there is the table at the end.
+- Dropping the log before the oldest open transaction changes no later transaction.
+
+Proved of the writer, for any mix of sessions' steps in one run:
+- A step is refused just when the rules under Scripts say so. Otherwise it does what it says, and
+  changes no other session's transaction.
+- Its log's feed gains a transaction just when a `commit` is answered with a position. That has the
+  session's surviving changes, and the next position.
+- Its table is the one that it started from plus that feed, and every "before" there is right. That
+  is the table which it hands over to be saved as a checkpoint, under its own position.
+- It knows the oldest transaction that its log has open. Each commit record names that one, and no
+  head that it gives the catalog lets go of it.
+- It prints the replies to a batch that logged anything only after its calls to sync the log and to
+  save the catalog have succeeded.
+
+Proved of the decoder, in calls that succeed:
+- It emits just the transactions that commit after its start in the records that it reads: each
+  whole, in order, with no gap in the positions, and with no rolled-back change. This supposes that
+  a list of changes reads back as it was written, whether or not it has spilled, which is only tested.
+- `feed` asks for the snapshot at the subscriber's position, and prints it before any transaction.
+  It decodes from that same position, and each poll goes on from where the last one ended.
+
+Proved of what's kept:
 - The catalog never lets go of a segment or a checkpoint that it records as needed by recovery, an
-  open transaction or a subscriber. After a checkpoint, an `ack` or an `unsubscribe`, one of those
-  needs the first byte that it keeps. Working out where an open transaction began, and matching
-  files to the catalog, are only tested.
+  open transaction or a subscriber, and never takes back what it has let go. After a checkpoint, an
+  `ack` or an `unsubscribe`, one of those needs the first byte that it keeps.
+- A sweep goes by a catalog that has been saved. Apart from leftover temporary files, it removes
+  only segments and checkpoints, and none whose name that catalog needs. A new writer removes only
+  segments beyond the committed end.
 - In the catalog, a new subscriber starts at the latest commit. Neither a commit, a checkpoint nor
   another subscriber's request changes its position or drops its snapshot.
-- In the writer's table, only a commit changes anything, and it takes the next position.
-- The writer prints the replies to a batch that logged anything only after its calls to sync the log
-  and to save the catalog have succeeded. That those calls make it durable is only tested.
 
-Checked at run time: every record's checksum, that a feed's positions have no gap, and, whenever a
-table is rebuilt, that each change's "before" matches it.
+Checked at run time: every record's checksum, that the log's records fit together, that a place in
+the catalog never moves back, and, whenever a table is rebuilt, that each change's "before" matches it.
 
-Only tested: that transactions arrive whole, in order and without rolled-back changes, that a
-snapshot plus its feed is the table, and that commits and acknowledgments survive. The tests compare
-against a plain model, simulate kills, power cuts, a failing disk and commands that run at once, and
-kill the built program under load.
+Only tested:
+- That the log, the checkpoints, the catalog and the spill file read back what was written, and that
+  commits and acknowledgments survive a kill, a power cut or a failing disk.
+- That a table which is rebuilt from a checkpoint and the decoder's changes is the right one. So
+  "snapshot plus feed is the table" is proved of the log and the writer, but only tested from end to end.
+- That the decoder accepts every log that the writer makes, and that it prints nothing wrong before
+  it fails.
+- That the locks keep commands that run at once apart, and that unneeded files really go.
+- Parsing a script, the JSON that's printed, and the reserve for a full disk.
+
+The tests compare against a plain model, simulate kills, power cuts, a failing disk and commands that
+run at once, kill the built program under load, and run copies of it side by side.
