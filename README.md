@@ -88,8 +88,9 @@ Proved of that meaning:
 - Dropping the log before the oldest open transaction changes no later transaction.
 
 Proved of the writer, for any mix of sessions' steps in one run:
-- A step is refused just when the rules under Scripts say so. Otherwise it does what it says, and
-  changes no other session's transaction.
+- A step is refused just when it has no transaction, begins a second one, names no savepoint, writes
+  another's key, or follows a refusal without rolling back. Otherwise it does what it says. No step
+  changes another session's transaction.
 - Its log's feed gains a transaction just when a `commit` is answered with a position. That has the
   session's surviving changes, and the next position.
 - Its table is the one that it started from plus that feed, and every "before" there is right. That
@@ -102,7 +103,7 @@ Proved of the writer, for any mix of sessions' steps in one run:
 Proved of the decoder, in calls that succeed:
 - It emits just the transactions that commit after its start in the records that it reads: each
   whole, in order, with no gap in the positions, and with no rolled-back change. This supposes that
-  a list of changes reads back as it was written, whether or not it has spilled, which is only tested.
+  a list of changes reads back as it was written, spilled or not, which is only tested.
 - `feed` asks for the snapshot at the subscriber's position, and prints it before any transaction.
   It decodes from that same position, and each poll goes on from where the last one ended.
 
@@ -117,7 +118,8 @@ Proved of what's kept:
   another subscriber's request changes its position or drops its snapshot.
 
 Checked at run time: every record's checksum, that the log's records fit together, that a place in
-the catalog never moves back, and, whenever a table is rebuilt, that each change's "before" matches it.
+the catalog never moves back, and, whenever a table is rebuilt, that each change's "before" matches
+it.
 
 Only tested:
 - That the log, the checkpoints, the catalog and the spill file read back what was written, and that
