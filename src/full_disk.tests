@@ -1,0 +1,82 @@
+// However the disk came to be full, the commands that free log have to get through.
+import io
+import json
+import server/scenarios {
+  HostProcess, becomes_true, main_host, run_command, start_command, write_file,
+}
+import ./main
+
+with scenarios
+
+// Starts with a subscriber who holds all of the log.
+fn with_subscriber(scene: fn()) {
+  scenarios.run(main.main, autostart: false, () => {
+    _ = succeed("init --segment-bytes 8000")
+    _ = succeed("subscribe search")
+    _ = succeed("run", put("a", 1))
+    scene()
+  })
+}
+
+fn succeed(command: Str, input: Str = "") -> Text {
+  ended = run_command("db {command}", input: input)
+  expect ended.stderr == "" and ended.exit_code == 0
+  ended.stdout
+}
+
+// A transaction that gives one key a value of that size.
+fn put(key: Str, size: Size) -> Text { "w: begin\nw: put {key} {"x".repeat(size)}\nw: commit\n" }
+
+fn leave_room(bytes: Int) {
+  main_host().edit_disk(disk => disk.free_bytes = min(disk.free_bytes, bytes))
+}
+
+fn count_files(prefix: Str) -> Int {
+  main_host().run_function(() => io.list_names("db").count(name => name.starts_with(prefix)))
+}
+
+// Gives a running script more lines, and waits until they are durable or it has ended.
+fn type_script(writer: HostProcess, script: Str) {
+  replies = writer.stdout().count("log_end")
+  writer.type_text("{script}status\n")
+  expect becomes_true(1m, () => writer.stdout().count("log_end") > replies or has_ended(writer))
+}
+
+fn has_ended(writer: HostProcess) -> Bool { writer.wait_for_exit(0s) is not none }
+
+fn is_log_freed() -> Bool {
+  status = json.parse(succeed("status"))
+  status.at("log_start").int() == status.at("log_end").int() and count_files("log-") <= 1
+}
+
+test "a script frees log on a full disk after a writer was killed" {
+  with_subscriber(() => {
+    writer = start_command("db run")
+    type_script(writer, "slow: begin\nslow: put s 1\n")
+    writer.signal(:kill)
+    leave_room(0)
+    _ = succeed("run", "ack search 1\ncheckpoint\n")
+    expect is_log_freed()
+  })
+}
+
+test "a script frees log when there's no room for a checkpoint that is due" {
+  with_subscriber(() => {
+    leave_room(15_000)
+    expect run_command("db run", input: put("a", 10_000)).exit_code == 3
+    _ = succeed("run", "ack search 2\ncheckpoint\n")
+    expect is_log_freed()
+  })
+}
+
+test "a disk that fills twice under one writer can be emptied both times" {
+  with_subscriber(() => {
+    writer = start_command("db run")
+    type_script(writer, put("a", 2))
+    leave_room(0)
+    _ = succeed("ack search 1")
+    type_script(writer, put("b", 100_000))
+    expect writer.wait_for_exit(1s) == 3
+    _ = succeed("ack search 2")
+  })
+}
