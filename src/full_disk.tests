@@ -80,3 +80,63 @@ test "a disk that fills twice under one writer can be emptied both times" {
     _ = succeed("ack search 2")
   })
 }
+
+table Amount | bytes: Size {
+  nothing    | 0
+  little     | 700
+  much       | 10_000
+}
+
+type Strain = commit(Amount) | write_open(Amount) | flood | squeeze(room: Amount) | ack | kill
+type Strains = List<Strain> where it.size <= 8
+type Route = command_line | piped_script | script_file
+
+// Another program fills the disk. If it took all of a spent reserve's room, nothing could be saved.
+fn squeeze(room: Size) {
+  leave_room(if count_files("reserve") == 1 { room } else { 30_000 })
+}
+
+fn ask(route: Route, request: Str) {
+  _ = match route {
+    :command_line => succeed(request)
+    :piped_script => succeed("run", request)
+    :script_file => {
+      write_file("script", request)
+      succeed("run script")
+    }
+  }
+}
+
+test "whatever filled the disk, its log can be freed" (strains: Strains, route: Route) {
+  set_time_limit(300s)
+  with_subscriber(() => {
+    leave_room(200_000)
+    var writer = start_command("db run")
+    for strain in strains {
+      match strain {
+        :commit(size) => type_script(writer, put("a", size.bytes + 1))
+        :write_open(size) =>
+          type_script(writer, "slow: begin\nslow: put s {"x".repeat(size.bytes + 1)}\n")
+        :flood => type_script(writer, put("b", 300_000))
+        :squeeze(room) => squeeze(room.bytes)
+        :ack => {
+          squeeze(0)
+          _ = succeed("ack search 1")
+        }
+        :kill => {
+          writer.signal(:kill)
+          writer = start_command("db run")
+          type_script(writer, "")
+        }
+      }
+    }
+
+    writer.signal(:kill)
+    for request in ["ack search 1", "unsubscribe search", "checkpoint"] {
+      squeeze(0)
+      ask(route, request)
+    }
+
+    expect is_log_freed()
+  })
+}
