@@ -35,9 +35,12 @@ SPEC.md is a brief, so these were decided here.
   lost data finds out. One for a position that was committed but never printed is believed.
 - A feed ends with an error, and never skips, if another command drops its subscriber or
   acknowledges past it and the feed can't go on.
-- On a full disk, `ack`, `unsubscribe` and `checkpoint` use a reserve of 64 KiB, which the next `run`
-  sets aside again. They do so in a script too, but a checkpoint that `run` takes by itself doesn't.
-  A checkpoint after new commits still needs room for the table, and a feed needs room to spill
+- On a full disk, `ack`, `unsubscribe` and `checkpoint` use a reserve of 64 KiB, in a script too. So
+  does the rollback of a killed writer's transactions. No session's step is saved until the reserve
+  has been set aside again.
+- A script ends with an error if its steps make a checkpoint due, and there's no room for it beside
+  the reserve.
+- A checkpoint after new commits still needs room for the table, and a feed needs room to spill
   unless `--spill-bytes` is raised.
 - A feed isn't disturbed by other subscribers' commands, or by a checkpoint.
 - A damaged file is reported when it's read, and is never repaired.

@@ -190,7 +190,7 @@ pub fn Database.keep_reserve(self) {
 }
 
 // Runs work that may free log. If the disk is full, it gives up the reserve and runs it again.
-pub fn Database.using_reserve<E>(self, work: fn() fails E | io.Error) {
+pub fn Database.using_reserve<T, E>(self, work: fn() -> T fails E | io.Error) -> T {
   work() catch io.Error { reason: :full, .. } {
     io.remove(@reserve_path())
     work()

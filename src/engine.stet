@@ -29,6 +29,7 @@ pub type Engine {
   claim @writer.added == @sessions.log
     or @writer.added.first()?.record == :abort_all and @writer.added[1..] == @sessions.log
 
+// Takes over from the last writer, and rolls back what that one left open.
 pub fn Engine.open(store: Database) -> Engine {
   // Only the one writer cuts the log's torn end off, at a head that it read after it took over.
   claim before Database.latest(_) { Database.become_writer returned _ }
@@ -48,7 +49,7 @@ pub fn Engine.open(store: Database) -> Engine {
   head = current.head
   var writer = log.Writer.open(store.segments(current), head.offset)
   if head.restart < head.offset { writer.add(:abort_all) }
-  Engine {
+  var engine = Engine {
     database: store,
     lock,
     sessions: Sessions(table, head.position),
@@ -58,6 +59,9 @@ pub fn Engine.open(store: Database) -> Engine {
     checkpoint_bytes: checkpoints.size(store.folder, current.checkpoint.position),
     segment_bytes: current.segment_bytes,
   }
+
+  engine.save_batch()
+  engine
 }
 
 // Runs a step from that line of the script.
@@ -85,8 +89,15 @@ pub fn Engine.refuse(edit self, line: Size, reason: Str) {
   @reply(:refused(output.Refused { line, reason }))
 }
 
-// Ends a batch, and takes a checkpoint if one is due.
+fn Engine.has_unsaved_log(self) -> Bool { @writer.end() != @published.offset }
+
+// Ends a batch. One that logged nothing needs no room on the disk.
 pub fn Engine.flush(edit self) {
+  if @has_unsaved_log() { @checkpoint_if_due() } else { @publish() }
+}
+
+// Ends a batch, and takes a checkpoint if one is due.
+pub fn Engine.checkpoint_if_due(edit self) {
   @publish()
 
   // Saving the table pays once it spares recovery, or frees, as much log as it writes.
@@ -130,6 +141,17 @@ fn Engine.save_checkpoint(edit self) {
 fn Engine.publish(edit self) {
   claim if succeeds { @published.position == @sessions.position }
   claim before Database.update(_, _) { log.Writer.sync returned _ }
+  claim before io.write_stdout(_) {
+    Database.update returned _ or (old @published).offset == (old @writer).end()
+  }
+
+  if @has_unsaved_log() { @database.keep_reserve() }
+  @save_batch()
+  if not @replies.is_empty() { io.write_stdout(replace(edit @replies, "")) }
+}
+
+fn Engine.save_batch(edit self) {
+  claim before Database.update(_, _) { log.Writer.sync returned _ }
 
   // The catalog is told to keep the log of every transaction that's open.
   claim before Catalog.move_head(_, head) {
@@ -140,18 +162,12 @@ fn Engine.publish(edit self) {
       }
   }
 
-  claim before io.write_stdout(_) {
-    Database.update returned _ or (old @published).offset == (old @writer).end()
-  }
-
   head = Cursor.at(@sessions.position, @writer.end(), @sessions.oldest_open())
   if head != @published {
     @writer.sync()
     _ = @database.update(current => current.move_head(head))
     @published = head
   }
-
-  if not @replies.is_empty() { io.write_stdout(replace(edit @replies, "")) }
 }
 
 // Rolls back what the script left open.

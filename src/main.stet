@@ -87,8 +87,10 @@ fn answer(store: Database, request: script.Request) {
 }
 
 fn run_script(store: Database, take input: io.Reader) {
-  var engine = Engine.open(store), number: Size = 0
-  store.keep_reserve()
+  var engine = store.using_reserve(() => Engine.open(store)), number: Size = 0
+
+  // One that the last writer left due can wait, since this script may be about to make room.
+  engine.checkpoint_if_due() catch io.Error { reason: :full, .. } {}
   loop {
     // Whoever writes to a pipe may be waiting for our replies. A file's lines share their syncs.
     if input.size() is none and not input.buffered().has('\n') { engine.flush() }
