@@ -140,3 +140,16 @@ test "whatever filled the disk, its log can be freed" (strains: Strains, route: 
     expect is_log_freed()
   })
 }
+
+test "a checkpoint frees a killed transaction that there's no room to spill" {
+  with_subscriber(() => {
+    writer = start_command("db run")
+    type_script(writer, "slow: begin\nslow: put s {"x".repeat(150_000)}\n{put("a", 2)}")
+    type_script(writer, put("a", 3))
+    writer.signal(:kill)
+    leave_room(0)
+    _ = succeed("ack search 3")
+    _ = succeed("checkpoint")
+    expect is_log_freed()
+  })
+}
