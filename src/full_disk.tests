@@ -107,7 +107,10 @@ fn ask(route: Route, request: Str) {
   }
 }
 
-test "whatever filled the disk, its log can be freed" (strains: Strains, route: Route) {
+test "whatever filled the disk, its table can be read and its log freed" (
+  strains: Strains,
+  route: Route,
+) {
   set_time_limit(300s)
   with_subscriber(() => {
     leave_room(200_000)
@@ -116,7 +119,7 @@ test "whatever filled the disk, its log can be freed" (strains: Strains, route: 
       match strain {
         :commit(size) => type_script(writer, put("a", size.bytes + 1))
         :write_open(size) =>
-          type_script(writer, "slow: begin\nslow: put s {"x".repeat(size.bytes + 1)}\n")
+          type_script(writer, "slow: begin\nslow: put s {"x".repeat(15 * size.bytes + 1)}\n")
         :flood => type_script(writer, put("b", 300_000))
         :squeeze(room) => squeeze(room.bytes)
         :ack => {
@@ -132,7 +135,7 @@ test "whatever filled the disk, its log can be freed" (strains: Strains, route: 
     }
 
     writer.signal(:kill)
-    for request in ["ack search 1", "unsubscribe search", "checkpoint"] {
+    for request in ["ack search 1", "unsubscribe search", "table", "checkpoint"] {
       squeeze(0)
       ask(route, request)
     }
