@@ -41,6 +41,6 @@ SPEC.md is a brief, so these were decided here.
 - A script ends with an error if its steps make a checkpoint due, and there's no room for it beside
   the reserve.
 - A checkpoint after new commits still needs room for the table, and a feed needs room to spill
-  unless `--spill-bytes` is raised.
+  unless `--spill-bytes` is raised. `run`, `checkpoint` and `table` use memory if they can't spill.
 - A feed isn't disturbed by other subscribers' commands, or by a checkpoint.
 - A damaged file is reported when it's read, and is never repaired.

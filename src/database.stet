@@ -128,7 +128,16 @@ pub fn Database.latest(self) -> (Catalog, Rows) {
 
   _turn = @take_turn()  // Otherwise a new checkpoint could free the files that we're reading.
   current = @catalog()
-  (current, @table_at(current, current.checkpoint, current.head.position))
+  table = @table_at(
+    current, current.checkpoint, current.head.position,
+  ) catch io.Error { reason: :full, .. } {
+    // Recovery comes before any checkpoint, so it can't wait for one to make room. The writer had
+    // these transactions in memory too.
+    unspilled = Database { ..self, spill_bytes: Int.max_value() }
+    unspilled.table_at(current, current.checkpoint, current.head.position)
+  }
+
+  (current, table)
 }
 
 // Removes the files that nobody needs. It takes no turn, since what one catalog has let go is
