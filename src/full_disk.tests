@@ -2,7 +2,7 @@
 import io
 import json
 import server/scenarios {
-  HostProcess, becomes_true, main_host, run_command, start_command, write_file,
+  HostProcess, becomes_true, main_host, power_loss, run_command, start_command, write_file,
 }
 import ./main
 
@@ -152,6 +152,26 @@ test "a checkpoint frees a killed transaction that there's no room to spill" {
     writer.signal(:kill)
     leave_room(0)
     _ = succeed("ack search 3")
+    _ = succeed("checkpoint")
+    expect is_log_freed()
+  })
+}
+
+// The table is larger than the reserve, a checkpoint is behind it, and the subscriber holds enough
+// log to make room for another.
+fn with_large_table(scene: fn()) {
+  with_subscriber(() => {
+    _ = succeed("run", put("a", 80_000))
+    _ = succeed("run", put("b", 1))
+    scene()
+  })
+}
+
+test "log that a power cut brings back doesn't keep the disk full" {
+  with_large_table(() => {
+    _ = succeed("unsubscribe search")
+    power_loss()
+    leave_room(0)
     _ = succeed("checkpoint")
     expect is_log_freed()
   })
