@@ -8,10 +8,12 @@ import ./main
 
 with scenarios
 
+const segment_bytes = 8000
+
 // Starts with a subscriber who holds all of the log.
 fn with_subscriber(scene: fn()) {
   scenarios.run(main.main, autostart: false, () => {
-    _ = succeed("init --segment-bytes 8000")
+    _ = succeed("init --segment-bytes {segment_bytes}")
     _ = succeed("subscribe search")
     _ = succeed("run", put("a", 1))
     scene()
@@ -172,6 +174,20 @@ test "log that a power cut brings back doesn't keep the disk full" {
     _ = succeed("unsubscribe search")
     power_loss()
     leave_room(0)
+    _ = succeed("checkpoint")
+    expect is_log_freed()
+  })
+}
+
+test "whatever fails as a subscriber lets go, a checkpoint gets the room that it held" {
+  set_time_limit(300s)
+  request = each("db ack search 3", "db unsubscribe search")
+  with_large_table(() => {
+    held = count_files("log-")
+    if simulate(() => run_command(request)).exit_code != 0 { _ = run_command(request) }
+
+    // Other programs take all the room but what the old log has given back.
+    leave_room(segment_bytes * (held - count_files("log-")))
     _ = succeed("checkpoint")
     expect is_log_freed()
   })
