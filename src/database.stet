@@ -198,10 +198,15 @@ pub fn Database.keep_reserve(self) {
   if not io.exists(@reserve_path()) { io.save(@reserve_path(), List.filled(reserve_bytes, u8(0))) }
 }
 
-// Runs work that may free log. If the disk is full, it gives up the reserve and runs it again.
-pub fn Database.using_reserve<T, E>(self, work: fn() -> T fails E | io.Error) -> T {
+// Runs work that may free log. If the disk is full, it gives up the reserve and whatever a crash
+// kept from being swept, and runs it again.
+pub fn Database.using_reserve<T, E>(
+  self,
+  work: fn() -> T fails E | io.Error | Damaged | FolderProblem,
+) -> T {
   work() catch io.Error { reason: :full, .. } {
     io.remove(@reserve_path())
+    @sweep(@update(_ => {}))
     work()
   }
 }

@@ -46,9 +46,10 @@ fn type_script(writer: HostProcess, script: Str) {
 
 fn has_ended(writer: HostProcess) -> Bool { writer.wait_for_exit(0s) is not none }
 
+fn status(field: Str) -> Int { json.parse(succeed("status")).at(field).int() }
+
 fn is_log_freed() -> Bool {
-  status = json.parse(succeed("status"))
-  status.at("log_start").int() == status.at("log_end").int() and count_files("log-") <= 1
+  status("log_start") == status("log_end") and count_files("log-") <= 1
 }
 
 test "a script frees log on a full disk after a writer was killed" {
@@ -163,7 +164,7 @@ test "a checkpoint frees a killed transaction that there's no room to spill" {
 // log to make room for another.
 fn with_large_table(scene: fn()) {
   with_subscriber(() => {
-    _ = succeed("run", put("a", 80_000))
+    _ = succeed("run", put("a", 10_000) + put("a", 80_000))
     _ = succeed("run", put("b", 1))
     scene()
   })
@@ -181,7 +182,7 @@ test "log that a power cut brings back doesn't keep the disk full" {
 
 test "whatever fails as a subscriber lets go, a checkpoint gets the room that it held" {
   set_time_limit(300s)
-  request = each("db ack search 3", "db unsubscribe search")
+  request = each("db ack search 4", "db unsubscribe search")
   with_large_table(() => {
     held = count_files("log-")
     if simulate(() => run_command(request)).exit_code != 0 { _ = run_command(request) }
@@ -189,6 +190,8 @@ test "whatever fails as a subscriber lets go, a checkpoint gets the room that it
     // Other programs take all the room but what the old log has given back.
     leave_room(segment_bytes * (held - count_files("log-")))
     _ = succeed("checkpoint")
-    expect is_log_freed()
+
+    // The power may fail again here, and bring back files that this checkpoint has swept.
+    expect status("checkpoint") == 4 and status("log_start") == status("log_end")
   })
 }
