@@ -112,6 +112,14 @@ test "a wrong folder is refused" {
   })
 }
 
+test "a script given in place of the folder is a wrong argument, and not a failing disk" {
+  with_database(() => {
+    write_file("script", "status\n")
+    expect run_command("script run")
+      == CommandResult { exit_code: 2, stderr: "changefeed: there's no database in that folder\n" }
+  })
+}
+
 test "a damaged file is reported, and no table is made up" {
   with_database(() => {
     _ = succeed("run", lines(["ann: begin", "ann: put a 1", "ann: commit"]))
