@@ -120,6 +120,29 @@ test "a script given in place of the folder is a wrong argument, and not a faili
   })
 }
 
+test "every command refuses every kind of path that can't be a database, and leaves it alone" {
+  with_database(() => {
+    main_host().run_function(() => io.make_folders("shop/catalog"))
+    write_file("shop/catalog/tea", "mine")
+    path = each("shop", "shop/catalog", "shop/catalog/tea", "shop/catalog/tea/db")
+    command = each(
+      "init",
+      "run",
+      "table",
+      "status",
+      "checkpoint",
+      "subscribe a",
+      "feed a",
+      "ack a 0",
+      "unsubscribe a",
+    )
+    ended = run_command("{path} {command}")
+    expect ended.exit_code == 2 and ended.stdout == ""
+    expect main_host().run_function(() => io.list_names("shop") + io.list_names("shop/catalog"))
+      == ["catalog", "tea"]
+  })
+}
+
 test "a damaged file is reported, and no table is made up" {
   with_database(() => {
     _ = succeed("run", lines(["ann: begin", "ann: put a 1", "ann: commit"]))
