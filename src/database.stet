@@ -25,7 +25,10 @@ pub data Database { folder: Path, spill_bytes: spill.BlockBytes }
 fn Database.catalog_path(self) -> Path { "{@folder}/catalog" }
 
 pub fn Database.create(self, segment_bytes: log.SegmentBytes) {
-  io.make_folders(@folder)
+  io.make_folders(@folder) catch io.Error { reason: :not_folder, .. } {
+    fail FolderProblem.not_empty
+  }
+
   _turn = @take_turn()
   if not io.list_names(@folder).all(name => file_trees.is_unfinished(name)) {
     fail FolderProblem.not_empty
@@ -36,7 +39,7 @@ pub fn Database.create(self, segment_bytes: log.SegmentBytes) {
 
 // Nothing may be printed during a turn, since the output's reader may be waiting for one too.
 fn Database.take_turn(self) -> io.Lock {
-  io.lock("{@folder}/") catch io.Error { reason: :missing, .. } {
+  io.lock("{@folder}/") catch io.Error { reason: :missing | :not_folder, .. } {
     fail FolderProblem.not_a_database
   }
 }
@@ -50,7 +53,10 @@ pub fn Database.become_writer(self) -> io.Lock {
 pub fn Database.catalog(self) -> Catalog {
   claim if succeeds { io.sync returned _ }
 
-  saved = io.read(@catalog_path()) catch io.Error { reason: :missing, .. } {
+  saved = io.read(@catalog_path()) catch io.Error {
+    reason: :missing | :not_folder | :is_folder,
+    ..,
+  } {
     fail FolderProblem.not_a_database
   }
 
