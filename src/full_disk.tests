@@ -195,3 +195,19 @@ test "whatever fails as a subscriber lets go, a checkpoint gets the room that it
     expect status("checkpoint") == 4 and status("log_start") == status("log_end")
   })
 }
+
+// A long name takes as much of the catalog as thousands of subscribers do.
+fn expect_ack_on_full_disk(name_sizes: [Size]) {
+  with_subscriber(() => {
+    for number, size in name_sizes {
+      _ = succeed("run", "subscribe {number}{"x".repeat(size)}\n{put("a", 1)}")
+    }
+
+    leave_room(0)
+    _ = succeed("ack search 1")
+  })
+}
+
+test "an acknowledgment is saved on a full disk when the catalog is over 64 KiB" {
+  expect_ack_on_full_disk([70_000])
+}
