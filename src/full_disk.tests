@@ -211,3 +211,10 @@ fn expect_ack_on_full_disk(name_sizes: [Size]) {
 test "an acknowledgment is saved on a full disk when the catalog is over 64 KiB" {
   expect_ack_on_full_disk([70_000])
 }
+
+type Amounts = List<Amount> where 1 <= it.size <= 5
+
+test "however the catalog grows, the reserve has room for it" (amounts: Amounts) {
+  set_time_limit(120s)
+  expect_ack_on_full_disk(amounts.map(amount => 5 * amount.bytes))
+}
