@@ -35,9 +35,9 @@ SPEC.md is a brief, so these were decided here.
   lost data finds out. One for a position that was committed but never printed is believed.
 - A feed ends with an error, and never skips, if another command drops its subscriber or
   acknowledges past it and the feed can't go on.
-- On a full disk, `ack`, `unsubscribe` and `checkpoint` use a reserve of 64 KiB, in a script too. So
-  does the rollback of a killed writer's transactions. No session's step is saved until the reserve
-  has been set aside again.
+- On a full disk, `ack`, `unsubscribe` and `checkpoint` use a reserve, in a script too. So does the
+  rollback of a killed writer's transactions. It's 64 KiB, or more if the catalog is over half of
+  that, and no session's step is saved until it has been set aside again.
 - A script ends with an error if its steps make a checkpoint due, and there's no room for it beside
   the reserve.
 - A checkpoint after new commits still needs room for the table, and a feed needs room to spill

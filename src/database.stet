@@ -13,7 +13,7 @@ import ./records { Cursor, Position }
 import ./rows { Rows }
 import ./spill
 
-const reserve_bytes = 1 << 16
+const reserve_step_bytes = 1 << 16
 
 pub table FolderProblem | message: Str {
   not_a_database        | "there's no database in that folder"
@@ -201,7 +201,10 @@ fn Database.reserve_path(self) -> Path { "{@folder}/reserve" }
 // Freeing log takes a save of the catalog first. So some room is set aside before the log grows,
 // or a disk that it had filled could never be emptied.
 pub fn Database.keep_reserve(self) {
-  if not io.exists(@reserve_path()) { io.save(@reserve_path(), List.filled(reserve_bytes, u8(0))) }
+  // The catalog's numbers grow with the log, so its next copy may be larger.
+  wanted = (2 * io.open(@catalog_path()).size()).round_up(reserve_step_bytes)
+  kept = io.stat(@reserve_path())?.size else 0
+  if kept < wanted { io.save(@reserve_path(), List.filled(wanted, u8(0))) }
 }
 
 // Runs work that may free log. If the disk is full, it gives up the reserve and whatever a crash
