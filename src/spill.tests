@@ -61,3 +61,20 @@ test "a folder that is always busy is reported" {
   for _ in 0..max_tries { Disk.lock.answer_next(:failed(:busy)) }
   expect store.add(edit spool, "abcde") fails io.Error { reason: :busy, .. }
 }
+
+// Adds `undone` bytes and takes them back, 50 times, as a loop of rollbacks to a savepoint does.
+fn expect_cheap_retries(limit: BlockBytes, kept: Size, undone: Size) {
+  var store = Store(".", limit), spool = Spool()
+  store.add(edit spool, "x".repeat(kept))
+  for _ in 0..50 {
+    store.add(edit spool, "y".repeat(undone))
+    store.truncate(edit spool, kept)
+  }
+
+  expect Disk.write_at.calls.sum(call => call.args.data.size) <= 2 * (kept + 50 * undone)
+  expect Disk.write_at.calls.is_empty() == (kept + undone < limit)
+}
+
+test "rollbacks at the edge of a block don't write it again each time" {
+  expect_cheap_retries(1000, 999, 1)
+}
