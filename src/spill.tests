@@ -6,6 +6,8 @@ type SmallBlock = Int where 1 <= it <= 9
 type Which = left | middle | right
 type Edit = add(Which, List<u8>) | truncate(Which, u8)
 
+fn bytes_written() -> Int { Disk.write_at.calls.sum(call => call.args.data.size) }
+
 test "spools that share a file agree with plain lists" (block: SmallBlock, edits: List<Edit>) {
   var store = Store(".", block)
   var spools = List.filled_by(3, _ => Spool()), plain = List.filled(3, List<u8>())
@@ -28,6 +30,9 @@ test "spools that share a file agree with plain lists" (block: SmallBlock, edits
       expect store.read(spool, size / 3, size / 2) == plain[i][size / 3..size / 3 + size / 2]
     }
   }
+
+  added = edits.sum(step => if step is :add(_, data) { data.size } else { 0 })
+  expect bytes_written() <= 2 * added
 }
 
 test "freed blocks are used again, and the file goes with the last of them" {
@@ -71,10 +76,14 @@ fn expect_cheap_retries(limit: BlockBytes, kept: Size, undone: Size) {
     store.truncate(edit spool, kept)
   }
 
-  expect Disk.write_at.calls.sum(call => call.args.data.size) <= 2 * (kept + 50 * undone)
+  expect bytes_written() <= 2 * (kept + 50 * undone)
   expect Disk.write_at.calls.is_empty() == (kept + undone < limit)
 }
 
 test "rollbacks at the edge of a block don't write it again each time" {
   expect_cheap_retries(1000, 999, 1)
+}
+
+test "wherever a savepoint lies, at most twice what was added is written" {
+  expect_cheap_retries(each(1..=9), each(0..20), each(1..10))
 }
