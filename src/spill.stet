@@ -1,5 +1,5 @@
-// Byte strings that overflow to disk. Each keeps less than one block in memory, and its full blocks
-// go to one temporary file that all share. The file has no name, so a kill leaves no data behind.
+// Byte strings that overflow to disk. Each keeps less than a limit in memory, and the rest goes in
+// blocks to a temporary file that all share. It has no name, so a kill leaves no data behind.
 import file_changes
 import io
 import ./frames { Damaged }
@@ -16,27 +16,29 @@ pub fn Spool.new() -> Spool { Spool {} }
 
 pub type Store {
   folder: Path,
+  limit: BlockBytes,
   block_bytes: BlockBytes,
   file: io.File? = none,  // open only while a block is in use
   block_count: Size = 0,
   free_blocks: List<Size> = [],
 }
 
-pub fn Store.new(take folder: Path, block_bytes: BlockBytes) -> Store {
-  Store { folder, block_bytes }
+// A block is half the limit, so one that a rollback has read back isn't spilled again at once.
+pub fn Store.new(take folder: Path, limit: BlockBytes) -> Store {
+  Store { folder, limit, block_bytes: limit.ceil_div(2) }
 }
 
-pub fn Store.size_of(self, spool: Spool) -> Size {
-  spool.blocks.size * @block_bytes + spool.tail.size
-}
+pub fn Store.size_of(self, spool: Spool) -> Size { @spilled_size(spool) + spool.tail.size }
+
+fn Store.spilled_size(self, spool: Spool) -> Size { spool.blocks.size * @block_bytes }
 
 pub fn Store.add(edit self, edit spool: Spool, data: [u8]) {
-  // However large a spool grows, less than a block of it stays in memory.
-  claim if succeeds { spool.tail.size < @block_bytes }
+  // However large a spool grows, less than the limit stays in memory.
+  claim if succeeds { spool.tail.size < @limit }
 
   spool.tail.extend(data)
   var spilled = 0
-  while spool.tail.size - spilled >= @block_bytes {
+  while spool.tail.size - spilled >= @limit {
     spool.blocks.push(@write_block(spool.tail[spilled..spilled + @block_bytes]))
     spilled += @block_bytes
   }
@@ -76,7 +78,8 @@ pub fn Store.read(self, spool: Spool, start: Size, size: Size) -> List<u8> {
       found.append(file.read_exact(block * @block_bytes + within, wanted)
         else fail Damaged { problem: "the spill file is cut short" })
     } else {
-      found.extend(spool.tail[within..within + wanted])
+      in_tail = at - @spilled_size(spool)
+      found.extend(spool.tail[in_tail..in_tail + wanted])
     }
   }
 
@@ -87,9 +90,9 @@ pub fn Store.read(self, spool: Spool, start: Size, size: Size) -> List<u8> {
 pub fn Store.truncate(edit self, edit spool: Spool, size: Size) {
   require size <= @size_of(spool)
 
-  whole_blocks = size / @block_bytes
-  if whole_blocks == spool.blocks.size { return spool.tail.truncate(size % @block_bytes) }
+  if size >= @spilled_size(spool) { return spool.tail.truncate(size - @spilled_size(spool)) }
 
+  whole_blocks = size / @block_bytes
   spool.tail = @read(spool, whole_blocks * @block_bytes, size % @block_bytes)
   @free_blocks.append(spool.blocks.split_off(whole_blocks))
   if @free_blocks.size == @block_count { self = Store(@folder, @block_bytes) }

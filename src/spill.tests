@@ -47,7 +47,7 @@ test "freed blocks are used again, and the file goes with the last of them" {
     store.discard(passing)
   }
 
-  expect store.file?.size() == 12
+  expect store.file?.size() == 8
   expect io.list_names(".").is_empty()
   store.discard(lasting)
   expect store.file is none
