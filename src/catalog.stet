@@ -64,6 +64,11 @@ pub fn Catalog.move_head(edit self, head: Cursor) {
       and now.snapshot_base == was.snapshot_base
   }
 
+  // One who is behind keeps its place, and so the log of the commits that it lacks.
+  claim every name, was in old @subscribers {
+    if was.cursor.position < head.position { @subscribers.get(name) == was }
+  }
+
   @head = head
 
   // One who has every commit mustn't hold the log of transactions that were since rolled back.

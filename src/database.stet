@@ -74,6 +74,8 @@ pub fn Database.catalog(self) -> Catalog {
 }
 
 fn Database.save(self, changed: Catalog) {
+  claim if succeeds { io.save(durable: true) returned _ }
+
   var frame = List<u8>()
   frames.put(edit frame, 0, bytes.encode(changed))
   io.save(@catalog_path(), frame)

@@ -68,6 +68,9 @@ pub fn Engine.open(store: Database) -> Engine {
 pub fn Engine.run(edit self, line: Size, session: Str, step: Step) {
   claim never uses Stdout except [Engine.publish]
 
+  // However long the script, less than 1 MiB of its log and replies waits in memory.
+  claim if succeeds { @writer.end() - @published.offset + @replies.size < 1 << 20 }
+
   outcome = @sessions.run(session, step, @writer.end())
   if outcome.record is some(record) { @writer.add(record) }
   if outcome.reply is some(reply) {
@@ -140,9 +143,15 @@ fn Engine.save_checkpoint(edit self) {
 // Makes the steps so far durable, shows them to other processes, and then prints their replies.
 fn Engine.publish(edit self) {
   claim if succeeds { @published.position == @sessions.position }
-  claim before Database.update(_, _) { log.Writer.sync returned _ }
+  claim if succeeds { @published.offset == @writer.end() and @replies.is_empty() }
   claim before io.write_stdout(_) {
-    Database.update returned _ or (old @published).offset == (old @writer).end()
+    Database.update returned _ and Catalog.move_head returned _
+      or (old @published).offset == (old @writer).end()
+  }
+
+  // The sessions' log never takes the room that it would need to be freed.
+  claim before log.Writer.sync(_) {
+    Database.keep_reserve returned _ or (old @published).offset == (old @writer).end()
   }
 
   if @has_unsaved_log() { @database.keep_reserve() }

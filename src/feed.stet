@@ -23,6 +23,14 @@ pub fn unsubscribe(store: Database, name: Str) {
 
 // Records durably that the subscriber has its snapshot and every transaction up to `position`.
 pub fn acknowledge(store: Database, name: Str, position: Position) {
+  // It moves that subscriber alone, to the place that was found for just that position.
+  claim before Catalog.acknowledge(_, moved, cursor) {
+    moved == name
+      and cursor.position == position
+      and last find_cursor returned found
+      and found == cursor
+  }
+
   saved = store.update(current => {
     cursor = find_cursor(store, current, current.subscriber(name).cursor, position)
     current.acknowledge(name, cursor)

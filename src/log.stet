@@ -106,20 +106,30 @@ pub fn Writer.add(edit self, record: Record) {
 
 // Makes every record that has been added durable.
 pub fn Writer.sync(edit self) {
+  claim never uses io.File.write_at except [write_durably]
+
   var done = 0
   while done < @unwritten.size {
     at = @written + done
     within = at % @segments.size
     size = min(@unwritten.size - done, @segments.size - within)
     segment = @take_segment(at / @segments.size, within)
-    segment.file.write_at(within, @unwritten[done..done + size])
-    segment.file.sync()
+    write_durably(segment.file, within, @unwritten[done..done + size])
     @current = segment
     done += size
   }
 
   @written += done
   @unwritten.clear()
+}
+
+fn write_durably(file: io.File, at: Size, data: [u8]) {
+  claim if succeeds {
+    after io.File.write_at(_, _, _) returned _ { io.File.sync returned _ }
+  }
+
+  file.write_at(at, data)
+  file.sync()
 }
 
 fn Writer.take_segment(edit self, number: Size, kept_bytes: Size) -> OpenSegment {

@@ -2,7 +2,7 @@
 import cli
 import io
 import system
-import ./catalog { SubscriberRefusal }
+import ./catalog { Catalog, SubscriberRefusal }
 import ./checkpoints
 import ./database { Database, FolderProblem }
 import ./engine { Engine }
@@ -18,6 +18,9 @@ import ./spill
 claim before Database.sweep(_, swept) {
   last Database.update returned saved and identical(saved, swept)
 }
+
+// The catalog's head moves only where the log is synced first.
+claim never uses Catalog.move_head except [Engine.save_batch]
 
 // Nothing else changes a file.
 claim never uses files except [
