@@ -8,6 +8,16 @@ SPEC.md is a brief, so these were decided here.
 - **What if two sessions write the same key?** A script can't wait, so the second write is refused.
 - **Can a subscriber get a transaction twice?** Yes, until it acknowledges it. Positions let it tell.
 - **May a stalled subscriber fill the disk?** Yes. Its log is kept until it is unsubscribed.
+- **Should a new writer check all of the log that it builds on?** It reads only as far as the last
+  commit. If rolled-back records after that are damaged, it still reports commits, which then can't
+  be read, against rule 6. Checking would prevent that, but would also refuse the `checkpoint` that
+  today gets past such damage.
+- **May `table` hold up commits?** Yes, while it rebuilds the table: 0.7 s for a million rows, and
+  longer if several run at once. It could instead start again whenever a checkpoint overtakes it.
+- **Does a last line count if no line break follows it?** Yes. So if a program is killed as it pipes
+  `unsubscribe search2`, that may drop `search`. Refusing it would also refuse hand-written scripts.
+- **What if a script's steps make a checkpoint due, and there's no room for it?** The script ends
+  with an error, and leaves the reserve alone. It could instead go on until its log fills the disk.
 
 ## What must always hold
 1. I see each transaction whole, and in the order of the commits, with none missing.
@@ -28,6 +38,7 @@ SPEC.md is a brief, so these were decided here.
 - A savepoint stays after a rollback to it. If a name is used twice, it means the later one.
   `release` forgets that savepoint and those after it, and keeps their changes.
 - A value can't be empty, span lines, or begin or end with a space.
+- On the command line a subscriber's name may be any text, though a script can name only one word.
 - What a script committed before a malformed line stays committed.
 - A commit that wasn't reported, because of a kill or a failing disk, may or may not have happened.
 - A killed writer's open transactions hold their log until the next `run` or `checkpoint`.
@@ -38,8 +49,6 @@ SPEC.md is a brief, so these were decided here.
 - On a full disk, `ack`, `unsubscribe` and `checkpoint` use a reserve, in a script too. So does the
   rollback of a killed writer's transactions. It's 64 KiB, or more if the catalog is over half of
   that, and no session's step is saved until it has been set aside again.
-- A script ends with an error if its steps make a checkpoint due, and there's no room for it beside
-  the reserve.
 - A checkpoint after new commits still needs room for the table, and a feed needs room to spill
   unless `--spill-bytes` is raised. `run`, `checkpoint` and `table` use memory if they can't spill.
 - A feed isn't disturbed by other subscribers' commands, or by a checkpoint.

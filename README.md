@@ -45,7 +45,8 @@ After `tmp/changefeed tmp/shop ack search 2`, the feed has only the last three l
 `--spill-bytes N` sets how much of a transaction the decoder keeps in memory (64 KiB).
 
 The exit code is 1 if a request or a script's line was refused, 2 for a wrong argument, folder or
-malformed line, and 3 if a file can't be read or written, or is damaged.
+malformed line, and 3 if a file can't be read or written, or is damaged. A feed or a table whose
+reader goes away ends with 141.
 
 ## Scripts
 
@@ -97,8 +98,11 @@ Proved of the writer, for any mix of sessions' steps in one run:
   is the table which it hands over to be saved as a checkpoint, under its own position.
 - It knows the oldest transaction that its log has open. Each commit record names that one, and no
   head that it gives the catalog lets go of it.
-- It prints the replies to a batch that logged anything only after its calls to sync the log and to
-  save the catalog have succeeded.
+- It prints the replies to a batch that logged anything only after its calls to sync the log, to
+  move the catalog's head and to save the catalog durably have succeeded. Syncing the log syncs each
+  piece that it writes.
+- It saves no step until its call to set the reserve aside has succeeded. After each step, less than
+  1 MiB of log and replies waits in memory.
 
 Proved of the decoder, in calls that succeed:
 - It emits just the transactions that commit after its start in the records that it reads: each
@@ -115,7 +119,8 @@ Proved of what's kept:
   only segments and checkpoints, and none whose name that catalog needs. A new writer removes only
   segments beyond the committed end.
 - In the catalog, a new subscriber starts at the latest commit. Neither a commit, a checkpoint nor
-  another subscriber's request changes its position or drops its snapshot.
+  another subscriber's request changes its position or drops its snapshot, or moves the place in the
+  log of one who is behind. An `ack` moves just that subscriber, to just that position.
 
 Checked at run time: every record's checksum, that the log's records fit together, that a place in
 the catalog never moves back, and, whenever a table is rebuilt, that each change's "before" matches
@@ -128,8 +133,10 @@ Only tested:
   "snapshot plus feed is the table" is proved of the log and the writer, but only tested from end to end.
 - That the decoder accepts every log that the writer makes, and that it prints nothing wrong before
   it fails.
+- That what the decoder emits is printed. The proof is about its own record of each event.
 - That the locks keep commands that run at once apart, and that unneeded files really go.
-- Parsing a script, the JSON that's printed, and the reserve for a full disk.
+- Parsing a script, the JSON that's printed, and that a full disk can be emptied.
+- That spilling writes at most twice what it is given, however often a transaction rolls back.
 
 The tests compare against a plain model, simulate kills, power cuts, a failing disk and commands that
 run at once, kill the built program under load, and run copies of it side by side.
