@@ -51,6 +51,10 @@ test "freed blocks are used again, and the file goes with the last of them" {
   expect io.list_names(".").is_empty()
   store.discard(lasting)
   expect store.file is none
+
+  var later = Spool()
+  store.add(edit later, "abc")
+  expect store.file is none
 }
 
 // Another process's sweep locks a temporary file to see whether it's in use.
