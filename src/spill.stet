@@ -22,6 +22,7 @@ pub type Store {
   block_count: Size = 0,
   free_blocks: List<Size> = [],
 }
+  claim every method { @limit == old @limit }
 
 // A block is half the limit, so one that a rollback has read back isn't spilled again at once.
 pub fn Store.new(take folder: Path, limit: BlockBytes) -> Store {
