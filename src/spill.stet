@@ -96,7 +96,7 @@ pub fn Store.truncate(edit self, edit spool: Spool, size: Size) {
   whole_blocks = size / @block_bytes
   spool.tail = @read(spool, whole_blocks * @block_bytes, size % @block_bytes)
   @free_blocks.append(spool.blocks.split_off(whole_blocks))
-  if @free_blocks.size == @block_count { self = Store(@folder, @block_bytes) }
+  if @free_blocks.size == @block_count { self = Store(@folder, @limit) }
 }
 
 pub fn Store.discard(edit self, take spool: Spool) { @truncate(edit spool, 0) }
