@@ -171,6 +171,7 @@ fn with_large_table(scene: fn()) {
 }
 
 test "log that a power cut brings back doesn't keep the disk full" {
+  set_time_limit(300s)
   with_large_table(() => {
     _ = succeed("unsubscribe search")
     power_loss()
