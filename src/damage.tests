@@ -1,6 +1,8 @@
 // The real main on a log that a bad disk has harmed between two commands.
 import json
-import server/scenarios { read_file_bytes, remove_file, run_command, write_file }
+import server/scenarios {
+  becomes_true, power_loss, read_file_bytes, remove_file, run_command, start_command, write_file,
+}
 import ./log
 import ./main
 
@@ -47,5 +49,78 @@ test "a script runs again once a checkpoint has got past the loss of the log's e
     _ = succeed("checkpoint")
     _ = succeed("run", put("tea", "3.20"))
     expect succeed("table").contains(`"key":"tea","value":"3.20"`)
+  })
+}
+
+type Event = commit | roll_back | write_slowly | commit_slowly | checkpoint | kill
+type Events = List<Event> where it.size <= 8
+
+// Plays those events, and kills the writer. The subscriber holds all of the log, and the table is
+// so large that few checkpoints come by themselves.
+fn with_story(events: [Event], scene: fn()) {
+  with_database(() => {
+    _ = succeed("run", "subscribe search\n{put("large", "1".repeat(300))}")
+    var writer = start_command("db run"), is_slow_open = false
+    for number, event in events {
+      begin_slow = if is_slow_open { "" } else { "slow: begin\n" }
+      typed: Text = match event {
+        :commit => put("a", "{number}")
+        :roll_back => "bo: begin\nbo: put never {"1".repeat(40)}\nbo: rollback\n"
+        :write_slowly => "{begin_slow}slow: put s {number}\n"
+        :commit_slowly => "{begin_slow}slow: commit\n"
+        :checkpoint => "checkpoint\n"
+        :kill => {
+          writer.signal(:kill)
+          writer = start_command("db run")
+          ""
+        }
+      }
+
+      if event is :write_slowly | :commit_slowly | :kill { is_slow_open = event is :write_slowly }
+      replies = writer.stdout().count("log_end")
+      writer.type_text("{typed}status\n")
+      expect becomes_true(1m, () => writer.stdout().count("log_end") > replies)
+    }
+
+    writer.signal(:kill)
+    scene()
+  })
+}
+
+// A script commits, and after a power cut the table is as it was but for that change.
+fn expect_script_works(table_before: Str) {
+  position = status("position") + 1
+  expect succeed("run", put("z", "new"))
+    == "\{\"type\":\"committed\",\"session\":\"w\",\"position\":{position}}\n"
+  power_loss()
+  expect rows_in(succeed("table"))
+    == rows_in(table_before) + [`{"type":"row","key":"z","value":"new"}`]
+}
+
+fn rows_in(snapshot: Str) -> List<Text> {
+  snapshot.lines().filter(line => line.contains(`"row"`)).map(line => "{line}")
+}
+
+test "log that only a subscriber needs stops no script, and its feed skips nothing" (
+  events: Events,
+  harm: Harm,
+  from_end: u8,
+) {
+  set_time_limit(300s)
+  with_story(events, () => {
+    _ = succeed("checkpoint")
+    table = succeed("table")
+    whole_feed = succeed("feed search")
+    damage(harm, status("log_end") - 1 - Int(from_end))
+    expect_script_works(table)
+
+    // The new commit lies behind the damage.
+    fed = run_command("db feed search")
+    expect fed.exit_code == 3 and whole_feed.starts_with(fed.stdout)
+
+    // README.md tells that subscriber to start again.
+    _ = succeed("unsubscribe search")
+    _ = succeed("subscribe search")
+    expect succeed("feed search") == succeed("table")
   })
 }
