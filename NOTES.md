@@ -52,4 +52,5 @@ SPEC.md is a brief, so these were decided here.
 - A checkpoint after new commits still needs room for the table, and a feed needs room to spill
   unless `--spill-bytes` is raised. `run`, `checkpoint` and `table` use memory if they can't spill.
 - A feed isn't disturbed by other subscribers' commands, or by a checkpoint.
-- A damaged file is reported when it's read, and is never repaired.
+- A damaged file is reported when it's read, and is never repaired. If the log's end was lost and
+  the table doesn't need it, the next writer leaves zeros there, which a feed reports as damage.

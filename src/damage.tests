@@ -29,9 +29,11 @@ fn put(key: Str, value: Str) -> Text { "w: begin\nw: put {key} {value}\nw: commi
 
 type Harm = change_byte | cut_short | remove
 
-// Harms the segment that has that byte of the log.
+// The file that has that byte of the log.
+fn segment_of(at: Size) -> Text { "db/{log.segment_name(at / segment_bytes)}" }
+
 fn damage(harm: Harm, at: Size) {
-  name = "db/{log.segment_name(at / segment_bytes)}"
+  name = segment_of(at)
   var saved = read_file_bytes(name) else panic("the segment exists")
   match harm {
     :change_byte => saved[at % segment_bytes] ^= 1
@@ -111,12 +113,18 @@ test "log that only a subscriber needs stops no script, and its feed skips nothi
     _ = succeed("checkpoint")
     table = succeed("table")
     whole_feed = succeed("feed search")
-    damage(harm, status("log_end") - 1 - Int(from_end))
+    at = status("log_end") - 1 - Int(from_end)
+    sound = read_file_bytes(segment_of(at)) else panic("the segment exists")
+    damage(harm, at)
     expect_script_works(table)
 
-    // The new commit lies behind the damage.
+    // The new commit lies behind the damage, unless all that the log's end lost was zeros.
     fed = run_command("db feed search")
-    expect fed.exit_code == 3 and whole_feed.starts_with(fed.stdout)
+    if read_file_bytes(segment_of(at)) is some(now) and now.starts_with(sound) {
+      expect fed.exit_code == 0 and fed.stdout.starts_with(whole_feed)
+    } else {
+      expect fed.exit_code == 3 and whole_feed.starts_with(fed.stdout)
+    }
 
     // README.md tells that subscriber to start again.
     _ = succeed("unsubscribe search")

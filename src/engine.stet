@@ -33,8 +33,10 @@ pub type Engine {
 pub fn Engine.open(store: Database) -> Engine {
   // Only the one writer cuts the log's torn end off, at a head that it read after it took over.
   claim before Database.latest(_) { Database.become_writer returned _ }
-  claim before log.Writer.open(_, end) {
-    last Database.latest returned found and end == found.0.head.offset
+  claim before log.Writer.open(_, end, needed_from) {
+    last Database.latest returned found
+      and end == found.0.head.offset
+      and needed_from == found.0.checkpoint.restart
   }
 
   // Its sessions go on from the table at that head.
@@ -47,7 +49,7 @@ pub fn Engine.open(store: Database) -> Engine {
   lock = store.become_writer()
   (current, table) = store.latest()
   head = current.head
-  var writer = log.Writer.open(store.segments(current), head.offset)
+  var writer = log.Writer.open(store.segments(current), head.offset, current.checkpoint.restart)
   if head.restart < head.offset { writer.add(:abort_all) }
   var engine = Engine {
     database: store,

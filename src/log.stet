@@ -65,6 +65,7 @@ data OpenSegment { number: Size, file: io.File }
 // Only one may exist at a time. After a failure it mustn't be used again.
 pub type Writer {
   segments: Segments,
+  needed_from: Offset,
   written: Offset,
   unwritten: List<u8> = [],
   current: OpenSegment? = none,
@@ -73,8 +74,9 @@ pub type Writer {
   claim every logged in @added { logged.at < @written + @unwritten.size }
 
 // Continues the log from `end`, which has to be durable. What lies beyond it was left by a writer
-// that died, and may be torn, so it's dropped unread.
-pub fn Writer.open(segments: Segments, end: Offset) -> Writer {
+// that died, and may be torn, so it's dropped unread. The table doesn't need the log before
+// `needed_from`, so the loss of that doesn't stop it.
+pub fn Writer.open(segments: Segments, end: Offset, needed_from: Offset = 0) -> Writer {
   // It removes only segments that lie wholly beyond the end.
   claim before Segments.remove(_, number) { number * segments.size > end }
   claim never uses files except [files.read, Segments.remove]
@@ -85,7 +87,7 @@ pub fn Writer.open(segments: Segments, end: Offset) -> Writer {
     }
   }
 
-  Writer { segments, written: end }
+  Writer { segments, needed_from, written: end }
 }
 
 // Where the next record will go.
@@ -136,7 +138,9 @@ fn Writer.take_segment(edit self, number: Size, kept_bytes: Size) -> OpenSegment
   if @current.take() is some(segment) and segment.number == number { return segment }
 
   file = io.open_to_write(@segments.path(number))
-  if file.size() < kept_bytes { fail cut_short(number) }
+  if file.size() < kept_bytes and @needed_from < @written { fail cut_short(number) }
+
+  // Zeros take the place of any bytes that were lost, and a feed that reads them reports damage.
   file.resize(kept_bytes)
   OpenSegment { number, file }
 }
