@@ -132,3 +132,24 @@ test "log that only a subscriber needs stops no script, and its feed skips nothi
     expect succeed("feed search") == succeed("table")
   })
 }
+
+fn expect_script_is_refused() {
+  before = succeed("status")
+  ended = run_command("db run", input: "subscribe audit\n{put("z", "new")}checkpoint\n")
+  expect ended.exit_code == 3 and ended.stdout == "" and ended.stderr.contains("log")
+  expect succeed("status") == before
+}
+
+test "no commit is reported on top of a damaged transaction that was rolled back" {
+  with_database(() => {
+    _ = succeed("run", "{put("tea", "3.00")}checkpoint\n")
+    _ = succeed("run", "bo: begin\nbo: put scone 2.50\nbo: rollback\n")
+    table = succeed("table")
+    damage(:change_byte, status("log_end") - 14)
+    expect_script_is_refused()
+    expect succeed("table") == table
+
+    _ = succeed("checkpoint")
+    expect_script_works(table)
+  })
+}
