@@ -1,8 +1,11 @@
 // The real main on a log that a bad disk has harmed between two commands.
 import json
 import server/scenarios {
-  becomes_true, power_loss, read_file_bytes, remove_file, run_command, start_command, write_file,
+  becomes_true, main_host, power_loss, read_file_bytes, remove_file, run_command, start_command,
+  write_file,
 }
+import ./catalog { Catalog }
+import ./database { Database }
 import ./log
 import ./main
 
@@ -151,5 +154,69 @@ test "no commit is reported on top of a damaged transaction that was rolled back
 
     _ = succeed("checkpoint")
     expect_script_works(table)
+  })
+}
+
+fn saved_catalog() -> Catalog {
+  main_host().run_function(() => Database { folder: "db", spill_bytes: 1 }.catalog())
+}
+
+fn expect_refusal_just_if_needed(harm: Harm, at: Size) {
+  saved = saved_catalog()
+  end = saved.head.offset
+  last_harmed = if harm is :change_byte {
+    at
+  } else {
+    min((at + 1).round_up(segment_bytes), end) - 1
+  }
+
+  table = succeed("table")
+  damage(harm, at)
+  if last_harmed < saved.checkpoint.restart { return expect_script_works(table) }
+
+  shown = run_command("db table")
+  expect_script_is_refused()
+  expect run_command("db table") == shown
+
+  // A checkpoint needs the table, and has to log the end of any transaction that was killed.
+  has_lost_end = harm is not :change_byte and last_harmed == end - 1 and end % segment_bytes != 0
+  if shown.exit_code == 0 and not (has_lost_end and saved.head.restart < end) {
+    _ = succeed("checkpoint")
+    expect_script_works(table)
+  } else {
+    expect run_command("db checkpoint").exit_code == 3
+    expect_script_is_refused()
+  }
+}
+
+test "a script is refused just when the table needs the damaged log" (
+  events: Events,
+  harm: Harm,
+  from_end: u8,
+) {
+  set_time_limit(300s)
+  with_story(events, () => {
+    expect_refusal_just_if_needed(harm, status("log_end") - 1 - Int(from_end))
+  })
+}
+
+test "each byte counts from the start of a transaction that was open at the checkpoint" {
+  set_time_limit(300s)
+  with_story([:write_slowly, :commit, :checkpoint, :kill, :roll_back], () => {
+    began = saved_catalog().checkpoint.restart
+    expect status("checkpoint") == status("position") and began < saved_catalog().checkpoint.offset
+    expect_refusal_just_if_needed(:change_byte, each(began - 2..status("log_end")))
+  })
+}
+
+test "a script is refused if the log's end is another database's, with every checksum right" {
+  with_database(() => {
+    expect run_command("other init").exit_code == 0
+    expect run_command("other run", input: put("a", "1")).exit_code == 0
+    _ = succeed("run", "w: begin\nw: put a 111\nw: rollback\n")
+    theirs = read_file_bytes("other/{log.segment_name(0)}") else panic("the segment exists")
+    expect theirs.size == status("log_end")
+    write_file(segment_of(0), theirs)
+    expect_script_is_refused()
   })
 }
