@@ -8,10 +8,8 @@ SPEC.md is a brief, so these were decided here.
 - **What if two sessions write the same key?** A script can't wait, so the second write is refused.
 - **Can a subscriber get a transaction twice?** Yes, until it acknowledges it. Positions let it tell.
 - **May a stalled subscriber fill the disk?** Yes. Its log is kept until it is unsubscribed.
-- **Should a new writer check all of the log that it builds on?** It reads only as far as the last
-  commit. If rolled-back records after that are damaged, it still reports commits, which then can't
-  be read, against rule 6. Checking would prevent that, but would also refuse the `checkpoint` that
-  today gets past such damage.
+- **Should `checkpoint` get past a lost end of the log if a killed writer left a transaction open?**
+  It doesn't, since it has to log that transaction's end first. `run` is refused then too.
 - **May `table` hold up commits?** Yes, while it rebuilds the table: 0.7 s for a million rows, and
   longer if several run at once. It could instead start again whenever a checkpoint overtakes it.
 - **Does a last line count if no line break follows it?** Yes. So if a program is killed as it pipes
@@ -28,6 +26,8 @@ SPEC.md is a brief, so these were decided here.
 5. After a kill or a power cut, my feed resumes right after the position that I acknowledged.
 6. A commit that was reported, or that any subscriber saw, is never lost.
 7. Log that I or an open transaction still need is never freed.
+8. A commit is never reported on top of log that was already unreadable when its script began, if
+   the table needs that log.
 
 ## Other rules
 - A commit with no surviving change takes no position, and isn't in the feed. Its reply's position

@@ -65,6 +65,25 @@ Apply a snapshot or a transaction only when you see its `snapshot_end` or `commi
 kill can cut the output anywhere. Save that position with your data, and then `ack` it. If you `ack`
 your saved position again before each `feed`, you get each transaction exactly once.
 
+## If the log is damaged
+
+Before its first line, `run` reads all the log that the table would need after a new commit, even the
+records of transactions that never committed. If any of that is damaged, cut short or missing, it
+runs no line, prints nothing on standard output, reports the problem and exits with 3. Damage in log
+that's kept only for a subscriber doesn't stop it, nor does the torn end that a kill leaves.
+
+**The way out is the `checkpoint` command,** on the command line, since a script's line wouldn't be
+run. It saves the table, which then no longer needs that log, and `run` works again. It exits with 3
+too if `table` does, or if the log's end is lost while a killed writer's transaction is open. Then
+the folder has to be restored from a copy.
+
+**A subscriber whose feed stops at the damage** can't get the transactions behind it. After the
+`checkpoint`, it should `unsubscribe`, `subscribe` again, and replace its data with the new snapshot.
+It mustn't `ack` past the damage, which would skip changes that it never got.
+
+Damage that's done while a script is running isn't noticed by that script. It goes on reporting
+commits, which may then be unreadable.
+
 ## How it works
 
 The file `catalog` has the end of the durable log, the checkpoint and each subscriber's place. Saving
@@ -103,6 +122,10 @@ Proved of the writer, for any mix of sessions' steps in one run:
   piece that it writes.
 - It saves no step until its call to set the reserve aside has succeeded. After each step, less than
   1 MiB of log and replies waits in memory.
+
+Proved of a script:
+- No line is run until the decoder has read the log from the checkpoint's oldest open transaction
+  to the catalog's head, without a failure. That damage makes it fail is only tested.
 
 Proved of the decoder, in calls that succeed:
 - It emits just the transactions that commit after its start in the records that it reads: each

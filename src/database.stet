@@ -20,6 +20,10 @@ pub table FolderProblem | message: Str {
   not_empty             | "a new database needs an empty folder"
 }
 
+// How far a rebuild reads. The table needs the log only through its last commit, but the next
+// commit will need all of it, even the records of transactions that never committed.
+pub type Extent = through_commit | whole_log
+
 pub data Database { folder: Path, spill_bytes: spill.BlockBytes }
 
 fn Database.catalog_path(self) -> Path { "{@folder}/catalog" }
@@ -107,10 +111,22 @@ pub fn Database.decoder(self, current: Catalog, start: Cursor) -> Decoder {
 }
 
 // Rebuilds the table at `target`, from the checkpoint `base` and the commits since.
-pub fn Database.table_at(self, current: Catalog, base: Cursor, target: Position) -> Rows {
+pub fn Database.table_at(
+  self,
+  current: Catalog,
+  base: Cursor,
+  target: Position,
+  extent: Extent = :through_commit,
+) -> Rows {
   // The replay starts where the checkpoint was saved, and checks each change's "before".
   claim before Decoder.advance(replay, wanted, _, _) {
     replay.start == base and wanted == target and checkpoints.load(_, base.position) returned _
+  }
+
+  claim if succeeds and extent is :whole_log {
+    last Decoder.check_rest(replayed, end) returned _
+      and replayed.start == base
+      and end == current.head.offset
   }
 
   claim never uses rows.set except [rows.apply]
@@ -120,16 +136,19 @@ pub fn Database.table_at(self, current: Catalog, base: Cursor, target: Position)
     if event is :change(change) { rows.apply(edit table, change) }
   })
 
+  if extent is :whole_log { replay.check_rest(current.head.offset) }
   table
 }
 
 // Returns the catalog, and the table at its head.
-pub fn Database.latest(self) -> (Catalog, Rows) {
+pub fn Database.latest(self, extent: Extent) -> (Catalog, Rows) {
   claim before Database.catalog(_) { Database.take_turn returned _ }
   claim never uses Stdout
   claim if succeeds {
-    last Database.table_at(_, _, base, target) returned table
+    last Database.table_at(_, read, base, target, reached) returned table
       and identical(table, result.1)
+      and identical(read, result.0)
+      and reached == extent
       and base == result.0.checkpoint
       and target == result.0.head.position
   }
@@ -137,12 +156,12 @@ pub fn Database.latest(self) -> (Catalog, Rows) {
   _turn = @take_turn()  // Otherwise a new checkpoint could free the files that we're reading.
   current = @catalog()
   table = @table_at(
-    current, current.checkpoint, current.head.position,
+    current, current.checkpoint, current.head.position, extent,
   ) catch io.Error { reason: :full, .. } {
     // Recovery comes before any checkpoint, so it can't wait for one to make room. The writer had
     // these transactions in memory too.
     unspilled = Database { ..self, spill_bytes: Int.max_value() }
-    unspilled.table_at(current, current.checkpoint, current.head.position)
+    unspilled.table_at(current, current.checkpoint, current.head.position, extent)
   }
 
   (current, table)

@@ -108,6 +108,20 @@ pub fn Decoder.advance<E>(edit self, target: Position, end: Offset, emit: fn(Eve
   }
 }
 
+// Reads the rest of the log up to `end`, as a later commit would make it. None may lie there yet.
+pub fn Decoder.check_rest(edit self, end: Offset) {
+  proved require @is_sound()
+  claim if succeeds { @offset >= end and @start == old @start }
+
+  var reader = log.Reader(@segments, @offset, end)
+  while reader.next() is some(entry) {
+    invariant @is_sound() and @start == old @start and reader.at() == @offset
+
+    @apply(entry, _ => fail out_of_place(entry))
+    @offset = entry.end
+  }
+}
+
 fn Decoder.apply<E>(edit self, entry: log.Entry, emit: fn(Event) fails E) {
   proved require @is_sound()
   claim old @position <= @position <= old @position + 1

@@ -3,7 +3,7 @@
 import io
 import ./catalog { Catalog }
 import ./checkpoints
-import ./database { Database }
+import ./database { Database, Extent }
 import ./history { draft_of }
 import ./log
 import ./output { Message }
@@ -29,10 +29,11 @@ pub type Engine {
   claim @writer.added == @sessions.log
     or @writer.added.first()?.record == :abort_all and @writer.added[1..] == @sessions.log
 
-// Takes over from the last writer, and rolls back what that one left open.
-pub fn Engine.open(store: Database) -> Engine {
+// Takes over from the last writer, and rolls back what that one left open. One that will commit has
+// to read the whole log, while one that will only take a checkpoint may get past damage.
+pub fn Engine.open(store: Database, extent: Extent) -> Engine {
   // Only the one writer cuts the log's torn end off, at a head that it read after it took over.
-  claim before Database.latest(_) { Database.become_writer returned _ }
+  claim before Database.latest(_, read) { Database.become_writer returned _ and read == extent }
   claim before log.Writer.open(_, end, needed_from) {
     last Database.latest returned found
       and end == found.0.head.offset
@@ -47,7 +48,7 @@ pub fn Engine.open(store: Database) -> Engine {
   }
 
   lock = store.become_writer()
-  (current, table) = store.latest()
+  (current, table) = store.latest(extent)
   head = current.head
   var writer = log.Writer.open(store.segments(current), head.offset, current.checkpoint.restart)
   if head.restart < head.offset { writer.add(:abort_all) }

@@ -22,6 +22,9 @@ claim before Database.sweep(_, swept) {
 // The catalog's head moves only where the log is synced first.
 claim never uses Catalog.move_head except [Engine.save_batch]
 
+// Only a script commits, so no commit is made on top of log that wasn't read.
+claim never uses Engine.run except [run_script]
+
 // Nothing else changes a file.
 claim never uses files except [
   files.read,
@@ -75,7 +78,7 @@ data LinesRefused { count: Size }
 fn answer(store: Database, request: script.Request) {
   match request {
     :table => {
-      (current, table) = store.latest()
+      (current, table) = store.latest(:through_commit)
       output.print_snapshot(table, current.head.position)
     }
     :status => output.print_status(store.catalog())
@@ -90,7 +93,10 @@ fn answer(store: Database, request: script.Request) {
 }
 
 fn run_script(store: Database, take input: io.Reader) {
-  var engine = store.using_reserve(() => Engine.open(store)), number: Size = 0
+  // No line is run until all the log that a new commit would need has been read.
+  claim before script.parse(_) { Engine.open(extent: :whole_log) returned _ }
+
+  var engine = store.using_reserve(() => Engine.open(store, :whole_log)), number: Size = 0
 
   // One that the last writer left due can wait, since this script may be about to make room.
   engine.checkpoint_if_due() catch io.Error { reason: :full, .. } {}
@@ -139,7 +145,7 @@ fn main() -> u8 {
       :ack(name, position) => answer(store, :ack(name, position))
       :unsubscribe(name) => answer(store, :unsubscribe(name))
       :checkpoint => store.using_reserve(() => {
-        var engine = Engine.open(store)
+        var engine = Engine.open(store, :through_commit)
         engine.take_checkpoint()
       })
     }
