@@ -425,6 +425,25 @@ test "a script's file keeps what it committed before a malformed line" {
   })
 }
 
+test "a last line that was cut off drops no subscriber, and what was open is rolled back" {
+  with_database(() => {
+    script =
+      "subscribe search\nsubscribe search2\nann: begin\nann: put jam 1.00\nunsubscribe search"
+    write_file("script", script)
+    expect run_command(each("db run", "db run script"), input: script) == CommandResult {
+      exit_code: 2,
+      stdout: lines([
+        `{"type":"subscribed","name":"search","position":0}`,
+        `{"type":"subscribed","name":"search2","position":0}`,
+        `{"type":"rolled_back","session":"ann"}`,
+      ]),
+      stderr: "changefeed: line 5: it needs a line break, since it may have been cut short\n",
+    }
+
+    expect succeed("feed search") == snapshot(0, [])
+  })
+}
+
 test "acknowledging part of a feed frees that part of the log" {
   with_database(() => {
     _ = succeed("run", lines(["subscribe search"] + put("a", "1".repeat(500))))
