@@ -12,8 +12,6 @@ SPEC.md is a brief, so these were decided here.
   It doesn't, since it has to log that transaction's end first. `run` is refused then too.
 - **May `table` hold up commits?** Yes, while it rebuilds the table: 0.7 s for a million rows, and
   longer if several run at once. It could instead start again whenever a checkpoint overtakes it.
-- **Does a last line count if no line break follows it?** Yes. So if a program is killed as it pipes
-  `unsubscribe search2`, that may drop `search`. Refusing it would also refuse hand-written scripts.
 - **What if a script's steps make a checkpoint due, and there's no room for it?** The script ends
   with an error, and leaves the reserve alone. It could instead go on until its log fills the disk.
 
@@ -28,6 +26,8 @@ SPEC.md is a brief, so these were decided here.
 7. Log that I or an open transaction still need is never freed.
 8. A commit is never reported on top of log that was already unreadable when its script began, if
    the table needs that log.
+9. Cutting a script short at any byte never adds, drops or moves a subscriber in a way that the whole
+   script didn't ask for.
 
 ## Other rules
 - A commit with no surviving change takes no position, and isn't in the feed. Its reply's position
@@ -40,6 +40,8 @@ SPEC.md is a brief, so these were decided here.
 - A value can't be empty, span lines, or begin or end with a space.
 - On the command line a subscriber's name may be any text, though a script can name only one word.
 - What a script committed before a malformed line stays committed.
+- A CR alone isn't a line break. A last line that would be malformed even with a line break gets
+  that mistake's message, and not the one about the break.
 - A commit that wasn't reported, because of a kill or a failing disk, may or may not have happened.
 - A killed writer's open transactions hold their log until the next `run` or `checkpoint`.
 - Repeating an `ack` succeeds. One for an earlier position is refused, so that a subscriber who has

@@ -57,7 +57,12 @@ command above but `init` and `run`, without options.
 
 A session reads its own writes, and otherwise the latest commit. A write to a key that another open
 transaction has written is refused. After any refused step, the transaction can only be rolled back,
-wholly or to a savepoint, and the script goes on. A malformed line ends the script.
+wholly or to a savepoint, and the script goes on. A malformed line ends the script, and what's open
+is rolled back.
+
+A `subscribe`, `unsubscribe` or `ack` needs a line break after it, even on the last line, in a file as
+on standard input. Without one it may have been cut short, so it's malformed: it does nothing, and
+the exit code is 2. Any other last line counts with or without a line break.
 
 ## Writing a subscriber
 
@@ -125,7 +130,9 @@ Proved of the writer, for any mix of sessions' steps in one run:
 
 Proved of a script:
 - No line is run until the decoder has read the log from the checkpoint's oldest open transaction
-  to the catalog's head, without a failure. That damage makes it fail is only tested.
+  to the catalog's head, without a failure. That the decoder fails on damage is only tested.
+- It adds, drops or moves a subscriber only if a line break was waiting in its input as it read the
+  line.
 
 Proved of the decoder, in calls that succeed:
 - It emits just the transactions that commit after its start in the records that it reads: each

@@ -102,9 +102,9 @@ fn squeeze(room: Size) {
 fn ask(route: Route, request: Str) {
   _ = match route {
     :command_line => succeed(request)
-    :piped_script => succeed("run", request)
+    :piped_script => succeed("run", "{request}\n")
     :script_file => {
-      write_file("script", request)
+      write_file("script", "{request}\n")
       succeed("run script")
     }
   }

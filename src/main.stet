@@ -92,9 +92,29 @@ fn answer(store: Database, request: script.Request) {
   }
 }
 
+// Waits for the next line, and says whether a line break ends it, which `read_line` doesn't tell.
+fn has_line_break(edit input: io.Reader) -> Bool {
+  claim if succeeds { result == input.buffered().has('\n') }
+
+  var searched = 0
+  while not input.buffered()[searched..].has('\n') {
+    invariant searched <= input.buffered().size and not input.buffered()[..searched].has('\n')
+
+    searched = input.buffered().size
+    if input.fill(searched + 1) == searched { return false }
+  }
+
+  true
+}
+
 fn run_script(store: Database, take input: io.Reader) {
   // No line is run until all the log that a new commit would need has been read.
   claim before script.parse(_) { Engine.open(extent: :whole_log) returned _ }
+
+  // A line that may have been cut short adds, drops and moves no subscriber.
+  claim before feed.subscribe(_, _) { last has_line_break returned true }
+  claim before feed.unsubscribe(_, _) { last has_line_break returned true }
+  claim before feed.acknowledge(_, _, _) { last has_line_break returned true }
 
   var engine = store.using_reserve(() => Engine.open(store, :whole_log)), number: Size = 0
 
@@ -103,9 +123,10 @@ fn run_script(store: Database, take input: io.Reader) {
   loop {
     // Whoever writes to a pipe may be waiting for our replies. A file's lines share their syncs.
     if input.size() is none and not input.buffered().has('\n') { engine.flush() }
+    is_ended = has_line_break(edit input)
     text = input.read_line() else break
     number += 1
-    line = script.parse(text) catch mistake {
+    line = (if is_ended { script.parse(text) } else { script.parse_unended(text) }) catch mistake {
       engine.finish(number)
       fail BadLine { number, mistake }
     }

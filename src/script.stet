@@ -17,7 +17,16 @@ pub table Mistake | message: Str {
   not_utf8        | "it isn't UTF-8"
   unknown_line    | "expected SESSION: STEP, or a command and its operands"
   bad_position    | "a position is a whole number"
+  no_line_break   | "it needs a line break, since it may have been cut short"
   unknown_step    | "expected begin, get KEY, put KEY VALUE, delete KEY, savepoint NAME, rollback to NAME, release NAME, commit or rollback"
+}
+
+// Parses a last line that no line break follows. Its writer may have been killed partway through a
+// name or a position, so it mustn't add, drop or move a subscriber.
+pub fn parse_unended(line: [u8]) -> Line {
+  parsed = parse(line)
+  if parsed is :request(:subscribe(_) | :unsubscribe(_) | :ack(_, _)) { fail Mistake.no_line_break }
+  parsed
 }
 
 pub fn parse(line: [u8]) -> Line {
