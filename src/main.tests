@@ -509,6 +509,69 @@ test "the README's example, and a script that is its own subscriber" {
   })
 }
 
+test "a shop gets past damage and two cut-off scripts, and then feeds a large value" {
+  scenarios.run(main, autostart: false, () => {
+    _ = succeed("init")
+    _ = succeed(
+      "run",
+      lines(put("tea", "3.00") + ["checkpoint", "bo: begin", "bo: put scone 2.50", "bo: rollback"]),
+    )
+    write_file("db/log-000000000000", "x".repeat(200))
+    refused = run_command("db run", input: lines(put("tea", "9.99")))
+    expect refused.exit_code == 3 and refused.stdout == "" and refused.stderr.contains("damaged")
+
+    expect succeed("checkpoint") == ""
+    start = snapshot(2, [("tea", "3.20")])
+    expect succeed("run", lines(put("tea", "3.20")) + "table")
+      == lines([`{"type":"committed","session":"w","position":2}`]) + start
+
+    expect run_command("db run", input: "subscribe search\nunsubscribe search").exit_code == 2
+    write_file("cut.script", lines(put("jam", "4.00")) + "ack search 3")
+    cut = run_command("db run cut.script")
+    expect cut.exit_code == 2 and cut.stderr.contains("break")
+    expect cut.stdout == lines([`{"type":"committed","session":"w","position":3}`])
+
+    menu = "m".repeat(70_001)
+    expect succeed("run", lines(put("menu", menu) + ["feed search"]))
+      == lines([`{"type":"committed","session":"w","position":4}`])
+        + start
+        + transaction(3, "w", [("jam", none, "4.00")])
+        + transaction(4, "w", [("menu", none, menu)])
+  })
+}
+
+// No stretch of it is like another, so a piece that's lost or repeated shows.
+fn long_word(first: Str, size: Size) -> Text {
+  var word = "{first}"
+  while word.size < size { word.add("-{word.size}") }
+  word.truncate(size)
+  word
+}
+
+test "large keys and values are whole in every feed and snapshot" {
+  set_time_limit(300s)
+  large = each(65_536, 70_001, 1_100_000)
+  (key_size, value_size) = each((large, 1), (1, large), (large, large))
+  key = long_word("k", key_size)
+  (first, second) = (long_word("a", value_size), long_word("b", value_size))
+  scenarios.run(main, autostart: false, () => {
+    _ = succeed("init")
+    _ = succeed("run", lines(["subscribe early"] + put(key, first) + ["subscribe from_log"]))
+    expect succeed("table") == snapshot(1, [(key, first)])
+    _ = succeed("run", lines(["checkpoint", "subscribe from_checkpoint"]))
+    expect succeed("table") == snapshot(1, [(key, first)])
+    _ = succeed("run", lines(put(key, second) + ["w: begin", "w: delete {key}", "w: commit"]))
+
+    later = transaction(2, "w", [(key, first, second)]) + transaction(3, "w", [(key, second, none)])
+    whole = snapshot(0, []) + transaction(1, "w", [(key, none, first)]) + later
+    expect succeed("feed early") == whole
+    expect succeed("--spill-bytes 100000000 feed early --follow --limit 3") == whole
+    for name in ["from_log", "from_checkpoint"] {
+      expect succeed("feed {name}") == snapshot(1, [(key, first)]) + later
+    }
+  })
+}
+
 type Team = search | audit
 
 // A subscriber's first action subscribes it, and later ones acknowledge some of its feed.

@@ -42,3 +42,25 @@ tail -n 400002 feed | cmp - rest
 "$PROGRAM" db ack search 100001
 expect "$(ls db | grep -c '^log-')" 1 "segments left"
 expect "$("$PROGRAM" db table | grep -c '"row"')" 400001 "rows in the table"
+
+# A key and a value of about 20 MB each span segments, and are whole wherever they're printed.
+seq -s - 2600000 | tr -d '\n' > word
+fill() { printf '%s' "$1"; cat word; printf '%s' "$2"; cat word; printf '%s\n' "$3"; }
+"$PROGRAM" wide init
+{
+  printf 'subscribe early\nw: begin\n'
+  fill 'w: put k' ' v' ''
+  printf 'w: commit\ncheckpoint\nsubscribe late\nw: begin\nw: delete k'
+  cat word
+  printf '\nw: commit\n'
+} | "$PROGRAM" wide run > /dev/null
+
+fill '{"type":"change","key":"k' '","before":null,"after":"v' '"}' > inserted
+fill '{"type":"row","key":"k' '","value":"v' '"}' > row
+fill '{"type":"change","key":"k' '","before":"v' '","after":null}' > deleted
+"$PROGRAM" wide feed early > early
+"$PROGRAM" wide feed late > late
+sed -n 4p early | cmp - inserted
+sed -n 7p early | cmp - deleted
+sed -n 2p late | cmp - row
+sed -n 5p late | cmp - deleted
