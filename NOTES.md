@@ -28,6 +28,7 @@ SPEC.md is a brief, so these were decided here.
    the table needs that log.
 9. Cutting a script short at any byte never adds, drops or moves a subscriber in a way that the whole
    script didn't ask for.
+10. The feed prints every surviving change in full, however large.
 
 ## Other rules
 - A commit with no surviving change takes no position, and isn't in the feed. Its reply's position

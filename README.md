@@ -140,6 +140,9 @@ Proved of the decoder, in calls that succeed:
   a list of changes reads back as it was written, spilled or not, which is only tested.
 - `feed` asks for the snapshot at the subscriber's position, and prints it before any transaction.
   It decodes from that same position, and each poll goes on from where the last one ended.
+- `feed` prints each event that the decoder emits, as one line, with its key and values in full,
+  however large. A table that's rebuilt gets each emitted change in full, and a subscriber's
+  snapshot has every row of that table in full. This takes the JSON library's encoding as right.
 
 Proved of what's kept:
 - The catalog never lets go of a segment or a checkpoint that it records as needed by recovery, an
@@ -157,13 +160,13 @@ the catalog never moves back, and, whenever a table is rebuilt, that each change
 it.
 
 Only tested:
-- That the log, the checkpoints, the catalog and the spill file read back what was written, and that
-  commits and acknowledgments survive a kill, a power cut or a failing disk.
+- That the log, the checkpoints, the catalog and the spill file read back what was written, with keys
+  and values of up to about 20 MB, and that commits and acknowledgments survive a kill, a power cut or
+  a failing disk.
 - That a table which is rebuilt from a checkpoint and the decoder's changes is the right one. So
   "snapshot plus feed is the table" is proved of the log and the writer, but only tested from end to end.
 - That the decoder accepts every log that the writer makes, and that it prints nothing wrong before
   it fails.
-- That what the decoder emits is printed. The proof is about its own record of each event.
 - That the locks keep commands that run at once apart, and that unneeded files really go.
 - Parsing a script, the JSON that's printed, and that a full disk can be emptied.
 - That spilling writes at most twice what it is given, however often a transaction rolls back.

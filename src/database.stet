@@ -6,7 +6,7 @@ import file_trees
 import io
 import ./catalog { Catalog }
 import ./checkpoints
-import ./decoder { Decoder }
+import ./decoder as decoding { Decoder }
 import ./frames { Damaged, Offset }
 import ./log
 import ./records { Cursor, Position }
@@ -132,12 +132,30 @@ pub fn Database.table_at(
   claim never uses rows.set except [rows.apply]
 
   var table = checkpoints.load(@folder, base.position), replay = @decoder(current, base)
-  replay.advance(target, current.head.offset, event => {
-    if event is :change(change) { rows.apply(edit table, change) }
-  })
-
+  apply_through(edit table, edit replay, target, current.head.offset)
   if extent is :whole_log { replay.check_rest(current.head.offset) }
   table
+}
+
+fn apply_through(edit table: Rows, edit replay: Decoder, target: Position, end: Offset) {
+  proved require replay.is_sound()
+  claim if succeeds { replay.is_sound() and replay.start == old replay.start }
+
+  // Each change that the decoder emits is applied in full.
+  claim before decoding.send(_, _, _) { is_last_change_applied() }
+  claim if succeeds { is_last_change_applied() }
+
+  replay.advance(target, end, event => {
+    if event is :change(change) { rows.apply(edit table, change) }
+  })
+}
+
+spec fn is_last_change_applied() -> Bool {
+  not decoding.send called
+    or last decoding.send(event, _, _) returned _
+      and if event is :change(change) {
+        last rows.apply(_, applied) returned _ and applied == change
+      }
 }
 
 // Returns the catalog, and the table at its head.

@@ -4,7 +4,7 @@ import io
 import tasks
 import ./catalog { Catalog, SubscriberRefusal }
 import ./database { Database }
-import ./decoder { Decoder }
+import ./decoder as decoding { Decoder }
 import ./frames { Damaged, Offset }
 import ./log
 import ./output { Message }
@@ -129,5 +129,18 @@ fn print_through(edit decoder: Decoder, target: Position, end: Offset) {
     decoder.is_sound() and decoder.position == max(old decoder.position, target)
   }
 
+  // Each event that the decoder emits is printed in full before the next, and nothing else is.
+  claim before decoding.send(_, _, _) { is_last_event_printed() }
+  claim if succeeds {
+    is_last_event_printed() and Stdout.write.calls.size == decoding.send.calls.size
+  }
+
   io.with_stdout(write => decoder.advance(target, end, event => write(Message.of(event).line())))
+}
+
+spec fn is_last_event_printed() -> Bool {
+  not decoding.send called
+    or last decoding.send(event, _, _) returned _
+      and last Stdout.write(line) returned _
+      and line == output.event_line(event)
 }

@@ -4,7 +4,7 @@ import json { Json }
 import ./catalog { Catalog }
 import ./decoder { Event }
 import ./frames { Offset }
-import ./records { Position }
+import ./records { Change, Position }
 import ./rows { Rows }
 
 pub type Message =
@@ -65,11 +65,38 @@ pub fn Message.of(event: Event) -> Message {
 
 pub fn Message.line(self) -> Text { json.encode(self) + "\n" }
 
+// What has to be printed, with every key and value in full. These share no code with what prints.
+spec fn json_line(message: Message) -> [u8] { json.encode(message).bytes + ['\n'] }
+
+pub spec fn event_line(event: Event) -> [u8] {
+  json_line(match event {
+    :begin(position, session) => :begin(Begin { position, session })
+    :change(Change { key, before, after }) => :change(Changed { key, before, after })
+    :commit(position) => :commit(At { position })
+  })
+}
+
+spec fn snapshot_lines(table: Rows, keys: [Text], position: Position) -> [u8] {
+  json_line(:snapshot_begin(At { position }))
+    + keys.flat_map(key => json_line(:row(Row { key, value: table[key] })))
+    + json_line(:snapshot_end(At { position }))
+}
+
 // Prints a table in the order of its keys.
 pub fn print_snapshot(table: Rows, position: Position) {
+  claim if succeeds {
+    io.printed() == snapshot_lines(table, table.keys().sorted(), position)
+  }
+
+  print_rows(table, table.keys().sorted(), position)
+}
+
+fn print_rows(table: Rows, keys: [Text], position: Position) {
+  claim if succeeds { io.printed() == snapshot_lines(table, keys, position) }
+
   io.with_stdout(print => {
     print(Message.snapshot_begin(At { position }).line())
-    for key in table.keys().sorted() { print(Message.row(Row { key, value: table[key] }).line()) }
+    for key in keys { print(Message.row(Row { key, value: table[key] }).line()) }
     print(Message.snapshot_end(At { position }).line())
   })
 }
