@@ -10,10 +10,6 @@ SPEC.md is a brief, so these were decided here.
 - **May a stalled subscriber fill the disk?** Yes. Its log is kept until it is unsubscribed.
 - **Should `checkpoint` get past a lost end of the log if a killed writer left a transaction open?**
   It doesn't, since it has to log that transaction's end first. `run` is refused then too.
-- **May `table` hold up commits?** Yes, while it rebuilds the table: 0.7 s for a million rows, and
-  longer if several run at once. It could instead start again whenever a checkpoint overtakes it.
-- **What if a script's steps make a checkpoint due, and there's no room for it?** The script ends
-  with an error, and leaves the reserve alone. It could instead go on until its log fills the disk.
 
 ## What must always hold
 1. I see each transaction whole, and in the order of the commits, with none missing.
@@ -31,6 +27,9 @@ SPEC.md is a brief, so these were decided here.
 10. The feed prints every surviving change in full, however large.
 
 ## Other rules
+- Settled by the owner: `table` may hold up commits while it rebuilds the table.
+- Settled by the owner: a script ends with an error if there's no room for a checkpoint that its
+  steps made due. It leaves the reserve alone.
 - A commit with no surviving change takes no position, and isn't in the feed. Its reply's position
   is null.
 - The feed has every surviving write in order, even two to one key, or one that keeps the value.

@@ -41,7 +41,10 @@ After `tmp/changefeed tmp/shop ack search 2`, the feed has only the last three l
 | `checkpoint` | Saves the table and frees log. `run` does this by itself as the log grows |
 | `status` | Prints the latest position, and the byte of the log that each party needs |
 
-`run` and `checkpoint` wait for any other of the two to end. The rest work while a script is running.
+`run` and `checkpoint` wait for any other of the two to end. The rest work while a script is running,
+though `table` holds up its commits while it rebuilds the table: about 0.7 s for a million rows, and
+longer if several run at once.
+
 `--spill-bytes N` sets how much of a transaction the decoder keeps in memory (64 KiB).
 
 The exit code is 1 if a request or a script's line was refused, 2 for a wrong argument, folder or
@@ -172,4 +175,5 @@ Only tested:
 - That spilling writes at most twice what it is given, however often a transaction rolls back.
 
 The tests compare against a plain model, simulate kills, power cuts, a failing disk and commands that
-run at once, kill the built program under load, and run copies of it side by side.
+run at once, damage the log, cut scripts short at every byte, kill the built program under load, and
+run copies of it side by side.
