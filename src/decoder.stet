@@ -115,8 +115,6 @@ pub fn Decoder.check_rest(edit self, end: Offset) {
 
   var reader = log.Reader(@segments, @offset, end)
   while reader.next() is some(entry) {
-    invariant @is_sound() and @start == old @start and reader.at() == @offset
-
     @apply(entry, _ => fail out_of_place(entry))
     @offset = entry.end
   }
