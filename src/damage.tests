@@ -106,33 +106,43 @@ fn rows_in(snapshot: Str) -> List<Text> {
   snapshot.lines().filter(line => line.contains(`"row"`)).map(line => "{line}")
 }
 
+fn expect_only_feed_is_harmed(harm: Harm, from_end: u8) {
+  _ = succeed("checkpoint")
+  table = succeed("table")
+  whole_feed = succeed("feed search")
+  at = status("log_end") - 1 - Int(from_end)
+  sound = read_file_bytes(segment_of(at)) else panic("the segment exists")
+  damage(harm, at)
+  expect_script_works(table)
+
+  // The new commit lies behind the damage, unless all that the log's end lost was zeros.
+  fed = run_command("db feed search")
+  if read_file_bytes(segment_of(at)) is some(now) and now.starts_with(sound) {
+    expect fed.exit_code == 0 and fed.stdout.starts_with(whole_feed)
+  } else {
+    expect fed.exit_code == 3 and whole_feed.starts_with(fed.stdout)
+  }
+
+  // README.md tells that subscriber to start again.
+  _ = succeed("unsubscribe search")
+  _ = succeed("subscribe search")
+  expect succeed("feed search") == succeed("table")
+}
+
 test "log that only a subscriber needs stops no script, and its feed skips nothing" (
   events: Events,
   harm: Harm,
   from_end: u8,
 ) {
   set_time_limit(300s)
-  with_story(events, () => {
-    _ = succeed("checkpoint")
-    table = succeed("table")
-    whole_feed = succeed("feed search")
-    at = status("log_end") - 1 - Int(from_end)
-    sound = read_file_bytes(segment_of(at)) else panic("the segment exists")
-    damage(harm, at)
-    expect_script_works(table)
+  with_story(events, () => expect_only_feed_is_harmed(harm, from_end))
+}
 
-    // The new commit lies behind the damage, unless all that the log's end lost was zeros.
-    fed = run_command("db feed search")
-    if read_file_bytes(segment_of(at)) is some(now) and now.starts_with(sound) {
-      expect fed.exit_code == 0 and fed.stdout.starts_with(whole_feed)
-    } else {
-      expect fed.exit_code == 3 and whole_feed.starts_with(fed.stdout)
-    }
-
-    // README.md tells that subscriber to start again.
-    _ = succeed("unsubscribe search")
-    _ = succeed("subscribe search")
-    expect succeed("feed search") == succeed("table")
+test "a feed is whole if the log's end lost only a zero" {
+  with_database(() => {
+    // The last record ends with its transaction's id, which is 0.
+    _ = succeed("run", "subscribe search\nbo: begin\n{put("a", "1")}bo: rollback\n")
+    expect_only_feed_is_harmed(:cut_short, 0)
   })
 }
 
