@@ -83,7 +83,7 @@ that's kept only for a subscriber doesn't stop it, nor does the torn end that a 
 **The way out is the `checkpoint` command,** on the command line, since a script's line wouldn't be
 run. It saves the table, which then no longer needs that log, and `run` works again. It exits with 3
 too if `table` does, or if the log's end is lost while a killed writer's transaction is open. Then
-the folder has to be restored from a copy.
+the folder has to be restored from a copy, or filled anew from what `table` prints, if it still can.
 
 **A subscriber whose feed stops at the damage** can't get the transactions behind it. After the
 `checkpoint`, it should `unsubscribe`, `subscribe` again, and replace its data with the new snapshot.

@@ -108,7 +108,8 @@ pub fn Decoder.advance<E>(edit self, target: Position, end: Offset, emit: fn(Eve
   }
 }
 
-// Reads the rest of the log up to `end`, as a later commit would make it. None may lie there yet.
+// Reads the records from the last commit to `end`, with the checks that a later commit's reader
+// would make. A commit among them is damage.
 pub fn Decoder.check_rest(edit self, end: Offset) {
   proved require @is_sound()
   claim if succeeds { @offset >= end and @start == old @start }
