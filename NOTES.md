@@ -8,28 +8,37 @@ SPEC.md is a brief, so these were decided here.
 - **What if two sessions write the same key?** A script can't wait, so the second write is refused.
 - **Can a subscriber get a transaction twice?** Yes, until it acknowledges it. Positions let it tell.
 - **May a stalled subscriber fill the disk?** Yes. Its log is kept until it is unsubscribed.
-- **Should `checkpoint` get past a lost end of the log if a killed writer left a transaction open?**
-  It doesn't, since it has to log that transaction's end first. `run` is refused then too.
+- **May a prefix end partway through a character?** No. Keys are UTF-8 and prefixes are printed as
+  JSON, so one that isn't UTF-8 isn't a word, and the exit code is 2.
 
 ## What must always hold
+These speak of the keys that I follow.
+
 1. I see each transaction whole, and in the order of the commits, with none missing.
 2. I never see a change that was rolled back, to a savepoint or altogether, or that was never
    committed.
-3. My snapshot plus my feed is exactly the table, whenever I subscribed.
+3. After each whole snapshot, transaction, watch or progress line, I hold exactly the table's rows at
+   that position under my prefixes at that point, whenever I subscribed.
 4. Each change's "before" is the value that I hold for that key.
-5. After a kill or a power cut, my feed resumes right after the position that I acknowledged.
+5. After a kill or a power cut, my feed resumes right after the position and the revision that I
+   acknowledged.
 6. A commit that was reported, or that any subscriber saw, is never lost.
 7. Log that I or an open transaction still need is never freed.
 8. A commit is never reported on top of log that was already unreadable when its script began, if
    the table needs that log.
-9. Cutting a script short at any byte never adds, drops or moves a subscriber in a way that the whole
-   script didn't ask for.
+9. Cutting a script short at any byte never adds, drops or moves a subscriber, or changes its
+   prefixes, in a way that the whole script didn't ask for.
 10. The feed prints every surviving change in full, however large.
+11. No acknowledgment, kill or checkpoint makes me miss a watch that I haven't acknowledged by its
+    revision or a later one.
+12. One subscriber's prefixes and watches never change another's feed.
 
 ## Other rules
 - Settled by the owner: `table` may hold up commits while it rebuilds the table.
 - Settled by the owner: a script ends with an error if there's no room for a checkpoint that its
   steps made due. It leaves the reserve alone.
+- Settled by the owner: `checkpoint` needn't get past a lost end of the log while a killed writer's
+  transaction is open.
 - A commit with no surviving change takes no position, and isn't in the feed. Its reply's position
   is null.
 - The feed has every surviving write in order, even two to one key, or one that keeps the value.
@@ -39,18 +48,25 @@ SPEC.md is a brief, so these were decided here.
   `release` forgets that savepoint and those after it, and keeps their changes.
 - A value can't be empty, span lines, or begin or end with a space.
 - On the command line a subscriber's name may be any text, though a script can name only one word.
+- A prefix that another one covers, as `a` covers `ab`, is still kept and printed.
 - What a script committed before a malformed line stays committed.
 - A CR alone isn't a line break. A last line that would be malformed even with a line break gets
   that mistake's message, and not the one about the break.
 - A commit that wasn't reported, because of a kill or a failing disk, may or may not have happened.
+  The same goes for a watch, and asking again takes another revision.
 - A killed writer's open transactions hold their log until the next `run` or `checkpoint`.
-- Repeating an `ack` succeeds. One for an earlier position is refused, so that a subscriber who has
-  lost data finds out. One for a position that was committed but never printed is believed.
+- Repeating an `ack` succeeds. One for an earlier position or revision is refused, so that a
+  subscriber who has lost data finds out. One for a commit or a watch that was never printed is
+  believed.
 - A feed ends with an error, and never skips, if another command drops its subscriber or
-  acknowledges past it and the feed can't go on.
+  acknowledges past it, in position or in revision, and the feed can't go on. If the name is
+  subscribed again, a follower goes on only if its position, revision and prefixes fit the new one.
+- A watch that's waiting holds the checkpoint that was the latest when it was made, and the log from
+  there. So `needs_log_from` can move back at a `watch`.
 - On a full disk, `ack`, `unsubscribe` and `checkpoint` use a reserve, in a script too. So does the
   rollback of a killed writer's transactions. It's 64 KiB, or more if the catalog is over half of
-  that, and no session's step is saved until it has been set aside again.
+  that, and no session's step is saved until it has been set aside again. A `subscribe` or a `watch`
+  that needs a larger reserve fails unless there's room for that too.
 - A checkpoint after new commits still needs room for the table, and a feed needs room to spill
   unless `--spill-bytes` is raised. `run`, `checkpoint` and `table` use memory if they can't spill.
 - A feed isn't disturbed by other subscribers' commands, or by a checkpoint.
