@@ -4,11 +4,12 @@ import bytes { Bytes }
 import ./frames { Offset }
 import ./log
 import ./records { Cursor, Position }
+import ./selections { Prefixes }
 
 // The snapshot is the table at the cursor's position, and the feed is every later commit. So one
 // number joins them, and there can be no gap. The snapshot isn't stored: it's rebuilt from the
 // checkpoint `snapshot_base` whenever it's asked for.
-pub data Subscriber { cursor: Cursor, snapshot_base: Cursor? }
+pub data Subscriber { cursor: Cursor, snapshot_base: Cursor?, prefixes: Prefixes = [] }
 
 // The first byte of the log that its snapshot or its feed reads.
 pub fn Subscriber.needs_log_from(self) -> Offset { (@snapshot_base else @cursor).restart }
@@ -61,7 +62,7 @@ pub fn Catalog.move_head(edit self, head: Cursor) {
   claim every name, was in old @subscribers {
     @subscribers.get(name) is some(now)
       and now.cursor.position == was.cursor.position
-      and now.snapshot_base == was.snapshot_base
+      and now == Subscriber { ..was, cursor: now.cursor }
   }
 
   // One who is behind keeps its place, and so the log of the commits that it lacks.
@@ -91,26 +92,29 @@ pub fn Catalog.subscriber(self, name: Str) -> Subscriber {
   @subscribers.get(name) else fail SubscriberRefusal.unknown
 }
 
-pub fn Catalog.subscribe(edit self, name: Str) {
+pub fn Catalog.subscribe(edit self, name: Str, prefixes: Prefixes) {
   claim fails == (old @subscribers).has(name)
   claim if succeeds {
-    @subscribers.get(name) == Subscriber { cursor: @head, snapshot_base: @checkpoint }
+    @subscribers.get(name) == Subscriber { cursor: @head, snapshot_base: @checkpoint, prefixes }
   }
 
   claim @changed_only(name, old self)
 
   if @subscribers.has(name) { fail SubscriberRefusal.taken }
-  @subscribers[name] = Subscriber { cursor: @head, snapshot_base: @checkpoint }
+  @subscribers[name] = Subscriber { cursor: @head, snapshot_base: @checkpoint, prefixes }
 }
 
 // Moves a subscriber on to `cursor`. Any acknowledgment covers its snapshot too.
 pub fn Catalog.acknowledge(edit self, name: Str, cursor: Cursor) {
   require @subscribers.get(name) is some(was) and was.cursor.is_at_or_before(cursor)
   require cursor.is_at_or_before(@head)
-  claim @subscribers.get(name) == Subscriber { cursor, snapshot_base: none }
+  claim (old @subscribers).get(name) is some(was)
+    and @subscribers.get(name) == Subscriber { ..was, cursor, snapshot_base: none }
   claim @changed_only(name, old self) and @frees_all_it_can()
 
-  @subscribers[name] = Subscriber { cursor, snapshot_base: none }
+  edit subscriber = @subscribers[name]
+  subscriber.cursor = cursor
+  subscriber.snapshot_base = none
   @free_unneeded()
 }
 

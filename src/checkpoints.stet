@@ -4,6 +4,7 @@ import io
 import ./frames { Damaged, Offset }
 import ./records { Position }
 import ./rows { Rows }
+import ./selections { Selection }
 
 // The last piece shows that the file is whole.
 type Piece = row(key: Text, value: Text) | end(position: Position)
@@ -41,17 +42,22 @@ fn frame_of(piece: Piece, edit at: Offset) -> List<u8> {
   frame
 }
 
-pub fn load(folder: Path, position: Position) -> Rows {
+// Keeps only the wanted rows in memory.
+pub fn load(folder: Path, position: Position, wanted: Selection = Selection.all()) -> Rows {
+  claim if succeeds {
+    every key, _ in result { wanted.has(key) }
+  }
+
   var table = Rows()
   if position == 0 { return table }  // The empty table has no file.
 
   name = file_name(position)
   file = io.open("{folder}/{name}")
   var reader = frames.Reader(name, 0, file.size())
-  while reader.next((at, wanted) => file.read_exact(at, wanted) else fail incomplete(name))
+  while reader.next((at, count) => file.read_exact(at, count) else fail incomplete(name))
       is some(payload) {
     match bytes.try_decode<Piece>(payload) {
-      some(:row(key, value)) => table[key] = value
+      some(:row(key, value)) => if wanted.has(key) { table[key] = value }
       some(:end(saved)) if saved == position => return table
       else => break
     }

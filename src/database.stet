@@ -11,6 +11,7 @@ import ./frames { Damaged, Offset }
 import ./log
 import ./records { Cursor, Position }
 import ./rows { Rows }
+import ./selections { Selection }
 import ./spill
 
 const reserve_step_bytes = 1 << 16
@@ -110,17 +111,24 @@ pub fn Database.decoder(self, current: Catalog, start: Cursor) -> Decoder {
   Decoder(@segments(current), start, @spill_bytes)
 }
 
-// Rebuilds the table at `target`, from the checkpoint `base` and the commits since.
+// Rebuilds the wanted rows of the table at `target`, from the checkpoint `base` and the commits
+// since.
 pub fn Database.table_at(
   self,
   current: Catalog,
   base: Cursor,
   target: Position,
+  wanted: Selection,
   extent: Extent = :through_commit,
 ) -> Rows {
   // The replay starts where the checkpoint was saved, and checks each change's "before".
-  claim before Decoder.advance(replay, wanted, _, _) {
-    replay.start == base and wanted == target and checkpoints.load(_, base.position) returned _
+  claim before Decoder.advance(replay, through, _, replayed, limit, _) {
+    replay.start == base
+      and through == target
+      and identical(replayed, wanted)
+      and limit is none
+      and last checkpoints.load(_, base.position, loaded) returned _
+      and identical(loaded, wanted)
   }
 
   claim if succeeds and extent is :whole_log {
@@ -131,13 +139,19 @@ pub fn Database.table_at(
 
   claim never uses rows.set except [rows.apply]
 
-  var table = checkpoints.load(@folder, base.position), replay = @decoder(current, base)
-  apply_through(edit table, edit replay, target, current.head.offset)
+  var table = checkpoints.load(@folder, base.position, wanted), replay = @decoder(current, base)
+  apply_through(edit table, edit replay, target, current.head.offset, wanted)
   if extent is :whole_log { replay.check_rest(current.head.offset) }
   table
 }
 
-fn apply_through(edit table: Rows, edit replay: Decoder, target: Position, end: Offset) {
+fn apply_through(
+  edit table: Rows,
+  edit replay: Decoder,
+  target: Position,
+  end: Offset,
+  wanted: Selection,
+) {
   proved require replay.is_sound()
   claim if succeeds { replay.is_sound() and replay.start == old replay.start }
 
@@ -145,7 +159,7 @@ fn apply_through(edit table: Rows, edit replay: Decoder, target: Position, end: 
   claim before decoding.send(_, _, _) { is_last_change_applied() }
   claim if succeeds { is_last_change_applied() }
 
-  replay.advance(target, end, event => {
+  _ = replay.advance(target, end, wanted, none, event => {
     if event is :change(change) { rows.apply(edit table, change) }
   })
 }
@@ -163,7 +177,8 @@ pub fn Database.latest(self, extent: Extent) -> (Catalog, Rows) {
   claim before Database.catalog(_) { Database.take_turn returned _ }
   claim never uses Stdout
   claim if succeeds {
-    last Database.table_at(_, read, base, target, reached) returned table
+    last Database.table_at(_, read, base, target, wanted, reached) returned table
+      and (every key: Text { wanted.has(key) })
       and identical(table, result.1)
       and identical(read, result.0)
       and reached == extent
@@ -174,12 +189,16 @@ pub fn Database.latest(self, extent: Extent) -> (Catalog, Rows) {
   _turn = @take_turn()  // Otherwise a new checkpoint could free the files that we're reading.
   current = @catalog()
   table = @table_at(
-    current, current.checkpoint, current.head.position, extent,
+    current,
+    current.checkpoint,
+    current.head.position,
+    Selection.all(),
+    extent,
   ) catch io.Error { reason: :full, .. } {
     // Recovery comes before any checkpoint, so it can't wait for one to make room. The writer had
     // these transactions in memory too.
     unspilled = Database { ..self, spill_bytes: Int.max_value() }
-    unspilled.table_at(current, current.checkpoint, current.head.position, extent)
+    unspilled.table_at(current, current.checkpoint, current.head.position, Selection.all(), extent)
   }
 
   (current, table)

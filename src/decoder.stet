@@ -1,10 +1,11 @@
 // Untangles the log. It gathers each open transaction's changes, cuts them back at a rollback to a
-// savepoint, and emits those that survive when it reaches the commit.
+// savepoint, and emits those that survive, and are wanted, when it reaches the commit.
 import ./change_lists { ChangeList, Mark, reads_back }
 import ./frames { Damaged, Offset }
 import ./history { Committed, Draft, Logged, are_numbered, commits, draft_of, is_whole }
 import ./log
 import ./records { Change, Cursor, Position, TransactionId }
+import ./selections { Selection }
 import ./spill
 
 pub type Event = begin(position: Position, session: Text) | change(Change) | commit(Position)
@@ -18,8 +19,9 @@ data Gathered { session: Text, changes: ChangeList, savepoints: List<Mark> = [] 
 pub type Decoder {
   segments: log.Segments,
   pub readonly start: Cursor,
-  pub readonly position: Position,  // of the last transaction emitted, or else the start's
+  pub readonly position: Position,  // of the last commit that it has read, or else the start's
   pub readonly offset: Offset,      // of the next record to read
+  sent: Size = 0,                   // how many transactions it has emitted
   open: Map<TransactionId, Gathered> = Map(),
   store: spill.Store,
   pub readonly records: ProofOnly<List<Logged>> = proof_only([]),  // all that it has read
@@ -29,16 +31,27 @@ pub type Decoder {
 // What the records that it has read mean.
 pub spec fn Decoder.feed(self) -> [Committed] { commits(@records, @start.offset) }
 
-pub spec fn events_in(feed: [Committed]) -> [Emitted] { feed.flat_map(it => whole(it)) }
-
-spec fn whole(it: Committed) -> [Emitted] {
-  [Emitted.begin(it.position, it.session)]
-    + it.changes.map(change => Emitted.change(change))
-    + [Emitted.commit(it.position)]
+pub spec fn events_in(feed: [Committed], wanted: Selection) -> [Emitted] {
+  feed.flat_map(it => whole(it, wanted))
 }
 
-// It has emitted that feed and nothing else: each transaction whole, and in order.
-pub spec fn Decoder.has_emitted_feed(self) -> Bool { @emitted == events_in(@feed()) }
+// A transaction with just its wanted changes, or nothing if it has none.
+spec fn whole(it: Committed, wanted: Selection) -> [Emitted] {
+  changes = changes_of(it.changes, wanted)
+  if changes.is_empty() { return [] }
+  [Emitted.begin(it.position, it.session)] + changes + [Emitted.commit(it.position)]
+}
+
+spec fn changes_of(changes: [Change], wanted: Selection) -> [Emitted] {
+  changes.filter(change => wanted.has(change.key)).map(change => Emitted.change(change))
+}
+
+// Since it was `earlier`, it has emitted the feed that it has read and nothing else: each
+// transaction whole, and in order.
+pub spec fn Decoder.has_emitted_feed(self, earlier: Decoder, wanted: Selection) -> Bool {
+  earlier.feed().is_prefix_of(@feed())
+    and @emitted == earlier.emitted + events_in(@feed()[earlier.feed().size..], wanted)
+}
 
 // It has gathered just what the open transactions have kept, and its feed has no gap. By
 // `history.earlier_log_changes_nothing`, reading from the log's first byte would give that feed
@@ -70,7 +83,7 @@ pub fn Decoder.new(
   start: Cursor,
   spill_bytes: spill.BlockBytes,
 ) -> Decoder {
-  claim result.is_sound() and result.has_emitted_feed() and result.records.is_empty()
+  claim result.is_sound() and result.emitted.is_empty() and result.records.is_empty()
   claim result.start == start and result.offset == start.restart
 
   Decoder {
@@ -82,13 +95,22 @@ pub fn Decoder.new(
   }
 }
 
-// Emits the transactions up to `target`, whose commit has to lie before the offset `end`. It reads
-// no record after that commit.
-pub fn Decoder.advance<E>(edit self, target: Position, end: Offset, emit: fn(Event) fails E) {
+// Emits the transactions up to `target`, whose commit has to lie before the offset `end`, or stops
+// after `limit` of them. It reads no record after that commit, and returns how many it emitted.
+pub fn Decoder.advance<E>(
+  edit self,
+  target: Position,
+  end: Offset,
+  wanted: Selection,
+  limit: Size?,
+  emit: fn(Event) fails E,
+) -> Size {
   proved require @is_sound()
-  claim if succeeds { @position == max(old @position, target) }
+  claim if succeeds { old @position <= @position <= max(old @position, target) }
+  claim if succeeds { @position >= target or result == limit }
+  claim if succeeds and limit is some(most) { result <= most }
   claim if succeeds { @is_sound() and @start == old @start }
-  claim if succeeds and (old self).has_emitted_feed() and reads_back() { @has_emitted_feed() }
+  claim if succeeds and reads_back() { @has_emitted_feed(old self, wanted) }
 
   // It takes the log's records one by one, with none left out.
   claim before Decoder.apply(decoder, entry, _) {
@@ -96,16 +118,19 @@ pub fn Decoder.advance<E>(edit self, target: Position, end: Offset, emit: fn(Eve
   }
 
   var reader = log.Reader(@segments, @offset, end)
-  while @position < target {
+  sent_before = @sent
+  while @position < target and @sent - sent_before != limit {
     invariant @is_sound() and @start == old @start and reader.at() == @offset
 
     // Between records, no transaction is half emitted.
-    invariant if (old self).has_emitted_feed() and reads_back() { @has_emitted_feed() }
+    invariant if reads_back() { @has_emitted_feed(old self, wanted) }
 
     entry = reader.next() else fail Damaged { problem: "the log ends before commit {target}" }
-    @apply(entry, emit)
+    @apply(entry, wanted, emit)
     @offset = entry.end
   }
+
+  @sent - sent_before
 }
 
 // Reads the records from the last commit to `end`, with the checks that a later commit's reader
@@ -115,18 +140,21 @@ pub fn Decoder.check_rest(edit self, end: Offset) {
   claim if succeeds { @offset >= end and @start == old @start }
 
   var reader = log.Reader(@segments, @offset, end)
+  wanted = Selection.all()
   while reader.next() is some(entry) {
-    @apply(entry, _ => fail out_of_place(entry))
+    if entry.record is :commit(_, _, _) { check_is_past(@start, entry) }
+    @apply(entry, wanted, _ => {})
     @offset = entry.end
   }
 }
 
-fn Decoder.apply<E>(edit self, entry: log.Entry, emit: fn(Event) fails E) {
+fn Decoder.apply<E>(edit self, entry: log.Entry, wanted: Selection, emit: fn(Event) fails E) {
   proved require @is_sound()
   claim old @position <= @position <= old @position + 1
+  claim old @sent <= @sent <= old @sent + 1
   claim @records == old @records + [Logged { at: entry.start, record: entry.record }]
   claim if succeeds { @is_sound() }
-  claim if succeeds and (old self).has_emitted_feed() and reads_back() { @has_emitted_feed() }
+  claim if succeeds and reads_back() { @has_emitted_feed(old self, wanted) }
 
   @records = proof_only(@records + [Logged { at: entry.start, record: entry.record }])
   match entry.record {
@@ -158,7 +186,7 @@ fn Decoder.apply<E>(edit self, entry: log.Entry, emit: fn(Event) fails E) {
       gathered = @open.swap_remove(id) else return check_is_past(@start, entry)
       if entry.start >= @start.offset {
         if position != @position + 1 { fail out_of_place(entry) }
-        emit_whole(@store, gathered, position, edit @emitted, emit)
+        if emit_whole(@store, gathered, position, wanted, edit @emitted, emit) { @sent += 1 }
         @position = position
       }
 
@@ -167,8 +195,8 @@ fn Decoder.apply<E>(edit self, entry: log.Entry, emit: fn(Event) fails E) {
   }
 }
 
-// Checks a record whose transaction's `begin` wasn't read. That transaction is older than the
-// start's `restart`, so it has to have ended before the start.
+// Checks a record that can only lie before the start. If its transaction's `begin` wasn't read,
+// that transaction is older than the start's `restart`, so it has to have ended by then.
 fn check_is_past(start: Cursor, entry: log.Entry) {
   if entry.start >= start.offset { fail out_of_place(entry) }
 }
@@ -177,32 +205,45 @@ fn out_of_place(entry: log.Entry) -> Damaged {
   Damaged { problem: "the log's record at byte {entry.start} is out of place" }
 }
 
+// Returns whether the transaction had any wanted change.
 fn emit_whole<E>(
   store: spill.Store,
   gathered: Gathered,
   position: Position,
+  wanted: Selection,
   edit emitted: ProofOnly<List<Emitted>>,
   emit: fn(Event) fails E,
-) {
+) -> Bool {
   spec changes = gathered.changes.items
   claim if succeeds and reads_back() {
-    emitted == old emitted + whole(Committed { position, session: gathered.session, changes })
+    emitted
+      == old emitted + whole(Committed { position, session: gathered.session, changes }, wanted)
   }
 
-  send(:begin(position, gathered.session), edit emitted, emit)
-  spec begun = emitted
-  var reader = gathered.changes.reader()
+  var reader = gathered.changes.reader(), has_begun = false
   loop {
     invariant if reads_back() {
       0 <= reader.tally.calls <= changes.size
-        and emitted == begun + changes[..reader.tally.calls].map(change => Emitted.change(change))
+        and has_begun == not changes_of(changes[..reader.tally.calls], wanted).is_empty()
+        and emitted
+          == if has_begun {
+            old emitted
+              + [Emitted.begin(position, gathered.session)]
+              + changes_of(changes[..reader.tally.calls], wanted)
+          } else {
+            old emitted
+          }
     }
 
     change = gathered.changes.next(store, edit reader) else break
+    if not wanted.has(change.key) { continue }
+    if not has_begun { send(:begin(position, gathered.session), edit emitted, emit) }
+    has_begun = true
     send(:change(change), edit emitted, emit)
   }
 
-  send(:commit(position), edit emitted, emit)
+  if has_begun { send(:commit(position), edit emitted, emit) }
+  has_begun
 }
 
 // Nothing else may call `emit`, or the claims would miss that event.

@@ -42,7 +42,7 @@ test "from any point in the log, the feed is the model's later commits" (
     // One commit at a time, as a follower would ask.
     var decoder = Decoder(segments(), start, 8 + Int(luck)), events = List<Event>()
     for target in start.position..=sessions.position {
-      decoder.advance(target, writer.end(), event => events.push(event))
+      _ = decoder.advance(target, writer.end(), Selection.all(), none, event => events.push(event))
     }
 
     expect events == events_of(model, start.position)
@@ -58,7 +58,10 @@ fn keys_in(written: [Record], spill_bytes: spill.BlockBytes = 1 << 16) -> List<T
   writer.sync()
 
   var decoder = Decoder(segments(), Cursor {}, spill_bytes), keys = List<Text>()
-  decoder.advance(1, writer.end(), event => if event is :change(change) { keys.push(change.key) })
+  _ = decoder.advance(1, writer.end(), Selection.all(), none, event => {
+    if event is :change(change) { keys.push(change.key) }
+  })
+
   keys
 }
 

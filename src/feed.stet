@@ -9,12 +9,13 @@ import ./frames { Damaged, Offset }
 import ./log
 import ./output { Message }
 import ./records { Cursor, Position }
+import ./selections { Prefixes, Selection }
 
 const poll_interval = 50ms
 
 // Returns the position of the new subscriber's snapshot.
-pub fn subscribe(store: Database, name: Str) -> Position {
-  store.update(current => current.subscribe(name)).head.position
+pub fn subscribe(store: Database, name: Str, prefixes: Prefixes) -> Position {
+  store.update(current => current.subscribe(name, prefixes)).head.position
 }
 
 pub fn unsubscribe(store: Database, name: Str) {
@@ -78,16 +79,17 @@ pub fn print(store: Database, name: Str, limit: Size?, follows: Bool) {
   claim before output.print_snapshot(table, position) {
     last Catalog.subscriber(_, name) returned place
       and place.cursor.position == position
-      and last Database.table_at(_, _, base, target) returned rebuilt
+      and last Database.table_at(_, _, base, target, wanted) returned rebuilt
+      and wanted.prefixes == place.prefixes
       and identical(rebuilt, table)
       and target == position
       and place.snapshot_base == base
   }
 
   // The feed starts right after that position, and each part of it where the last one ended.
-  claim before print_through(decoder, _, _) {
+  claim before print_through(decoder, _, _, _, _) {
     if print_through called {
-      last print_through(earlier, _, _) returned _ and decoder.position == earlier.position
+      last print_through(earlier, _, _, _, _) returned _ and decoder.position == earlier.position
     } else {
       last Catalog.subscriber(_, name) returned place
         and decoder.position == place.cursor.position
@@ -100,16 +102,15 @@ pub fn print(store: Database, name: Str, limit: Size?, follows: Bool) {
   var current = store.catalog()
   subscriber = current.subscriber(name)
   start = subscriber.cursor
+  wanted = Selection.under(subscriber.prefixes)
   if subscriber.snapshot_base is some(base) {
-    output.print_snapshot(store.table_at(current, base, start.position), start.position)
+    output.print_snapshot(store.table_at(current, base, start.position, wanted), start.position)
   }
 
-  var decoder = store.decoder(current, start)
+  var decoder = store.decoder(current, start), left = limit
   loop {
-    available = current.head.position - start.position
-    target = start.position + min(available, limit else available)
-    print_through(edit decoder, target, current.head.offset)
-    if not follows or target - start.position == limit { return }
+    print_through(edit decoder, current.head.position, current.head.offset, wanted, edit left)
+    if not follows or left == 0 { return }
     if tasks.sleep(poll_interval) is not :woke { return }
 
     current = store.catalog()
@@ -123,10 +124,17 @@ pub fn print(store: Database, name: Str, limit: Size?, follows: Bool) {
   }
 }
 
-fn print_through(edit decoder: Decoder, target: Position, end: Offset) {
+// `left` is how many more transactions may be printed.
+fn print_through(
+  edit decoder: Decoder,
+  target: Position,
+  end: Offset,
+  wanted: Selection,
+  edit left: Size?,
+) {
   proved require decoder.is_sound()
   claim if succeeds {
-    decoder.is_sound() and decoder.position == max(old decoder.position, target)
+    decoder.is_sound() and (left == 0 or decoder.position == max(old decoder.position, target))
   }
 
   // Each event that the decoder emits is printed in full before the next, and nothing else is.
@@ -135,7 +143,10 @@ fn print_through(edit decoder: Decoder, target: Position, end: Offset) {
     is_last_event_printed() and Stdout.write.calls.size == decoding.send.calls.size
   }
 
-  io.with_stdout(write => decoder.advance(target, end, event => write(Message.of(event).line())))
+  io.with_stdout(write => {
+    printed = decoder.advance(target, end, wanted, left, event => write(Message.of(event).line()))
+    left = left.map(most => most - printed)
+  })
 }
 
 spec fn is_last_event_printed() -> Bool {

@@ -12,6 +12,7 @@ import ./log
 import ./output { Message }
 import ./records { Position }
 import ./script
+import ./selections { Prefixes }
 import ./spill
 
 // Files are swept only by a catalog that has been saved.
@@ -54,7 +55,7 @@ type Command =
   | table  // print the committed table
   | status  // print the latest position, and what holds the log
   | checkpoint  // save the table, and free the log that nobody needs
-  | subscribe(name: Text)  // add a subscriber, whose snapshot is the table as it is now
+  | subscribe(name: Text, prefix: List<Text>)  // add a subscriber to those keys, or else to all
   | feed(name: Text, Feed)  // print what a subscriber hasn't acknowledged
   | ack(name: Text, position: Position)  // resume a subscriber's feed after this position
   | unsubscribe(name: Text)  // drop a subscriber, and free what it held
@@ -74,6 +75,19 @@ Feed is cli.Cli
 
 data BadLine { number: Size, mistake: script.Mistake }
 data LinesRefused { count: Size }
+data BadPrefix {}
+
+// Accepts just the prefixes that a script could give.
+fn prefixes_in(arguments: [Text]) -> Prefixes {
+  var words = List<Text>()
+  for argument in arguments {
+    word = system.raw_name_bytes(argument).into_text() else fail BadPrefix {}
+    if word.words().first() != word { fail BadPrefix {} }
+    words.push(word)
+  }
+
+  selections.tidy(words)
+}
 
 fn answer(store: Database, request: script.Request) {
   match request {
@@ -82,8 +96,8 @@ fn answer(store: Database, request: script.Request) {
       output.print_snapshot(table, current.head.position)
     }
     :status => output.print_status(store.catalog())
-    :subscribe(name) => {
-      position = feed.subscribe(store, name)
+    :subscribe(name, prefixes) => {
+      position = feed.subscribe(store, name, prefixes)
       io.write_stdout(Message.subscribed(output.Subscribed { name, position }).line())
     }
     :unsubscribe(name) => store.using_reserve(() => feed.unsubscribe(store, name))
@@ -112,7 +126,7 @@ fn run_script(store: Database, take input: io.Reader) {
   claim before script.parse(_) { Engine.open(extent: :whole_log) returned _ }
 
   // A line that may have been cut short adds, drops and moves no subscriber.
-  claim before feed.subscribe(_, _) { last has_line_break returned true }
+  claim before feed.subscribe(_, _, _) { last has_line_break returned true }
   claim before feed.unsubscribe(_, _) { last has_line_break returned true }
   claim before feed.acknowledge(_, _, _) { last has_line_break returned true }
 
@@ -161,7 +175,7 @@ fn main() -> u8 {
       :run(file) => run_script(store, io.reader_or_stdin(file?.path()))
       :table => answer(store, :table)
       :status => answer(store, :status)
-      :subscribe(name) => answer(store, :subscribe(name))
+      :subscribe(name, words) => answer(store, :subscribe(name, prefixes_in(words)))
       :feed(name, wanted) => answer(store, :feed(name, wanted.limit, wanted.follow))
       :ack(name, position) => answer(store, :ack(name, position))
       :unsubscribe(name) => answer(store, :unsubscribe(name))
@@ -175,6 +189,7 @@ fn main() -> u8 {
       LinesRefused(refused) => report(1, "refused {refused.count.with_noun("line", "lines")}")
       SubscriberRefusal(refusal) => report(1, refusal.message)
       BadLine(bad) => report(2, "line {bad.number}: {bad.mistake.message}")
+      BadPrefix(_) => report(2, "a prefix is one word, in UTF-8")
       FolderProblem(problem) => report(2, problem.message)
       Damaged(damage) => report(3, "the database is damaged: {damage.problem}")
       io.Error(error) => report(3, error.unquoted())

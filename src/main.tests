@@ -12,7 +12,7 @@ import ./sessions { Step }
 with scenarios
 
 // Starts with an empty database in db, whose segments hold only a few records each.
-fn with_database(scene: fn()) {
+pub fn with_database(scene: fn()) {
   scenarios.run(main, autostart: false, () => {
     expect succeed("init --segment-bytes 64") == ""
     scene()
@@ -20,15 +20,15 @@ fn with_database(scene: fn()) {
 }
 
 // Runs a command on db that has to succeed, and returns what it printed.
-fn succeed(command: Str, input: Str = "") -> Text {
+pub fn succeed(command: Str, input: Str = "") -> Text {
   ended = run_command("db {command}", input: input)
   expect ended.stderr == "" and ended.exit_code == 0
   ended.stdout
 }
 
-fn lines(all: [Text]) -> Text { all.map(line => "{line}\n").join("") }
+pub fn lines(all: [Text]) -> Text { all.map(line => "{line}\n").join("") }
 
-fn snapshot(position: Int, table: [(Str, Str)]) -> Text {
+pub fn snapshot(position: Int, table: [(Str, Str)]) -> Text {
   var text = "\{\"type\":\"snapshot_begin\",\"position\":{position}}\n"
   for (key, value) in table {
     text.add("\{\"type\":\"row\",\"key\":\"{key}\",\"value\":\"{value}\"}\n")
@@ -38,7 +38,7 @@ fn snapshot(position: Int, table: [(Str, Str)]) -> Text {
 }
 
 // Gives a running script more lines, and waits until they are durable.
-fn type_lines(writer: HostProcess, typed: [Text]) {
+pub fn type_lines(writer: HostProcess, typed: [Text]) {
   replies = writer.stdout().count("probe")
   writer.type_text(lines(typed) + lines(["probe: begin", "probe: rollback"]))
   expect becomes_true(1m, () => writer.stdout().count("probe") > replies)
@@ -171,14 +171,14 @@ test "a table isn't rebuilt from a log that belongs to another" {
   })
 }
 
-fn files_named(prefix: Str) -> List<Text> {
+pub fn files_named(prefix: Str) -> List<Text> {
   main_host().run_function(() => io.list_names("db").filter(name => name.starts_with(prefix)))
 }
 
-fn status(field: Str) -> Int { json.parse(succeed("status")).at(field).int() }
+pub fn status(field: Str) -> Int { json.parse(succeed("status")).at(field).int() }
 
 // A transaction that sets one key.
-fn put(key: Str, value: Str) -> List<Text> { ["w: begin", "w: put {key} {value}", "w: commit"] }
+pub fn put(key: Str, value: Str) -> List<Text> { ["w: begin", "w: put {key} {value}", "w: commit"] }
 
 test "the log is freed as it grows, without being asked" {
   with_database(() => {
@@ -222,7 +222,7 @@ test "a killed transaction holds its log only until the next writer" {
 }
 
 // What a feed prints for a transaction. Each change is a key, its old value and its new one.
-fn transaction(position: Int, session: Str, changes: [(Str, Str?, Str?)]) -> Text {
+pub fn transaction(position: Int, session: Str, changes: [(Str, Str?, Str?)]) -> Text {
   var text = "\{\"type\":\"begin\",\"position\":{position},\"session\":\"{session}\"}\n"
   for (key, before, after) in changes {
     values = "\"before\":{quoted(before)},\"after\":{quoted(after)}"

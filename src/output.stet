@@ -6,6 +6,7 @@ import ./decoder { Event }
 import ./frames { Offset }
 import ./records { Change, Position }
 import ./rows { Rows }
+import ./selections { Prefixes }
 
 pub type Message =
   | value(Value)
@@ -47,6 +48,7 @@ pub data SubscriberStatus {
   position: Position,
   needs_snapshot: Bool,
   needs_log_from: Offset,
+  prefixes: Prefixes,
 }
 
 pub Status is Json { writes_null = true }
@@ -115,6 +117,7 @@ pub fn print_status(current: Catalog) {
         position: subscriber.cursor.position,
         needs_snapshot: subscriber.snapshot_base is not none,
         needs_log_from: subscriber.needs_log_from(),
+        prefixes: subscriber.prefixes,
       })
       .sorted_by(subscriber => subscriber.name[..]),
   }

@@ -1,12 +1,13 @@
 // The lines of a script, such as `ann: put color dark red`.
 import ./records { Position }
+import ./selections { Prefixes }
 import ./sessions { Step }
 
 // These do the same in a script as on the command line.
 pub type Request =
   | table
   | status
-  | subscribe(name: Text)
+  | subscribe(name: Text, prefixes: Prefixes)
   | unsubscribe(name: Text)
   | feed(name: Text, limit: Size?, follows: Bool)
   | ack(name: Text, position: Position)
@@ -25,7 +26,10 @@ pub table Mistake | message: Str {
 // name or a position, so it mustn't add, drop or move a subscriber.
 pub fn parse_unended(line: [u8]) -> Line {
   parsed = parse(line)
-  if parsed is :request(:subscribe(_) | :unsubscribe(_) | :ack(_, _)) { fail Mistake.no_line_break }
+  if parsed is :request(:subscribe(_, _) | :unsubscribe(_) | :ack(_, _)) {
+    fail Mistake.no_line_break
+  }
+
   parsed
 }
 
@@ -38,11 +42,12 @@ pub fn parse(line: [u8]) -> Line {
     return :step(session, parse_step(rest))
   }
 
-  match text.words().list() {
+  words = text.words().list()
+  match words {
     ["checkpoint"] => :checkpoint
     ["table"] => :request(:table)
     ["status"] => :request(:status)
-    ["subscribe", name] => :request(:subscribe(name))
+    ["subscribe", name, ..] => :request(:subscribe(name, prefixes_in(words[2..])))
     ["unsubscribe", name] => :request(:unsubscribe(name))
     ["feed", name] => :request(:feed(name, none, false))
     ["ack", name, digits] =>
@@ -50,6 +55,8 @@ pub fn parse(line: [u8]) -> Line {
     else => fail Mistake.unknown_line
   }
 }
+
+fn prefixes_in(words: [Str]) -> Prefixes { selections.tidy(words.map(word => "{word}")) }
 
 fn parse_position(digits: Str) -> Position? { Position.of(try digits.parse_digits(10)) }
 

@@ -13,6 +13,8 @@ test parse {
   "ann: rollback"          => :step("ann", :rollback)
   "checkpoint"             => :checkpoint
   "table"                  => :request(:table)
+  "subscribe s"            => :request(:subscribe("s", []))
+  "subscribe s b: a b:"    => :request(:subscribe("s", ["a", "b:"]))
   "ack search 12"          => :request(:ack("search", 12))
   "table: begin"           => :step("table", :begin)
 }
