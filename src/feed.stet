@@ -71,6 +71,12 @@ fn find_cursor(store: Database, current: Catalog, from: Cursor, position: Positi
   fail Damaged { problem: "the log has no commit {position}" }
 }
 
+// What a running feed has printed.
+data Printed {
+  position: Position,  // the latest that it has printed, or else the acknowledged one
+  left: Size?,         // how many more transactions it may print
+}
+
 // Prints what the subscriber hasn't acknowledged: its snapshot, and at most `limit` transactions.
 // With `follows`, it waits for more until it has reached the limit. It takes no turn, since the
 // subscriber's own place in the catalog holds all that it reads.
@@ -97,7 +103,7 @@ pub fn print(store: Database, name: Str, limit: Size?, follows: Bool) {
     }
   }
 
-  claim never uses Stdout except [output.print_snapshot, print_through]
+  claim never uses Stdout except [output.print_snapshot, output.print_progress, print_through]
 
   var current = store.catalog()
   subscriber = current.subscriber(name)
@@ -107,10 +113,17 @@ pub fn print(store: Database, name: Str, limit: Size?, follows: Bool) {
     output.print_snapshot(store.table_at(current, base, start.position, wanted), start.position)
   }
 
-  var decoder = store.decoder(current, start), left = limit
+  var decoder = store.decoder(current, start)
+  var printed = Printed { position: start.position, left: limit }
   loop {
-    print_through(edit decoder, current.head.position, current.head.offset, wanted, edit left)
-    if not follows or left == 0 { return }
+    print_through(edit decoder, current.head.position, current.head.offset, wanted, edit printed)
+    if printed.left == 0 { return }
+    if current.head.position > printed.position {
+      output.print_progress(current.head.position)
+      printed.position = current.head.position
+    }
+
+    if not follows { return }
     if tasks.sleep(poll_interval) is not :woke { return }
 
     current = store.catalog()
@@ -124,17 +137,17 @@ pub fn print(store: Database, name: Str, limit: Size?, follows: Bool) {
   }
 }
 
-// `left` is how many more transactions may be printed.
 fn print_through(
   edit decoder: Decoder,
   target: Position,
   end: Offset,
   wanted: Selection,
-  edit left: Size?,
+  edit printed: Printed,
 ) {
   proved require decoder.is_sound()
   claim if succeeds {
-    decoder.is_sound() and (left == 0 or decoder.position == max(old decoder.position, target))
+    decoder.is_sound()
+      and (printed.left == 0 or decoder.position == max(old decoder.position, target))
   }
 
   // Each event that the decoder emits is printed in full before the next, and nothing else is.
@@ -144,8 +157,12 @@ fn print_through(
   }
 
   io.with_stdout(write => {
-    printed = decoder.advance(target, end, wanted, left, event => write(Message.of(event).line()))
-    left = left.map(most => most - printed)
+    count = decoder.advance(target, end, wanted, printed.left, event => {
+      write(Message.of(event).line())
+      if event is :commit(position) { printed.position = position }
+    })
+
+    printed.left = printed.left.map(left => left - count)
   })
 }
 

@@ -19,6 +19,7 @@ pub type Message =
   | begin(Begin)
   | change(Changed)
   | commit(At)
+  | progress(At)
   | subscribed(Subscribed)
   | status(Status)
 
@@ -101,6 +102,12 @@ fn print_rows(table: Rows, keys: [Text], position: Position) {
     for key in keys { print(Message.row(Row { key, value: table[key] }).line()) }
     print(Message.snapshot_end(At { position }).line())
   })
+}
+
+pub fn print_progress(position: Position) {
+  claim if succeeds { io.printed() == json_line(:progress(At { position })) }
+
+  io.write_stdout(Message.progress(At { position }).line())
 }
 
 pub fn print_status(current: Catalog) {
