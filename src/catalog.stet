@@ -6,19 +6,74 @@ import ./log
 import ./records { Cursor, Position }
 import ./selections { Prefixes }
 
+// A subscriber's watches are numbered from 1. 0 is what it subscribed with.
+pub type Revision = Size
+
+// A change of prefixes, which comes in the feed after the commit at `position`. Like a snapshot,
+// its rows are rebuilt from the checkpoint `base` whenever they're asked for.
+pub data Watch { position: Position, base: Cursor, prefixes: Prefixes }
+
 // The snapshot is the table at the cursor's position, and the feed is every later commit. So one
 // number joins them, and there can be no gap. The snapshot isn't stored: it's rebuilt from the
 // checkpoint `snapshot_base` whenever it's asked for.
-pub data Subscriber { cursor: Cursor, snapshot_base: Cursor?, prefixes: Prefixes = [] }
+pub data Subscriber {
+  cursor: Cursor,
+  snapshot_base: Cursor?,
+  revision: Revision = 0,     // the one that it has acknowledged
+  prefixes: Prefixes = [],    // of that revision
+  watches: List<Watch> = [],  // the revisions after that one, in order
+}
 
-// The first byte of the log that its snapshot or its feed reads.
-pub fn Subscriber.needs_log_from(self) -> Offset { (@snapshot_base else @cursor).restart }
+// The first byte of the log that its snapshot, its feed or one of its watches reads.
+pub fn Subscriber.needs_log_from(self) -> Offset {
+  var needed = (@snapshot_base else @cursor).restart
+  for watch in @watches { needed = min(needed, watch.base.restart) }
+  needed
+}
+
+// Whether its snapshot or one of its watches is rebuilt from that checkpoint.
+fn Subscriber.needs_table(self, position: Position) -> Bool {
+  @snapshot_base?.position == position or @watches.any(watch => watch.base.position == position)
+}
+
+pub fn Subscriber.last_revision(self) -> Revision { @revision + @watches.size }
+
+// The watch that makes the next revision, if it's waiting.
+pub fn Subscriber.watch_after(self, revision: Int) -> read Watch? {
+  @watches.get(revision - @revision)
+}
+
+pub fn Subscriber.prefixes_at(self, revision: Revision) -> Prefixes {
+  require @revision <= revision <= @last_revision()
+
+  if revision == @revision { @prefixes } else { @watches[revision - @revision - 1].prefixes }
+}
+
+// Why that isn't a place in what's left of its feed, or none if it is.
+pub fn Subscriber.refusal(
+  self,
+  position: Position,
+  revision: Revision,
+  latest: Position,
+) -> SubscriberRefusal? {
+  if position < @cursor.position { return :already_past }
+  if position > latest { return :not_committed }
+  if revision < @revision { return :past_revision }
+  if revision > @last_revision() { return :no_such_revision }
+  if @watch_after(revision - 1) is some(own) and position < own.position { return :before_watch }
+  if @watch_after(revision) is some(next) and position > next.position { return :skips_watch }
+  none
+}
 
 pub table SubscriberRefusal | message: Str {
   unknown                   | "there's no such subscriber"
   taken                     | "that subscriber already exists"
   not_committed             | "no transaction has committed at that position yet"
   already_past              | "the subscriber is already past that position"
+  past_revision             | "the subscriber is already past that revision"
+  no_such_revision          | "no watch has that revision yet"
+  before_watch              | "that revision begins at a later position"
+  skips_watch               | "a watch with a later revision comes before that position"
   overtaken                 | "another command has moved the subscriber past this feed"
 }
 
@@ -42,6 +97,19 @@ pub type Catalog {
     }
   }
 
+  // It's kept for every watch that's waiting. They lie in order in the rest of the feed.
+  claim every _, subscriber in @subscribers {
+    every watch in subscriber.watches {
+      @freed <= watch.base.restart and watch.base.position <= watch.position <= @head.position
+    }
+  }
+  claim every _, subscriber in @subscribers {
+    every i, watch in subscriber.watches {
+      watch.position
+        >= if i == 0 { subscriber.cursor.position } else { subscriber.watches[i - 1].position }
+    }
+  }
+
   // What one catalog lets go, no later one needs. So a sweep may go by one that's out of date.
   claim every method {
     @freed >= old @freed and @segment_bytes == old @segment_bytes and every position: Position {
@@ -58,7 +126,7 @@ pub fn Catalog.move_head(edit self, head: Cursor) {
   require @head.is_at_or_before(head)
   claim @head == head and @freed == old @freed
 
-  // No subscriber skips a commit, or loses its snapshot.
+  // No subscriber skips a commit, or loses its snapshot or a watch.
   claim every name, was in old @subscribers {
     @subscribers.get(name) is some(now)
       and now.cursor.position == was.cursor.position
@@ -104,17 +172,45 @@ pub fn Catalog.subscribe(edit self, name: Str, prefixes: Prefixes) {
   @subscribers[name] = Subscriber { cursor: @head, snapshot_base: @checkpoint, prefixes }
 }
 
-// Moves a subscriber on to `cursor`. Any acknowledgment covers its snapshot too.
-pub fn Catalog.acknowledge(edit self, name: Str, cursor: Cursor) {
-  require @subscribers.get(name) is some(was) and was.cursor.is_at_or_before(cursor)
+// Replaces a subscriber's prefixes from the latest commit on.
+pub fn Catalog.watch(edit self, name: Str, prefixes: Prefixes) {
+  claim succeeds == (old @subscribers).has(name)
+  claim if (old @subscribers).get(name) is some(was) {
+    @subscribers.get(name) is some(now)
+      and now == Subscriber { ..was, watches: now.watches }
+      and now.watches
+        == was.watches + [Watch { position: @head.position, base: @checkpoint, prefixes }]
+  }
+
+  claim @changed_only(name, old self)
+
+  edit subscriber = @subscribers.get(name) else fail SubscriberRefusal.unknown
+  subscriber.watches.push(Watch { position: @head.position, base: @checkpoint, prefixes })
+}
+
+// Moves a subscriber on to `cursor` and `revision`. Any acknowledgment covers its snapshot too.
+pub fn Catalog.acknowledge(edit self, name: Str, cursor: Cursor, revision: Revision) {
+  require @subscribers.get(name) is some(was)
+    and was.cursor.is_at_or_before(cursor)
+    and was.refusal(cursor.position, revision, @head.position) is none
   require cursor.is_at_or_before(@head)
   claim (old @subscribers).get(name) is some(was)
-    and @subscribers.get(name) == Subscriber { ..was, cursor, snapshot_base: none }
+    and @subscribers.get(name) == Subscriber {
+      cursor,
+      snapshot_base: none,
+      revision,
+      prefixes: was.prefixes_at(revision),
+      watches: was.watches[revision - was.revision..],
+    }
+
   claim @changed_only(name, old self) and @frees_all_it_can()
 
   edit subscriber = @subscribers[name]
   subscriber.cursor = cursor
   subscriber.snapshot_base = none
+  subscriber.prefixes = subscriber.prefixes_at(revision)
+  subscriber.watches.remove_range(0, revision - subscriber.revision)
+  subscriber.revision = revision
   @free_unneeded()
 }
 
@@ -156,13 +252,19 @@ pub fn Catalog.can_remove_segment(self, number: Size) -> Bool {
     (number + 1) * @segment_bytes <= min(@head.restart, @checkpoint.restart)
   }
 
-  // Nor does one that a subscriber's feed or snapshot would read.
+  // Nor does one that a subscriber's feed, snapshot or watch would read.
   claim every _, subscriber in @subscribers {
     if result {
       (number + 1) * @segment_bytes <= subscriber.cursor.restart
         and if subscriber.snapshot_base is some(base) {
           (number + 1) * @segment_bytes <= base.restart
         }
+    }
+  }
+
+  claim every _, subscriber in @subscribers {
+    every watch in subscriber.watches {
+      if result { (number + 1) * @segment_bytes <= watch.base.restart }
     }
   }
 
@@ -176,6 +278,12 @@ pub fn Catalog.can_remove_table(self, position: Position) -> Bool {
     if result and subscriber.snapshot_base is some(base) { base.position != position }
   }
 
+  claim every _, subscriber in @subscribers {
+    every watch in subscriber.watches {
+      if result { watch.base.position != position }
+    }
+  }
+
   position < @checkpoint.position
-    and not @subscribers.any((_, subscriber) => subscriber.snapshot_base?.position == position)
+    and not @subscribers.any((_, subscriber) => subscriber.needs_table(position))
 }

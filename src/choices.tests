@@ -1,6 +1,9 @@
 // Subscribers who follow only some keys, and change their choice.
+import json
 import server/scenarios { CommandResult, run_command, start_command }
-import ./main { files_named, lines, put, snapshot, status, succeed, transaction, with_database }
+import ./main {
+  files_named, lines, put, snapshot, status, succeed, transaction, type_lines, with_database,
+}
 
 with scenarios
 
@@ -34,11 +37,12 @@ test "a transaction has only the chosen changes, and the limit counts those that
 
 test "a prefix that isn't one word is a wrong argument" {
   with_database(() => {
+    _ = succeed("subscribe search")
     before = succeed("status")
 
     // The last is how the byte 0xc3 arrives by itself.
     prefix = each("", "a b", " a", "a\t", "a\n", "\u{10fec3}")
-    expect run_command("db subscribe search ok '{prefix}'")
+    expect run_command("db {each("subscribe audit", "watch search")} ok '{prefix}'")
       == CommandResult { exit_code: 2, stderr: "changefeed: a prefix is one word, in UTF-8\n" }
     expect succeed("status") == before
   })
@@ -83,5 +87,104 @@ test "a follower is told its progress once each time that it catches up" {
     _ = succeed("run", lines(["ack search 4", "checkpoint"] + put("a", "2") + put("b", "2")))
     expect follower.wait_for_exit(1s) == 0
     expect follower.stdout() == expected + transaction(5, "w", [("a", "1", "2")])
+  })
+}
+
+// What a feed prints for a watch. A key that has no value is dropped.
+pub fn watched(position: Int, revision: Int, prefixes: [Text], keys: [(Str, Str?)]) -> Text {
+  place = "\"position\":{position},\"revision\":{revision}"
+  listed = prefixes.map(prefix => json.quote(prefix)).join(",")
+  var text = "\{\"type\":\"watch_begin\",{place},\"prefixes\":[{listed}]}\n"
+  for (key, value) in keys {
+    text.add(
+      if value is some(held) {
+        "\{\"type\":\"row\",\"key\":\"{key}\",\"value\":\"{held}\"}\n"
+      } else {
+        "\{\"type\":\"drop\",\"key\":\"{key}\"}\n"
+      }
+    )
+  }
+
+  text + "\{\"type\":\"watch_end\",{place}}\n"
+}
+
+test "a watch holds its checkpoint and its log until its revision is acknowledged" {
+  with_database(() => {
+    _ = succeed("run", lines(put("a", "1".repeat(500)) + ["checkpoint"] + put("b", "2")))
+    _ = succeed("run", lines(["subscribe search a", "ack search 2"]))
+    expect succeed("watch search b")
+      == lines([`{"type":"watching","name":"search","position":2,"revision":1}`])
+
+    _ = succeed("run", lines(put("b", "3") + ["checkpoint", "ack search 2"]))
+    later = transaction(3, "w", [("b", "2", "3")])
+    expect succeed("feed search") == watched(2, 1, ["b"], [("a", none), ("b", "2")]) + later
+    expect succeed("feed search --limit 0") == ""
+    expect files_named("table-") == ["table-000000000001", "table-000000000003"]
+    expect succeed("status").contains(`"prefixes":["b"],"revision":0}`)
+
+    held_from = status("log_start")
+    _ = succeed("ack search 2 1")
+    expect succeed("feed search") == later
+    expect files_named("table-") == ["table-000000000003"] and status("log_start") > held_from
+    expect succeed("status").contains(`"prefixes":["b"],"revision":1}`)
+  })
+}
+
+test "a revision goes with the positions from its own through the next one's" {
+  with_database(() => {
+    commit = put("a", "1")
+    _ = succeed("run", lines(commit + ["subscribe s"] + commit + ["watch s", "watch s"]))
+    _ = succeed("run", lines(commit + commit + ["watch s"] + commit))
+    places: [(Int, Int)] = [(1, 0), (2, 0), (2, 1), (2, 2), (3, 2), (4, 2), (4, 3), (5, 3)]
+    reached = each(0..places.size)
+    if reached > 0 { _ = succeed("ack s {places[reached].0} {places[reached].1}") }
+
+    (position, revision) = (each(0..=6), each(0..=4))
+    before = succeed("status")
+    ended = run_command("db ack s {position} {revision}")
+    if places[reached..].has((position, revision)) {
+      expect ended == CommandResult { exit_code: 0 }
+    } else {
+      expect ended.exit_code == 1 and succeed("status") == before
+    }
+  })
+}
+
+test "a follower gets a watch that's made while a script runs, and then the new keys" {
+  with_database(() => {
+    _ = succeed("subscribe search a")
+    follower = start_command("db feed search --follow --limit 1")
+    writer = start_command("db run")
+    type_lines(writer, ["slow: begin", "slow: put a 1", "slow: put b 2"] + put("b0", "3"))
+    var expected = snapshot(0, []) + progress(1)
+    expect follower.wait_for_exit(1s) is none and follower.stdout() == expected
+
+    _ = succeed("watch search b")
+    expected += watched(1, 1, ["b"], [("b0", "3")])
+    expect follower.wait_for_exit(1s) is none and follower.stdout() == expected
+
+    // The limit ends it before the watch that comes next.
+    type_lines(writer, ["ack search 1 1", "checkpoint", "slow: commit", "watch search"])
+    expect follower.wait_for_exit(1s) == 0
+    expect follower.stdout() == expected + transaction(2, "slow", [("b", none, "2")])
+  })
+}
+
+test "a follower stops if its watch is acknowledged past it, or its name gets another choice" {
+  with_database(() => {
+    _ = succeed("run", lines(["subscribe search a", "watch search b"]))
+    follower = start_command("db feed search --follow")
+    expected = snapshot(0, []) + watched(0, 1, ["b"], [])
+    expect follower.wait_for_exit(1s) is none and follower.stdout() == expected
+
+    follower.signal(:stop)
+    meanwhile = each(
+      "watch search c\nack search 0 2\n",
+      "unsubscribe search\nsubscribe search b\n",
+      "unsubscribe search\nsubscribe search a\nwatch search c\n",
+    )
+    _ = succeed("run", meanwhile + lines(put("b", "1") + put("c", "2")))
+    follower.signal(:cont)
+    expect follower.wait_for_exit(1s) == 1 and follower.stdout() == expected
   })
 }

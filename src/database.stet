@@ -234,10 +234,14 @@ spec fn is_needed(saved: Catalog, name: Str) -> Bool {
     })
     or any _, subscriber in saved.subscribers {
       is_log_from(saved, subscriber.cursor.restart, name)
-        or (subscriber.snapshot_base is some(base)
-          and (is_log_from(saved, base.restart, name)
-            or name == checkpoints.file_name(base.position)))
+        or (subscriber.snapshot_base is some(base) and is_read_from(saved, base, name))
+        or any watch in subscriber.watches { is_read_from(saved, watch.base, name) }
     }
+}
+
+// Whether a rebuild from the checkpoint `base` may read that file.
+spec fn is_read_from(saved: Catalog, base: Cursor, name: Str) -> Bool {
+  is_log_from(saved, base.restart, name) or name == checkpoints.file_name(base.position)
 }
 
 // Whether that file holds any byte of the log from `start` on.

@@ -2,7 +2,7 @@
 // script is running.
 import io
 import tasks
-import ./catalog { Catalog, SubscriberRefusal }
+import ./catalog { Catalog, Revision, Subscriber, SubscriberRefusal, Watch }
 import ./database { Database }
 import ./decoder as decoding { Decoder }
 import ./frames { Damaged, Offset }
@@ -18,23 +18,35 @@ pub fn subscribe(store: Database, name: Str, prefixes: Prefixes) -> Position {
   store.update(current => current.subscribe(name, prefixes)).head.position
 }
 
+// Returns the watch's position and its revision.
+pub fn watch(store: Database, name: Str, prefixes: Prefixes) -> (Position, Revision) {
+  saved = store.update(current => current.watch(name, prefixes))
+  (saved.head.position, saved.subscriber(name).last_revision())
+}
+
 pub fn unsubscribe(store: Database, name: Str) {
   store.sweep(store.update(current => current.unsubscribe(name)))
 }
 
-// Records durably that the subscriber has its snapshot and every transaction up to `position`.
-pub fn acknowledge(store: Database, name: Str, position: Position) {
+// Records durably that the subscriber has its snapshot, every transaction up to `position` and
+// every watch up to `revision`.
+pub fn acknowledge(store: Database, name: Str, position: Position, revision: Revision) {
   // It moves that subscriber alone, to the place that was found for just that position.
-  claim before Catalog.acknowledge(_, moved, cursor) {
+  claim before Catalog.acknowledge(_, moved, cursor, reached) {
     moved == name
       and cursor.position == position
+      and reached == revision
       and last find_cursor returned found
       and found == cursor
   }
 
   saved = store.update(current => {
-    cursor = find_cursor(store, current, current.subscriber(name).cursor, position)
-    current.acknowledge(name, cursor)
+    subscriber = current.subscriber(name)
+    if subscriber.refusal(position, revision, current.head.position) is some(refusal) {
+      fail refusal
+    }
+
+    current.acknowledge(name, find_cursor(store, current, subscriber.cursor, position), revision)
   })
 
   store.sweep(saved)
@@ -42,9 +54,8 @@ pub fn acknowledge(store: Database, name: Str, position: Position) {
 
 // Finds where a feed resumes after `position`, by reading on from `from`.
 fn find_cursor(store: Database, current: Catalog, from: Cursor, position: Position) -> Cursor {
-  claim if succeeds {
-    result.position == position and from.position <= position <= current.head.position
-  }
+  proved require from.position <= position <= current.head.position
+  claim if succeeds { result.position == position }
 
   // It's a place that the catalog has, or else the one that the writer logged with that commit.
   claim if succeeds {
@@ -56,8 +67,6 @@ fn find_cursor(store: Database, current: Catalog, from: Cursor, position: Positi
     }
   }
 
-  if position < from.position { fail SubscriberRefusal.already_past }
-  if position > current.head.position { fail SubscriberRefusal.not_committed }
   if position == current.head.position { return current.head }
   if position == from.position { return from }
 
@@ -74,12 +83,14 @@ fn find_cursor(store: Database, current: Catalog, from: Cursor, position: Positi
 // What a running feed has printed.
 data Printed {
   position: Position,  // the latest that it has printed, or else the acknowledged one
-  left: Size?,         // how many more transactions it may print
+  revision: Revision,
+  wanted: Selection,  // the keys of that revision
+  left: Size?,        // how many more transactions it may print
 }
 
-// Prints what the subscriber hasn't acknowledged: its snapshot, and at most `limit` transactions.
-// With `follows`, it waits for more until it has reached the limit. It takes no turn, since the
-// subscriber's own place in the catalog holds all that it reads.
+// Prints what the subscriber hasn't acknowledged: its snapshot, and at most `limit` transactions
+// with the watches between them. With `follows`, it waits for more until it has reached the limit.
+// It takes no turn, since the subscriber's own place in the catalog holds all that it reads.
 pub fn print(store: Database, name: Str, limit: Size?, follows: Bool) {
   // The snapshot is rebuilt at the subscriber's position, and one that's due comes before the feed.
   claim before output.print_snapshot(table, position) {
@@ -87,26 +98,29 @@ pub fn print(store: Database, name: Str, limit: Size?, follows: Bool) {
       and place.cursor.position == position
       and last Database.table_at(_, _, base, target, wanted) returned rebuilt
       and wanted.prefixes == place.prefixes
+      and wanted.earlier is none
       and identical(rebuilt, table)
       and target == position
       and place.snapshot_base == base
   }
 
   // The feed starts right after that position, and each part of it where the last one ended.
-  claim before print_through(decoder, _, _, _, _) {
-    if print_through called {
-      last print_through(earlier, _, _, _, _) returned _ and decoder.position == earlier.position
+  claim before catch_up(_, _, _, decoder, printed) {
+    if catch_up called {
+      last catch_up(_, _, _, earlier, was) returned _
+        and decoder.position == earlier.position
+        and printed.revision == was.revision
     } else {
       last Catalog.subscriber(_, name) returned place
         and decoder.position == place.cursor.position
+        and printed.revision == place.revision
         and (place.snapshot_base is none or output.print_snapshot returned _)
     }
   }
 
-  claim never uses Stdout except [output.print_snapshot, output.print_progress, print_through]
+  claim never uses Stdout except [output.print_snapshot, catch_up]
 
-  var current = store.catalog()
-  subscriber = current.subscriber(name)
+  var current = store.catalog(), subscriber = current.subscriber(name)
   start = subscriber.cursor
   wanted = Selection.under(subscriber.prefixes)
   if subscriber.snapshot_base is some(base) {
@@ -114,36 +128,73 @@ pub fn print(store: Database, name: Str, limit: Size?, follows: Bool) {
   }
 
   var decoder = store.decoder(current, start)
-  var printed = Printed { position: start.position, left: limit }
-  loop {
-    print_through(edit decoder, current.head.position, current.head.offset, wanted, edit printed)
-    if printed.left == 0 { return }
-    if current.head.position > printed.position {
-      output.print_progress(current.head.position)
-      printed.position = current.head.position
-    }
+  var printed = Printed {
+    position: start.position,
+    revision: subscriber.revision,
+    wanted,
+    left: limit,
+  }
 
-    if not follows { return }
+  loop {
+    catch_up(store, current, subscriber, edit decoder, edit printed)
+    if not follows or printed.left == 0 { return }
     if tasks.sleep(poll_interval) is not :woke { return }
 
+    // Another command may have acknowledged past this feed, or subscribed the name anew.
     current = store.catalog()
-    cursor = current.subscriber(name).cursor
-    if cursor.position > decoder.position { fail SubscriberRefusal.overtaken }
+    subscriber = current.subscriber(name)
+    if subscriber.refusal(decoder.position, printed.revision, current.head.position) is not none
+        or subscriber.prefixes_at(printed.revision) != printed.wanted.prefixes {
+      fail SubscriberRefusal.overtaken
+    }
 
     // The log in between held only transactions that were rolled back, and may have been freed.
+    cursor = subscriber.cursor
     if cursor.position == decoder.position and cursor.restart > decoder.offset {
       decoder = store.decoder(current, cursor)
     }
   }
 }
 
-fn print_through(
+// Prints the feed up to that catalog's head, or to the limit.
+fn catch_up(
+  store: Database,
+  current: Catalog,
+  subscriber: Subscriber,
   edit decoder: Decoder,
-  target: Position,
-  end: Offset,
-  wanted: Selection,
   edit printed: Printed,
 ) {
+  proved require decoder.is_sound()
+  claim if succeeds { decoder.is_sound() }
+
+  head = current.head
+  loop {
+    next = subscriber.watch_after(printed.revision)
+    print_through(edit decoder, next?.position else head.position, head.offset, edit printed)
+    if printed.left == 0 { return }
+    print_watch(store, current, next else break, edit printed)
+  }
+
+  if head.position > printed.position {
+    output.print_progress(head.position)
+    printed.position = head.position
+  }
+}
+
+fn print_watch(store: Database, current: Catalog, next: Watch, edit printed: Printed) {
+  switched = Selection.switched(printed.wanted.prefixes, next.prefixes)
+  table = store.table_at(current, next.base, next.position, switched)
+  printed.position = next.position
+  printed.revision += 1
+  printed.wanted = Selection.under(next.prefixes)
+  output.print_watch(table, output.WatchBegin {
+    position: next.position,
+    revision: printed.revision,
+    prefixes: next.prefixes,
+  })
+}
+
+fn print_through(edit decoder: Decoder, target: Position, end: Offset, edit printed: Printed) {
   proved require decoder.is_sound()
   claim if succeeds {
     decoder.is_sound()
@@ -157,7 +208,7 @@ fn print_through(
   }
 
   io.with_stdout(write => {
-    count = decoder.advance(target, end, wanted, printed.left, event => {
+    count = decoder.advance(target, end, printed.wanted, printed.left, event => {
       write(Message.of(event).line())
       if event is :commit(position) { printed.position = position }
     })

@@ -2,7 +2,7 @@
 import cli
 import io
 import system
-import ./catalog { Catalog, SubscriberRefusal }
+import ./catalog { Catalog, Revision, SubscriberRefusal }
 import ./checkpoints
 import ./database { Database, FolderProblem }
 import ./engine { Engine }
@@ -56,8 +56,9 @@ type Command =
   | status  // print the latest position, and what holds the log
   | checkpoint  // save the table, and free the log that nobody needs
   | subscribe(name: Text, prefix: List<Text>)  // add a subscriber to those keys, or else to all
+  | watch(name: Text, prefix: List<Text>)  // replace its prefixes, from the latest commit on
   | feed(name: Text, Feed)  // print what a subscriber hasn't acknowledged
-  | ack(name: Text, position: Position)  // resume a subscriber's feed after this position
+  | ack(name: Text, position: Position, revision: Revision?)  // resume its feed after these
   | unsubscribe(name: Text)  // drop a subscriber, and free what it held
 
 data Feed {
@@ -100,9 +101,14 @@ fn answer(store: Database, request: script.Request) {
       position = feed.subscribe(store, name, prefixes)
       io.write_stdout(Message.subscribed(output.Subscribed { name, position }).line())
     }
+    :watch(name, prefixes) => {
+      (position, revision) = feed.watch(store, name, prefixes)
+      io.write_stdout(Message.watching(output.Watching { name, position, revision }).line())
+    }
     :unsubscribe(name) => store.using_reserve(() => feed.unsubscribe(store, name))
     :feed(name, limit, follows) => feed.print(store, name, limit, follows)
-    :ack(name, position) => store.using_reserve(() => feed.acknowledge(store, name, position))
+    :ack(name, position, revision) =>
+      store.using_reserve(() => feed.acknowledge(store, name, position, revision))
   }
 }
 
@@ -125,10 +131,11 @@ fn run_script(store: Database, take input: io.Reader) {
   // No line is run until all the log that a new commit would need has been read.
   claim before script.parse(_) { Engine.open(extent: :whole_log) returned _ }
 
-  // A line that may have been cut short adds, drops and moves no subscriber.
+  // A line that may have been cut short adds, drops, moves and changes no subscriber.
   claim before feed.subscribe(_, _, _) { last has_line_break returned true }
+  claim before feed.watch(_, _, _) { last has_line_break returned true }
   claim before feed.unsubscribe(_, _) { last has_line_break returned true }
-  claim before feed.acknowledge(_, _, _) { last has_line_break returned true }
+  claim before feed.acknowledge(_, _, _, _) { last has_line_break returned true }
 
   var engine = store.using_reserve(() => Engine.open(store, :whole_log)), number: Size = 0
 
@@ -176,8 +183,9 @@ fn main() -> u8 {
       :table => answer(store, :table)
       :status => answer(store, :status)
       :subscribe(name, words) => answer(store, :subscribe(name, prefixes_in(words)))
+      :watch(name, words) => answer(store, :watch(name, prefixes_in(words)))
       :feed(name, wanted) => answer(store, :feed(name, wanted.limit, wanted.follow))
-      :ack(name, position) => answer(store, :ack(name, position))
+      :ack(name, position, revision) => answer(store, :ack(name, position, revision else 0))
       :unsubscribe(name) => answer(store, :unsubscribe(name))
       :checkpoint => store.using_reserve(() => {
         var engine = Engine.open(store, :through_commit)

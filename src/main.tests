@@ -132,6 +132,7 @@ test "every command refuses every kind of path that can't be a database, and lea
       "status",
       "checkpoint",
       "subscribe a",
+      "watch a",
       "feed a",
       "ack a 0",
       "unsubscribe a",
@@ -279,7 +280,7 @@ test "a subscriber holds its checkpoint and its log until it is dropped" {
 
 test "an unknown subscriber, or a name that's taken, is refused" {
   with_database(() => {
-    expect run_command("db {each("feed", "unsubscribe")} nobody")
+    expect run_command("db {each("feed", "watch", "unsubscribe")} nobody")
       == CommandResult { exit_code: 1, stderr: "changefeed: there's no such subscriber\n" }
     expect run_command("db run", input: "subscribe a\nsubscribe a\n") == CommandResult {
       exit_code: 1,

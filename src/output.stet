@@ -1,12 +1,12 @@
 // All that the commands print: one JSON object on each line, whose "type" says what it is.
 import io
 import json { Json }
-import ./catalog { Catalog }
+import ./catalog { Catalog, Revision }
 import ./decoder { Event }
 import ./frames { Offset }
 import ./records { Change, Position }
 import ./rows { Rows }
-import ./selections { Prefixes }
+import ./selections { Prefixes, Selection, follows }
 
 pub type Message =
   | value(Value)
@@ -20,7 +20,11 @@ pub type Message =
   | change(Changed)
   | commit(At)
   | progress(At)
+  | watch_begin(WatchBegin)
+  | drop(Dropped)
+  | watch_end(WatchEnd)
   | subscribed(Subscribed)
+  | watching(Watching)
   | status(Status)
 
 pub Message is Json { tag = :member("type") }
@@ -33,7 +37,11 @@ pub data At { position: Position }
 pub data Row { key: Text, value: Text }
 pub data Begin { position: Position, session: Text }
 pub data Changed { key: Text, before: Text?, after: Text? }
+pub data WatchBegin { position: Position, revision: Revision, prefixes: Prefixes }
+pub data Dropped { key: Text }
+pub data WatchEnd { position: Position, revision: Revision }
 pub data Subscribed { name: Text, position: Position }
+pub data Watching { name: Text, position: Position, revision: Revision }
 
 pub data Status {
   position: Position,
@@ -50,6 +58,7 @@ pub data SubscriberStatus {
   needs_snapshot: Bool,
   needs_log_from: Offset,
   prefixes: Prefixes,
+  revision: Revision,
 }
 
 pub Status is Json { writes_null = true }
@@ -85,6 +94,20 @@ spec fn snapshot_lines(table: Rows, keys: [Text], position: Position) -> [u8] {
     + json_line(:snapshot_end(At { position }))
 }
 
+spec fn watch_lines(switched: Rows, keys: [Text], begin: WatchBegin) -> [u8] {
+  json_line(:watch_begin(begin))
+    + keys.flat_map(
+      key => json_line(
+        if follows(begin.prefixes, key) {
+          :row(Row { key, value: switched[key] })
+        } else {
+          :drop(Dropped { key })
+        }
+      )
+    )
+    + json_line(:watch_end(WatchEnd { position: begin.position, revision: begin.revision }))
+}
+
 // Prints a table in the order of its keys.
 pub fn print_snapshot(table: Rows, position: Position) {
   claim if succeeds {
@@ -101,6 +124,35 @@ fn print_rows(table: Rows, keys: [Text], position: Position) {
     print(Message.snapshot_begin(At { position }).line())
     for key in keys { print(Message.row(Row { key, value: table[key] }).line()) }
     print(Message.snapshot_end(At { position }).line())
+  })
+}
+
+// Prints the rows that a watch starts or stops following, in the order of their keys.
+pub fn print_watch(switched: Rows, begin: WatchBegin) {
+  claim if succeeds {
+    io.printed() == watch_lines(switched, switched.keys().sorted(), begin)
+  }
+
+  print_switched(switched, switched.keys().sorted(), begin)
+}
+
+fn print_switched(switched: Rows, keys: [Text], begin: WatchBegin) {
+  claim if succeeds { io.printed() == watch_lines(switched, keys, begin) }
+
+  wanted = Selection.under(begin.prefixes)
+  io.with_stdout(print => {
+    print(Message.watch_begin(begin).line())
+    for key in keys {
+      message: Message = if wanted.has(key) {
+        :row(Row { key, value: switched[key] })
+      } else {
+        :drop(Dropped { key })
+      }
+
+      print(message.line())
+    }
+
+    print(Message.watch_end(WatchEnd { position: begin.position, revision: begin.revision }).line())
   })
 }
 
@@ -124,7 +176,8 @@ pub fn print_status(current: Catalog) {
         position: subscriber.cursor.position,
         needs_snapshot: subscriber.snapshot_base is not none,
         needs_log_from: subscriber.needs_log_from(),
-        prefixes: subscriber.prefixes,
+        prefixes: subscriber.prefixes_at(subscriber.last_revision()),
+        revision: subscriber.revision,
       })
       .sorted_by(subscriber => subscriber.name[..]),
   }

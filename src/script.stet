@@ -1,4 +1,5 @@
 // The lines of a script, such as `ann: put color dark red`.
+import ./catalog { Revision }
 import ./records { Position }
 import ./selections { Prefixes }
 import ./sessions { Step }
@@ -8,9 +9,10 @@ pub type Request =
   | table
   | status
   | subscribe(name: Text, prefixes: Prefixes)
+  | watch(name: Text, prefixes: Prefixes)
   | unsubscribe(name: Text)
   | feed(name: Text, limit: Size?, follows: Bool)
-  | ack(name: Text, position: Position)
+  | ack(name: Text, position: Position, revision: Revision)
 
 pub type Line = blank | step(session: Text, step: Step) | checkpoint | request(Request)
 
@@ -18,15 +20,16 @@ pub table Mistake | message: Str {
   not_utf8        | "it isn't UTF-8"
   unknown_line    | "expected SESSION: STEP, or a command and its operands"
   bad_position    | "a position is a whole number"
+  bad_revision    | "a revision is a whole number"
   no_line_break   | "it needs a line break, since it may have been cut short"
   unknown_step    | "expected begin, get KEY, put KEY VALUE, delete KEY, savepoint NAME, rollback to NAME, release NAME, commit or rollback"
 }
 
 // Parses a last line that no line break follows. Its writer may have been killed partway through a
-// name or a position, so it mustn't add, drop or move a subscriber.
+// name, a prefix or a number, so it mustn't add, drop, move or change a subscriber.
 pub fn parse_unended(line: [u8]) -> Line {
   parsed = parse(line)
-  if parsed is :request(:subscribe(_, _) | :unsubscribe(_) | :ack(_, _)) {
+  if parsed is :request(:subscribe(_, _) | :watch(_, _) | :unsubscribe(_) | :ack(_, _, _)) {
     fail Mistake.no_line_break
   }
 
@@ -48,17 +51,28 @@ pub fn parse(line: [u8]) -> Line {
     ["table"] => :request(:table)
     ["status"] => :request(:status)
     ["subscribe", name, ..] => :request(:subscribe(name, prefixes_in(words[2..])))
+    ["watch", name, ..] => :request(:watch(name, prefixes_in(words[2..])))
     ["unsubscribe", name] => :request(:unsubscribe(name))
     ["feed", name] => :request(:feed(name, none, false))
-    ["ack", name, digits] =>
-      :request(:ack(name, parse_position(digits) else fail Mistake.bad_position))
+    ["ack", name, position] => parse_ack(name, position, "0")
+    ["ack", name, position, revision] => parse_ack(name, position, revision)
     else => fail Mistake.unknown_line
   }
 }
 
 fn prefixes_in(words: [Str]) -> Prefixes { selections.tidy(words.map(word => "{word}")) }
 
-fn parse_position(digits: Str) -> Position? { Position.of(try digits.parse_digits(10)) }
+fn parse_ack(name: Str, position: Str, revision: Str) -> Line {
+  :request(
+    :ack(
+      name,
+      parse_number(position) else fail Mistake.bad_position,
+      parse_number(revision) else fail Mistake.bad_revision,
+    )
+  )
+}
+
+fn parse_number(digits: Str) -> Size? { Size.of(try digits.parse_digits(10)) }
 
 fn parse_step(text: Str) -> Step {
   match text.words().list() {

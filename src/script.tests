@@ -15,13 +15,18 @@ test parse {
   "table"                  => :request(:table)
   "subscribe s"            => :request(:subscribe("s", []))
   "subscribe s b: a b:"    => :request(:subscribe("s", ["a", "b:"]))
-  "ack search 12"          => :request(:ack("search", 12))
+  "ack search 12"          => :request(:ack("search", 12, 0))
+  "ack search 12 3"        => :request(:ack("search", 12, 3))
+  "watch s"                => :request(:watch("s", []))
+  "watch s b a"            => :request(:watch("s", ["a", "b"]))
   "table: begin"           => :step("table", :begin)
 }
 
 test "a malformed line is refused" {
   expect parse([0xff]) fails :not_utf8
   expect parse("ack search {each("-1", "x", "99999999999999999999")}") fails :bad_position
+  expect parse("ack search 1 {each("-1", "x")}") fails :bad_revision
+  expect parse(each("watch", "ack search 1 2 3")) fails :unknown_line
   expect parse(each("begin", ": begin", "ann:begin")) fails :unknown_line
   expect parse(
     each("ann:", "ann: put k", "ann: rollback to", "ann: commit now", "ann: get a b")

@@ -17,15 +17,25 @@ pub spec fn follows(prefixes: [Text], key: Str) -> Bool {
   prefixes.is_empty() or any prefix in prefixes { prefix.bytes.is_prefix_of(key.bytes) }
 }
 
-// The keys that a reader wants.
-pub type Selection { pub readonly prefixes: Prefixes }
+// The keys that a reader wants: those under `prefixes`, or with `earlier`, those that are under
+// just one of the two.
+pub type Selection { pub readonly prefixes: Prefixes, pub readonly earlier: Prefixes? = none }
 
 pub fn Selection.all() -> Selection { Selection.under([]) }
 
 pub fn Selection.under(prefixes: Prefixes) -> Selection { Selection { prefixes } }
 
-pub fn Selection.has(self, key: Str) -> Bool {
-  claim result == follows(@prefixes, key)
+// The keys that a watch starts or stops following.
+pub fn Selection.switched(earlier: Prefixes, prefixes: Prefixes) -> Selection {
+  Selection { prefixes, earlier }
+}
 
-  @prefixes.is_empty() or @prefixes.any(prefix => key.starts_with(prefix))
+pub fn Selection.has(self, key: Str) -> Bool {
+  claim result == (follows(@prefixes, key) != (@earlier is some(earlier) and follows(earlier, key)))
+
+  covers(@prefixes, key) != (@earlier is some(earlier) and covers(earlier, key))
+}
+
+fn covers(prefixes: Prefixes, key: Str) -> Bool {
+  prefixes.is_empty() or prefixes.any(prefix => key.starts_with(prefix))
 }
