@@ -6,23 +6,33 @@ import ./main
 with scenarios
 
 // Each of these subscribers has a name that starts another's, and position 1 starts position 12.
+// No start of a `watch` below asks for the prefix that they have.
 fn create(folder: Str) {
   commits = "w: begin\nw: put a 1\nw: commit\n".repeat(12)
   expect run_command("{folder} init").exit_code == 0
-  expect run_command("{folder} run", input: "subscribe a\nsubscribe ab\n{commits}").exit_code == 0
+  expect run_command("{folder} run", input: "subscribe a x\nsubscribe ab x\n{commits}").exit_code
+    == 0
 }
 
-fn subscribers_in(folder: Str) -> List<(Text, Int, Bool)> {
+// Each one's name, position, need of a snapshot, prefixes and revision.
+fn subscribers_in(folder: Str) -> List<(Text, Int, Bool, List<Text>, Int)> {
   status = json.parse(run_command("{folder} status").stdout)
   status.at("subscribers").items().map(it => {
-    (copy it.at("name").text(), it.at("position").int(), it.at("needs_snapshot").bool())
+    (
+      copy it.at("name").text(),
+      it.at("position").int(),
+      it.at("needs_snapshot").bool(),
+      it.at("prefixes").items().map(prefix => "{prefix.text()}"),
+      it.at("revision").int(),
+    )
   })
 }
 
 const lines: List<Text> = [
-  "ack ab 12",
+  "watch ab ab c",
+  "ack ab 12 1",
   "w: begin",
-  "subscribe new",
+  "subscribe new ab",
   "w: put a 23",
   "# ack a 1",
   "w: commit",
@@ -38,7 +48,7 @@ table Style | start: Str | line_break: Str | command: Str {
   windows   | "\u{feff}" | "\r\n"          | "db run script"
 }
 
-test "wherever a script is cut, only its whole lines add, drop or move a subscriber" {
+test "wherever a script is cut, only its whole lines add, drop, move or change a subscriber" {
   set_time_limit(300s)
   style = each(Style.all)
   script = concat([style.start, lines.join(style.line_break), style.line_break])
@@ -73,7 +83,7 @@ test "a line that arrives in pieces is waited for" {
     }
 
     writer.type_text("\n")
-    expect becomes_true(1s, () => subscribers_in("db") == [("a", 0, true)])
+    expect becomes_true(1s, () => subscribers_in("db") == [("a", 0, true, ["x"], 0)])
     writer.close_input()
     expect writer.wait_for_exit(1s) == 0
   })
