@@ -262,9 +262,19 @@ fn Database.reserve_path(self) -> Path { "{@folder}/reserve" }
 
 // Freeing log takes a save of the catalog first. So some room is set aside before the log grows,
 // or a disk that it had filled could never be emptied.
-pub fn Database.keep_reserve(self) {
-  // The catalog's numbers grow with the log, so its next copy may be larger.
-  wanted = (2 * io.open(@catalog_path()).size()).round_up(reserve_step_bytes)
+pub fn Database.keep_reserve(self) { @set_aside(reserve_for(io.open(@catalog_path()).size())) }
+
+// Prefixes can make the catalog outgrow the reserve, so a larger one is set aside before it's
+// saved.
+pub fn Database.grow_reserve(self, grown: Catalog) {
+  wanted = reserve_for(bytes.encode(grown).size)
+  if wanted > reserve_step_bytes { @set_aside(wanted) }
+}
+
+// The catalog's numbers grow with the log, so its next copy may be larger.
+fn reserve_for(catalog_bytes: Size) -> Int { (2 * catalog_bytes).round_up(reserve_step_bytes) }
+
+fn Database.set_aside(self, wanted: Int) {
   kept = io.stat(@reserve_path())?.size else 0
   if kept < wanted { io.save(@reserve_path(), List.filled(wanted, u8(0))) }
 }

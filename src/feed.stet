@@ -15,12 +15,21 @@ const poll_interval = 50ms
 
 // Returns the position of the new subscriber's snapshot.
 pub fn subscribe(store: Database, name: Str, prefixes: Prefixes) -> Position {
-  store.update(current => current.subscribe(name, prefixes)).head.position
+  saved = store.update(current => {
+    current.subscribe(name, prefixes)
+    store.grow_reserve(current)
+  })
+
+  saved.head.position
 }
 
 // Returns the watch's position and its revision.
 pub fn watch(store: Database, name: Str, prefixes: Prefixes) -> (Position, Revision) {
-  saved = store.update(current => current.watch(name, prefixes))
+  saved = store.update(current => {
+    current.watch(name, prefixes)
+    store.grow_reserve(current)
+  })
+
   (saved.head.position, saved.subscriber(name).last_revision())
 }
 

@@ -219,3 +219,15 @@ test "however the catalog grows, the reserve has room for it" (amounts: Amounts)
   set_time_limit(120s)
   expect_ack_on_full_disk(amounts.map(amount => 5 * amount.bytes))
 }
+
+test "prefixes can't outgrow the reserve, even if no script runs after them" {
+  with_subscriber(() => {
+    request = each("subscribe audit", "watch search")
+    (room, exit_code) = each((100_000, 3), (1_000_000, 0))
+    leave_room(room)
+    expect run_command("db {request} {"x".repeat(90_000)}").exit_code == exit_code
+    expect succeed("status").contains("xxx") == (exit_code == 0)
+    leave_room(0)
+    _ = succeed("ack search 1")
+  })
+}

@@ -34,7 +34,7 @@ claim never uses files except [
   io.sync,
   Database.save,
   Database.sweep,
-  Database.keep_reserve,
+  Database.set_aside,
   Database.using_reserve,
   checkpoints.save,
   log.Writer.open,
