@@ -581,7 +581,7 @@ type Actions = List<Action> where it.size <= 14
 
 data Place { position: Int, needs_snapshot: Bool }
 
-fn script_line(session: Str, step: Step) -> Text {
+pub fn script_line(session: Str, step: Step) -> Text {
   words = match step {
     :put(key, value) => "put {key} {value}"
     :get(word) | :delete(word) | :savepoint(word) | :release(word) => "{step.name} {word}"
