@@ -51,6 +51,7 @@ table Command | arguments: Str {
   run         | "db run script"
   checkpoint  | "db checkpoint"
   subscribe   | "db subscribe audit"
+  watch       | "db watch search s"
   ack         | "db ack search 2"
   unsubscribe | "db unsubscribe search"
   feed        | "db --spill-bytes 16 feed search"
@@ -61,8 +62,30 @@ const reads: List<Text> = ["db table", "db feed search", "db feed audit"]
 
 test "whatever fails, a command happens completely or not at all" {
   set_time_limit(300s)
-  command = each(Command.run, :checkpoint, :subscribe, :ack, :unsubscribe)
+  command = each(Command.run, :checkpoint, :subscribe, :watch, :ack, :unsubscribe)
   with_history(() => check_all_or_nothing(command.arguments, reads: reads))
+}
+
+// The subscriber has two watches waiting at position 3, and only the first holds its checkpoint.
+fn with_watches(scene: fn()) {
+  with_history(() => {
+    _ = succeed("run", "ack search 3\nwatch search a\ncheckpoint\nwatch search s\n")
+    scene()
+  })
+}
+
+test "whatever fails, a watch is acknowledged and freed, or else is repeated unchanged" {
+  set_time_limit(300s)
+  command = each("db ack search 3 1", "db ack search 3 2", "db run script")
+  with_watches(() => check_all_or_nothing(command, reads: reads))
+}
+
+test "a watch and any other command at once act as if one ran after the other" {
+  set_time_limit(300s)
+  other =
+    each("db run script", "db checkpoint", "db watch search", "db ack search 3 1", "db feed search")
+  (first, second) = each(("db watch search a", other), (other, "db watch search a"))
+  with_watches(() => check_concurrent(first, second, reads: reads))
 }
 
 test "whatever fails, a database is created or not" {
@@ -110,9 +133,9 @@ test "commands that overlap in any order all succeed" {
   })
 }
 
-// A subscriber's own copy of the table. It applies a snapshot or a transaction only once it has
-// seen its last line, and skips what it has already.
-data Replica { table: Map<Text, Text> = Map(), position: Int? = none }
+// A subscriber's own copy of the table. It applies a snapshot, a transaction or a watch only once
+// it has seen its last line, and skips what it has already.
+data Replica { table: Map<Text, Text> = Map(), position: Int? = none, revision: Int = 0 }
 
 fn Replica.read(edit self, printed: Str) {
   var draft = copy @table
@@ -124,7 +147,14 @@ fn Replica.read(edit self, printed: Str) {
       "snapshot_end" => if @position is none {
         self = Replica { table: draft, position: message.at("position").int() }
       }
-      "begin" => draft = copy @table
+      "begin" | "watch_begin" => draft = copy @table
+      "drop" => _ = draft.swap_remove(message.at("key").text())
+      "watch_end" => {
+        (position, revision) = (message.at("position").int(), message.at("revision").int())
+        expect revision <= @revision + 1
+        if revision > @revision { self = Replica { table: draft, position, revision } }
+      }
+      "progress" => @position = message.at("position").int()
       "change" => {
         key = message.at("key").text()
         _ = draft.swap_remove(key)
@@ -132,8 +162,11 @@ fn Replica.read(edit self, printed: Str) {
       }
       else => {
         position = message.at("position").int()
-        expect @position is some(held) and position <= held + 1
-        if @position == position - 1 { self = Replica { table: draft, position } }
+        held = @position else panic("the snapshot comes first")
+
+        // Only a subscriber who has chosen its keys has transactions left out.
+        expect position <= held + 1 or @revision > 0
+        if position > held { self = Replica { ..self, table: draft, position } }
       }
     }
   }
@@ -141,7 +174,7 @@ fn Replica.read(edit self, printed: Str) {
 
 fn Replica.catch_up(edit self, name: Str) {
   @read(run_command("db --spill-bytes 16 feed {name}").stdout)
-  if @position is some(position) { _ = run_command("db ack {name} {position}") }
+  if @position is some(position) { _ = run_command("db ack {name} {position} {@revision}") }
 }
 
 fn replica_of_table() -> Replica {
@@ -190,5 +223,33 @@ test "whatever fails, nothing that was reported or seen is lost, and replicas en
       replica.read(succeed("feed {name}"))
       expect replica == truth
     }
+  })
+}
+
+test "whatever fails, no watch that was reported or seen is lost, and the replica ends up exact" {
+  set_time_limit(300s)
+  with_history(() => {
+    _ = succeed("watch search s")
+    (_, reported, seen) = simulate(
+      () => tasks.all(
+        () => run_command("db run", input: "{one_commit}\ncheckpoint\n").stdout,
+        () => run_command("db watch search a").stdout,
+        () => {
+          var replica = Replica {}
+          for _ in 0..2 { replica.catch_up("search") }
+          replica
+        },
+      )
+    )
+
+    _ = succeed("run", "w: begin\nw: put a2 1\nw: put s2 1\nw: commit\ncheckpoint\n")
+    power_loss()
+    var replica = copy seen, truth = replica_of_table()
+    replica.read(succeed("feed search"))
+    has_watch = succeed("status").contains(`"prefixes":["a"]`)
+    expect has_watch or not reported.contains("watching")
+
+    truth.table.retain((key, _) => key.starts_with(if has_watch { "a" } else { "s" }))
+    expect replica == Replica { ..truth, revision: if has_watch { 2 } else { 1 } }
   })
 }

@@ -1,8 +1,9 @@
 #!/usr/bin/env python3
-"""Kills the built program's writer and followers again and again, while new subscribers join.
+"""Kills the built program's writer and followers again and again, while new subscribers join
+and some change their prefixes.
 
 Every transaction moves money between two accounts, so a replica whose balances don't add up to 0
-has seen part of one. In the end each replica has to equal the table.
+has seen part of one. In the end each replica has to equal the table, under its prefixes.
 """
 import json
 import os
@@ -29,26 +30,48 @@ def messages(lines):
     return (json.loads(line) for line in lines if line.endswith(b"\n"))
 
 
+def under(prefixes, table):
+    return {key: value for key, value in table.items() if key.startswith(tuple(prefixes or [""]))}
+
+
 class Replica:
     def __init__(self):
-        self.table, self.position = {}, None
+        self.table, self.position, self.revision, self.prefixes = {}, None, 0, []
+
+    def acknowledge(self, name):
+        if self.position is not None:
+            command("ack", name, str(self.position), str(self.revision))
 
     def read(self, lines, on_position=lambda position: None):
         for message in messages(lines):
             kind = message["type"]
-            if kind in ("snapshot_begin", "begin"):
-                pending = []
-            elif kind in ("row", "change"):
+            if kind in ("snapshot_begin", "begin", "watch_begin"):
+                begun, pending = message, []
+            elif kind in ("row", "change", "drop"):
                 pending.append(message)
             elif kind == "snapshot_end":
                 self.table = {row["key"]: row["value"] for row in pending}
+            elif kind == "watch_end":
+                assert message["revision"] == self.revision + 1, message
+                assert message["position"] >= self.position, message
+                self.revision, self.prefixes = message["revision"], begun["prefixes"]
+                for row in pending:
+                    assert (row["key"] in self.table) == (row["type"] == "drop"), row
+                    if row["type"] == "drop":
+                        del self.table[row["key"]]
+                    else:
+                        self.table[row["key"]] = row["value"]
+            elif kind == "progress":
+                assert self.prefixes and message["position"] > self.position, message
             else:
-                assert message["position"] == self.position + 1, message
+                assert message["position"] > self.position, message
+                assert self.prefixes or message["position"] == self.position + 1, message
                 for change in pending:
                     assert self.table.get(change["key"]) == change["before"], change
                     self.table[change["key"]] = change["after"]
 
-            if kind in ("snapshot_end", "commit"):
+            if kind in ("snapshot_end", "commit", "watch_end", "progress"):
+                assert self.table == under(self.prefixes, self.table), self.table
                 assert sum(map(int, self.table.values())) == 0, self.table
                 self.position = message["position"]
                 on_position(self.position)
@@ -82,7 +105,7 @@ def collect(writer, replies):
 def follow(name, replica, follower):
     def acknowledge(position):
         if position % 20 == 0:
-            command("ack", name, str(position))
+            replica.acknowledge(name)
 
     replica.read(follower.stdout, acknowledge)
 
@@ -92,7 +115,11 @@ def main():
     threading.excepthook = thread_failures.append
     rng = random.Random(1)
     command("init", "--segment-bytes", "4096")
-    replicas, replies = {}, []
+    replicas, replies, watches = {}, [], {"chooser0": [], "chooser1": []}
+    for name in watches:
+        command("subscribe", name)
+        replicas[name] = Replica()
+
     for round_number in range(ROUNDS):
         writer = start("run", stdin=subprocess.PIPE, bufsize=0)
         processes = [writer]
@@ -115,13 +142,15 @@ def main():
                 replicas[f"team{round_number}"] = Replica()
 
             for name, replica in replicas.items():
-                if replica.position is not None:
-                    command("ack", name, str(replica.position))
+                replica.acknowledge(name)
                 processes.append(start("--spill-bytes", "100", "feed", name, "--follow"))
                 threads.append(threading.Thread(target=follow, args=(name, replica, processes[-1])))
                 threads[-1].start()
 
-            time.sleep(rng.uniform(0.1, 0.3))
+            for name in rng.choices(list(watches), k=4):
+                time.sleep(rng.uniform(0.025, 0.075))
+                watches[name].append([f"s{n}-" for n in range(SESSIONS) if rng.random() < 0.4])
+                command("watch", name, *watches[name][-1])
         finally:
             for process in processes:
                 process.kill()
@@ -140,11 +169,13 @@ def main():
     assert all(a < b for a, b in zip(reported, reported[1:])), "a reported commit was lost"
 
     for name, replica in replicas.items():
-        if replica.position is not None:
-            command("ack", name, str(replica.position))
+        replica.acknowledge(name)
         replica.read(command("feed", name).splitlines(True))
-        assert (replica.position, replica.table) == (truth.position, truth.table), name
-        command("ack", name, str(replica.position))
+        choices = watches.get(name, [])
+        expected = under(choices[-1] if choices else [], truth.table)
+        assert (replica.position, replica.table) == (truth.position, expected), name
+        assert replica.revision == len(choices), name
+        replica.acknowledge(name)
 
     command("checkpoint")
     assert sum(name.startswith("log-") for name in os.listdir("db")) <= 1

@@ -21,6 +21,7 @@ awk 'BEGIN {
 
 "$PROGRAM" db init
 "$PROGRAM" db subscribe search > /dev/null
+"$PROGRAM" db subscribe narrow key49 > /dev/null
 "$PROGRAM" db run script > replies
 expect "$(grep -c '"committed"' replies)" 100001 "commits reported"
 
@@ -33,6 +34,17 @@ expect "$(tail -n 400002 feed | head -n 1)" '{"type":"begin","position":100001,"
 # Spilling changes nothing.
 "$PROGRAM" db --spill-bytes 1000000000 feed search > unspilled
 cmp feed unspilled
+
+# One who follows a few keys skips all the small transactions, and then swaps those keys for others.
+"$PROGRAM" db feed narrow --limit 1 | grep '"change"' > narrow
+grep '"key":"key49' feed | cmp - narrow
+"$PROGRAM" db ack narrow 100001
+"$PROGRAM" db watch narrow counter key0 key1 key2 > /dev/null
+"$PROGRAM" db feed narrow > narrow
+expect "$(grep -c '"drop"' narrow)" "$(grep -c '"key":"key49' feed)" "keys dropped by the watch"
+grep '"row"' narrow > added
+"$PROGRAM" db table | grep -E '"key":"(counter|key[012])' | cmp - added
+"$PROGRAM" db ack narrow 100001 1
 
 # The large transaction began before all the others, so it holds the log until it's acknowledged.
 "$PROGRAM" db checkpoint
@@ -64,3 +76,12 @@ sed -n 4p early | cmp - inserted
 sed -n 7p early | cmp - deleted
 sed -n 2p late | cmp - row
 sed -n 5p late | cmp - deleted
+
+# So are they in a watch.
+"$PROGRAM" wide subscribe chooser x > /dev/null
+{ printf 'w: begin\n'; fill 'w: put k' ' v' ''; printf 'w: commit\n'; } | "$PROGRAM" wide run > /dev/null
+printf 'watch chooser k\nwatch chooser x\n' | "$PROGRAM" wide run > /dev/null
+"$PROGRAM" wide feed chooser > chooser
+sed -n 4p chooser | cmp - row
+{ printf '{"type":"drop","key":"k'; cat word; printf '"}\n'; } > dropped
+sed -n 7p chooser | cmp - dropped
