@@ -93,8 +93,8 @@ fn find_cursor(store: Database, current: Catalog, from: Cursor, position: Positi
 data Printed {
   position: Position,  // the latest that it has printed, or else the acknowledged one
   revision: Revision,
-  wanted: Selection,  // the keys of that revision
-  left: Size?,        // how many more transactions it may print
+  prefixes: Prefixes,  // of that revision
+  left: Size?,         // how many more transactions it may print
 }
 
 // Prints what the subscriber hasn't acknowledged: its snapshot, and at most `limit` transactions
@@ -106,8 +106,7 @@ pub fn print(store: Database, name: Str, limit: Size?, follows: Bool) {
     last Catalog.subscriber(_, name) returned place
       and place.cursor.position == position
       and last Database.table_at(_, _, base, target, wanted) returned rebuilt
-      and wanted.prefixes == place.prefixes
-      and wanted.earlier is none
+      and wanted.is_under(place.prefixes)
       and identical(rebuilt, table)
       and target == position
       and place.snapshot_base == base
@@ -131,8 +130,8 @@ pub fn print(store: Database, name: Str, limit: Size?, follows: Bool) {
 
   var current = store.catalog(), subscriber = current.subscriber(name)
   start = subscriber.cursor
-  wanted = Selection.under(subscriber.prefixes)
   if subscriber.snapshot_base is some(base) {
+    wanted = Selection.under(subscriber.prefixes)
     output.print_snapshot(store.table_at(current, base, start.position, wanted), start.position)
   }
 
@@ -140,7 +139,7 @@ pub fn print(store: Database, name: Str, limit: Size?, follows: Bool) {
   var printed = Printed {
     position: start.position,
     revision: subscriber.revision,
-    wanted,
+    prefixes: subscriber.prefixes,
     left: limit,
   }
 
@@ -153,7 +152,7 @@ pub fn print(store: Database, name: Str, limit: Size?, follows: Bool) {
     current = store.catalog()
     subscriber = current.subscriber(name)
     if subscriber.refusal(decoder.position, printed.revision, current.head.position) is not none
-        or subscriber.prefixes_at(printed.revision) != printed.wanted.prefixes {
+        or subscriber.prefixes_at(printed.revision) != printed.prefixes {
       fail SubscriberRefusal.overtaken
     }
 
@@ -191,11 +190,11 @@ fn catch_up(
 }
 
 fn print_watch(store: Database, current: Catalog, next: Watch, edit printed: Printed) {
-  switched = Selection.switched(printed.wanted.prefixes, next.prefixes)
+  switched = Selection.switched(printed.prefixes, next.prefixes)
   table = store.table_at(current, next.base, next.position, switched)
   printed.position = next.position
   printed.revision += 1
-  printed.wanted = Selection.under(next.prefixes)
+  printed.prefixes = next.prefixes
   output.print_watch(table, output.WatchBegin {
     position: next.position,
     revision: printed.revision,
@@ -216,8 +215,9 @@ fn print_through(edit decoder: Decoder, target: Position, end: Offset, edit prin
     is_last_event_printed() and Stdout.write.calls.size == decoding.send.calls.size
   }
 
+  wanted = Selection.under(printed.prefixes)
   io.with_stdout(write => {
-    count = decoder.advance(target, end, printed.wanted, printed.left, event => {
+    count = decoder.advance(target, end, wanted, printed.left, event => {
       write(Message.of(event).line())
       if event is :commit(position) { printed.position = position }
     })
