@@ -36,10 +36,10 @@ fn Subscriber.needs_table(self, position: Position) -> Bool {
   @snapshot_base?.position == position or @watches.any(watch => watch.base.position == position)
 }
 
-pub fn Subscriber.last_revision(self) -> Revision { @revision + @watches.size }
+pub fn Subscriber.last_revision(self) -> Int { @revision + @watches.size }
 
 // The watch that makes the next revision, if it's waiting.
-pub fn Subscriber.watch_after(self, revision: Int) -> read Watch? {
+pub fn Subscriber.watch_after(self, revision: Revision) -> read Watch? {
   @watches.get(revision - @revision)
 }
 
@@ -59,10 +59,20 @@ pub fn Subscriber.refusal(
   if position < @cursor.position { return :already_past }
   if position > latest { return :not_committed }
   if revision < @revision { return :past_revision }
-  if revision > @last_revision() { return :no_such_revision }
-  if @watch_after(revision - 1) is some(own) and position < own.position { return :before_watch }
+  if revision - @revision > @watches.size { return :no_such_revision }
+  if revision > 0 and @watch_after(revision - 1) is some(own) and position < own.position {
+    return :before_watch
+  }
+
   if @watch_after(revision) is some(next) and position > next.position { return :skips_watch }
   none
+}
+
+// Whether its place and its watches lie in order, and at or before the commit `latest`.
+pub spec fn Subscriber.is_in_order(self, latest: Position) -> Bool {
+  @cursor.position <= latest and every i, watch in @watches {
+    (if i == 0 { @cursor.position } else { @watches[i - 1].position }) <= watch.position <= latest
+  }
 }
 
 pub table SubscriberRefusal | message: Str {
@@ -201,6 +211,14 @@ pub fn Catalog.acknowledge(edit self, name: Str, cursor: Cursor, revision: Revis
       revision,
       prefixes: was.prefixes_at(revision),
       watches: was.watches[revision - was.revision..],
+    }
+
+  // No watch with a later revision is lost, renumbered or left behind the subscriber.
+  claim (old @subscribers).get(name) is some(was)
+    and @subscribers.get(name) is some(now)
+    and now.is_in_order(@head.position)
+    and every later: Revision {
+      if later >= revision { now.watch_after(later) == was.watch_after(later) }
     }
 
   claim @changed_only(name, old self) and @frees_all_it_can()

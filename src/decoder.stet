@@ -220,30 +220,51 @@ fn emit_whole<E>(
       == old emitted + whole(Committed { position, session: gathered.session, changes }, wanted)
   }
 
-  var reader = gathered.changes.reader(), has_begun = false
+  var reader = gathered.changes.reader()
+  first = first_wanted(store, gathered.changes, wanted, edit reader) else return false
+  send(:begin(position, gathered.session), edit emitted, emit)
+  spec begun = emitted
+  send(:change(first), edit emitted, emit)
   loop {
     invariant if reads_back() {
       0 <= reader.tally.calls <= changes.size
-        and has_begun == not changes_of(changes[..reader.tally.calls], wanted).is_empty()
-        and emitted
-          == if has_begun {
-            old emitted
-              + [Emitted.begin(position, gathered.session)]
-              + changes_of(changes[..reader.tally.calls], wanted)
-          } else {
-            old emitted
-          }
+        and not changes_of(changes[..reader.tally.calls], wanted).is_empty()
+        and emitted == begun + changes_of(changes[..reader.tally.calls], wanted)
     }
 
     change = gathered.changes.next(store, edit reader) else break
-    if not wanted.has(change.key) { continue }
-    if not has_begun { send(:begin(position, gathered.session), edit emitted, emit) }
-    has_begun = true
-    send(:change(change), edit emitted, emit)
+    if wanted.has(change.key) { send(:change(change), edit emitted, emit) }
   }
 
-  if has_begun { send(:commit(position), edit emitted, emit) }
-  has_begun
+  send(:commit(position), edit emitted, emit)
+  true
+}
+
+fn first_wanted(
+  store: spill.Store,
+  list: ChangeList,
+  wanted: Selection,
+  edit reader: change_lists.Reader,
+) -> Change? {
+  proved require reader.tally.calls == 0
+  claim if succeeds and reads_back() {
+    if result is some(first) {
+      0 <= reader.tally.calls <= list.items.size
+        and changes_of(list.items[..reader.tally.calls], wanted) == [Emitted.change(first)]
+    } else {
+      changes_of(list.items, wanted).is_empty()
+    }
+  }
+
+  loop {
+    invariant if reads_back() {
+      0 <= reader.tally.calls <= list.items.size
+        and changes_of(list.items[..reader.tally.calls], wanted).is_empty()
+    }
+
+    change = try list.next(store, edit reader)
+    if wanted.has(change.key) { return change }
+  }
 }
 
 // Nothing else may call `emit`, or the claims would miss that event.

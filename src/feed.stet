@@ -126,6 +126,10 @@ pub fn print(store: Database, name: Str, limit: Size?, follows: Bool) {
     }
   }
 
+  claim before catch_up(_, _, place, _, _) {
+    last Catalog.subscriber(_, name) returned found and found == place
+  }
+
   claim never uses Stdout except [output.print_snapshot, catch_up]
 
   var current = store.catalog(), subscriber = current.subscriber(name)
@@ -173,10 +177,42 @@ fn catch_up(
   edit printed: Printed,
 ) {
   proved require decoder.is_sound()
+  proved require subscriber.is_in_order(current.head.position)
+  proved require is_in_feed(subscriber, current.head.position, decoder.position, printed)
   claim if succeeds { decoder.is_sound() }
+
+  // Commits are printed under the prefixes of their revision, and never past a watch.
+  claim before print_through(from, target, _, so_far) {
+    is_in_feed(subscriber, current.head.position, from.position, so_far)
+      and subscriber.refusal(target, so_far.revision, current.head.position) is none
+  }
+
+  // Each watch comes in its turn, right after the commit at its position.
+  claim before print_watch(_, _, next, so_far) {
+    subscriber.watch_after(so_far.revision) == next
+      and last print_through(reached, _, _, _) returned _
+      and reached.position == next.position
+  }
+
+  // Acknowledging a progress line skips no commit and no watch.
+  claim before output.print_progress(position) {
+    last print_through(reached, _, _, so_far) returned _
+      and reached.position == position
+      and so_far.revision == subscriber.last_revision()
+  }
+
+  // Short of the limit, nothing is left out.
+  claim if succeeds and printed.left != 0 {
+    decoder.position == current.head.position and printed.revision == subscriber.last_revision()
+  }
+
+  claim never uses Stdout except [print_through, print_watch, output.print_progress]
 
   head = current.head
   loop {
+    invariant decoder.is_sound()
+      and is_in_feed(subscriber, head.position, decoder.position, printed)
+
     next = subscriber.watch_after(printed.revision)
     print_through(edit decoder, next?.position else head.position, head.offset, edit printed)
     if printed.left == 0 { return }
@@ -189,7 +225,36 @@ fn catch_up(
   }
 }
 
+spec fn is_in_feed(
+  subscriber: Subscriber,
+  latest: Position,
+  at: Position,
+  printed: Printed,
+) -> Bool {
+  subscriber.refusal(at, printed.revision, latest) is none
+    and printed.prefixes == subscriber.prefixes_at(printed.revision)
+}
+
 fn print_watch(store: Database, current: Catalog, next: Watch, edit printed: Printed) {
+  claim if succeeds {
+    output.print_watch returned _
+      and printed.revision == old printed.revision + 1
+      and printed.prefixes == next.prefixes
+      and printed.left == old printed.left
+  }
+
+  // It prints the rows at the watch's position whose keys are newly followed, or no longer.
+  claim before output.print_watch(table, begin) {
+    last Database.table_at(_, _, base, target, wanted) returned rebuilt
+      and identical(rebuilt, table)
+      and base == next.base
+      and target == next.position
+      and wanted.is_switch(old printed.prefixes, next.prefixes)
+      and begin.position == next.position
+      and begin.revision == old printed.revision + 1
+      and begin.prefixes == next.prefixes
+  }
+
   switched = Selection.switched(printed.prefixes, next.prefixes)
   table = store.table_at(current, next.base, next.position, switched)
   printed.position = next.position
@@ -207,6 +272,11 @@ fn print_through(edit decoder: Decoder, target: Position, end: Offset, edit prin
   claim if succeeds {
     decoder.is_sound()
       and (printed.left == 0 or decoder.position == max(old decoder.position, target))
+  }
+
+  claim printed.revision == old printed.revision and printed.prefixes == old printed.prefixes
+  claim before Decoder.advance(_, through, _, wanted, limit, _) {
+    through == target and wanted.is_under(old printed.prefixes) and limit == old printed.left
   }
 
   // Each event that the decoder emits is printed in full before the next, and nothing else is.

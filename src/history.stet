@@ -2,6 +2,7 @@
 // the writer or the decoder, which are each proved against it.
 import ./frames { Offset }
 import ./records { Change, Position, Record, TransactionId }
+import ./selections { follows }
 
 part proofs/history
 
@@ -207,4 +208,23 @@ pub proof fn snapshot_plus_feed_is_table(
 
   feed_splits(earlier, later, cut)
   changes_join(changes_in(commits(earlier, 0)), feed, key, first)
+}
+
+// One who is sent only the changes under its prefixes holds the table's value for each key that it
+// follows, with each "before" right, and never gets a change to another key.
+pub proof fn followed_changes_are_enough(
+  changes: [Change],
+  prefixes: [Text],
+  key: Text,
+  was: Text?,
+) {
+  spec fed = changes.filter(change => follows(prefixes, change.key))
+  claim last_change(fed, key)
+    == if follows(prefixes, key) { last_change(changes, key) } else { none }
+  claim if follows(prefixes, key) { value_after(fed, key, was) == value_after(changes, key, was) }
+  claim if befores_match(changes, key, was) { befores_match(fed, key, was) }
+
+  if changes.size > 0 {
+    followed_changes_are_enough(changes[..changes.size - 1], prefixes, key, was)
+  }
 }

@@ -6,7 +6,7 @@ import ./decoder { Event }
 import ./frames { Offset }
 import ./records { Change, Position }
 import ./rows { Rows }
-import ./selections { Prefixes, Selection, follows }
+import ./selections { Prefixes, Selection }
 
 pub type Message =
   | value(Value)
@@ -94,18 +94,18 @@ spec fn snapshot_lines(table: Rows, keys: [Text], position: Position) -> [u8] {
     + json_line(:snapshot_end(At { position }))
 }
 
-spec fn watch_lines(switched: Rows, keys: [Text], begin: WatchBegin) -> [u8] {
+spec fn watch_lines(switched: Rows, keys: [Text], begin: WatchBegin, wanted: Selection) -> [u8] {
   json_line(:watch_begin(begin))
-    + keys.flat_map(
-      key => json_line(
-        if follows(begin.prefixes, key) {
-          :row(Row { key, value: switched[key] })
-        } else {
-          :drop(Dropped { key })
-        }
-      )
-    )
+    + keys.flat_map(key => switch_line(switched, key, wanted))
     + json_line(:watch_end(WatchEnd { position: begin.position, revision: begin.revision }))
+}
+
+spec fn switch_line(switched: Rows, key: Text, wanted: Selection) -> [u8] {
+  if wanted.has(key) {
+    json_line(:row(Row { key, value: switched[key] }))
+  } else {
+    json_line(:drop(Dropped { key }))
+  }
 }
 
 // Prints a table in the order of its keys.
@@ -130,30 +130,31 @@ fn print_rows(table: Rows, keys: [Text], position: Position) {
 // Prints the rows that a watch starts or stops following, in the order of their keys.
 pub fn print_watch(switched: Rows, begin: WatchBegin) {
   claim if succeeds {
-    io.printed() == watch_lines(switched, switched.keys().sorted(), begin)
+    any wanted: Selection {
+      wanted.is_under(begin.prefixes)
+        and io.printed() == watch_lines(switched, switched.keys().sorted(), begin, wanted)
+    }
   }
 
-  print_switched(switched, switched.keys().sorted(), begin)
+  end = WatchEnd { position: begin.position, revision: begin.revision }
+  io.with_stdout(print => print(Message.watch_begin(begin).line()))
+  print_switched(switched, switched.keys().sorted(), Selection.under(begin.prefixes))
+  io.with_stdout(print => print(Message.watch_end(end).line()))
 }
 
-fn print_switched(switched: Rows, keys: [Text], begin: WatchBegin) {
-  claim if succeeds { io.printed() == watch_lines(switched, keys, begin) }
+fn print_switched(switched: Rows, keys: [Text], wanted: Selection) {
+  claim if succeeds {
+    io.printed() == keys.flat_map(key => switch_line(switched, key, wanted))
+  }
 
-  wanted = Selection.under(begin.prefixes)
-  io.with_stdout(print => {
-    print(Message.watch_begin(begin).line())
-    for key in keys {
-      message: Message = if wanted.has(key) {
-        :row(Row { key, value: switched[key] })
-      } else {
-        :drop(Dropped { key })
-      }
+  io.with_stdout(print => for key in keys { print(row_or_drop(switched, key, wanted)) })
+}
 
-      print(message.line())
-    }
+fn row_or_drop(switched: Rows, key: Text, wanted: Selection) -> Text {
+  claim result.bytes == switch_line(switched, key, wanted)
 
-    print(Message.watch_end(WatchEnd { position: begin.position, revision: begin.revision }).line())
-  })
+  if wanted.has(key) { return Message.row(Row { key, value: switched[key] }).line() }
+  Message.drop(Dropped { key }).line()
 }
 
 pub fn print_progress(position: Position) {
