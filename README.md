@@ -2,7 +2,7 @@
 
 A table of keys and values, kept in a folder, with a feed of its committed changes. Scripted
 sessions mix their steps in one log. Each subscriber gets a snapshot, and then every later
-transaction, whole and in commit order.
+transaction, whole and in commit order. It can follow just some keys, and change its choice later.
 
 ## Try it
 
@@ -34,16 +34,20 @@ After `tmp/changefeed tmp/shop ack search 2`, the feed has only the last three l
 | `init [--segment-bytes N]` | Creates a database in an empty folder. Log is freed a segment (4 MiB) at a time |
 | `run [SCRIPT]` | Runs a script, or standard input. A reply is printed only once it's durable |
 | `table` | Prints the committed table, as a snapshot |
-| `subscribe NAME` | Adds a subscriber, whose snapshot is the table as it is now |
-| `feed NAME [--limit N] [--follow]` | Prints what it hasn't acknowledged, up to N transactions, and can wait for more |
-| `ack NAME POSITION` | Records that it has its snapshot, and all up to that position |
+| `subscribe NAME [PREFIX...]` | Adds a subscriber to the keys with those prefixes, or else to every key. Its snapshot is those rows as they are now |
+| `watch NAME [PREFIX...]` | Replaces its prefixes from the latest commit on, and prints that position and the watch's revision |
+| `feed NAME [--limit N] [--follow]` | Prints what it hasn't acknowledged, and can wait for more. It stops right after the Nth transaction that it prints, or for 0, after any snapshot |
+| `ack NAME POSITION [REVISION]` | Records that it has its snapshot, and all up to that position and that revision (0) |
 | `unsubscribe NAME` | Drops it, and frees what it held |
 | `checkpoint` | Saves the table and frees log. `run` does this by itself as the log grows |
-| `status` | Prints the latest position, and the byte of the log that each party needs |
+| `status` | Prints the latest position, the byte of the log that each party needs, and each subscriber's latest prefixes and acknowledged revision |
 
 `run` and `checkpoint` wait for any other of the two to end. The rest work while a script is running,
 though `table` holds up its commits while it rebuilds the table: about 0.7 s for a million rows, and
 longer if several run at once.
+
+A prefix is one word, and is compared byte for byte. On the command line, put `--` before any that
+starts with a dash.
 
 `--spill-bytes N` sets how much of a transaction the decoder keeps in memory (64 KiB).
 
@@ -63,15 +67,56 @@ transaction has written is refused. After any refused step, the transaction can 
 wholly or to a savepoint, and the script goes on. A malformed line ends the script, and what's open
 is rolled back.
 
-A `subscribe`, `unsubscribe` or `ack` needs a line break after it, even on the last line, in a file as
-on standard input. Without one it may have been cut short, so it's malformed: it does nothing, and
-the exit code is 2. Any other last line counts with or without a line break.
+A `subscribe`, `watch`, `unsubscribe` or `ack` needs a line break after it, even on the last line, in a
+file as on standard input. Without one it may have been cut short, so it's malformed: it does nothing,
+and the exit code is 2. Any other last line counts with or without a line break.
 
 ## Writing a subscriber
 
-Apply a snapshot or a transaction only when you see its `snapshot_end` or `commit` line, since a
-kill can cut the output anywhere. Save that position with your data, and then `ack` it. If you `ack`
-your saved position again before each `feed`, you get each transaction exactly once.
+Keep a position and a revision with your data. The revision starts at 0. A kill can cut the output
+anywhere, so hold lines back until one of these, and then apply them together:
+
+| At this line | Do this | And save |
+|-|-|-|
+| `snapshot_end` | Replace your data with its `row`s | its position |
+| `commit` | Set each `change`'s key to its `after`, or remove it for null | its position |
+| `watch_end` | Add each `row`, and remove each `drop`'s key | its position and its revision |
+| `progress` | Nothing, since none of your keys has changed | its position |
+
+You then hold exactly the table's rows at that position, under your prefixes. Once you've saved them,
+run `ack NAME POSITION REVISION` with both numbers. If you repeat that before each `feed`, you get
+each transaction and each watch exactly once.
+
+A transaction has only the changes to your keys, and is left out if it has none, so positions may
+skip. If the feed reaches the latest commit without having printed its position, and you haven't
+acknowledged it either, it prints a `progress` line. Acknowledge those too, or you'll hold the log.
+
+### Changing the keys
+
+Go on from "Try it":
+
+    tmp/changefeed tmp/shop subscribe menu tea
+    tmp/changefeed tmp/shop ack menu 3
+    tmp/changefeed tmp/shop watch menu scone
+    printf 'cy: begin\ncy: put tea 3.40\ncy: commit\n' | tmp/changefeed tmp/shop run
+    tmp/changefeed tmp/shop feed menu
+
+The last command prints:
+
+    {"type":"watch_begin","position":3,"revision":1,"prefixes":["scone"]}
+    {"type":"row","key":"scone","value":"2.50"}
+    {"type":"drop","key":"tea"}
+    {"type":"watch_end","position":3,"revision":1}
+    {"type":"progress","position":4}
+
+A watch comes after the transactions through its position. Later commits use its prefixes, even if
+they began before it. Each watch takes the next revision, even if it changes nothing, and is repeated
+until that revision or a later one is acknowledged.
+
+A revision goes with the positions from its own through the next revision's, or else through the
+latest commit. Any other pair is refused, as is going back in either number. So here `ack menu 3`
+leaves the watch in the feed, `ack menu 3 1` takes it out, `ack menu 4` is refused, and `ack menu 4 1`
+acknowledges it all.
 
 ## If the log is damaged
 
@@ -99,8 +144,13 @@ it is what commits a batch, so a torn end of the log is never read. Each place a
 oldest transaction that was open there began. The decoder starts from that byte, and the log is
 freed only before the earliest of them. Recovery and snapshots use the same decoder as the feed.
 
-The writer, `table` and a snapshot hold the table in memory, and the writer its open transactions
-too. The feed doesn't: it decoded a transaction of 2 million changes and 230 MB in under 14 MB of memory.
+A watch's rows aren't stored. Like a snapshot's, they're rebuilt from a checkpoint and the log after
+it, which are kept until it's acknowledged. So each waiting watch costs a feed one pass over those:
+about 0.3 s for a million rows. A feed with prefixes still reads all of the log.
+
+The writer and `table` hold the table in memory, and the writer its open transactions too. A snapshot
+holds only the rows that it prints, and a watch only those that it adds or drops. The rest of the feed
+holds no rows: it decoded a transaction of 2 million changes and 230 MB in under 14 MB of memory.
 
 ## What's proved, and what's only tested
 
@@ -113,6 +163,7 @@ Proved of that meaning:
 - A feed has only changes that were logged by a transaction that committed, and a rollback to a
   savepoint leaves none of those that were made since.
 - Wherever the log is cut, the table there plus the feed from there is the table at the end.
+- The changes under some prefixes are enough to keep the rows under them right, and touch no other.
 - Dropping the log before the oldest open transaction changes no later transaction.
 
 Proved of the writer, for any mix of sessions' steps in one run:
@@ -134,29 +185,37 @@ Proved of the writer, for any mix of sessions' steps in one run:
 Proved of a script:
 - No line is run until the decoder has read the log from the checkpoint's oldest open transaction
   to the catalog's head, without a failure. That the decoder fails on damage is only tested.
-- It adds, drops or moves a subscriber only if a line break was waiting in its input as it read the
-  line.
+- It adds, drops or moves a subscriber, or changes its prefixes, only if a line break was waiting in
+  its input as it read the line.
 
 Proved of the decoder, in calls that succeed:
 - It emits just the transactions that commit after its start in the records that it reads: each
-  whole, in order, with no gap in the positions, and with no rolled-back change. This supposes that
-  a list of changes reads back as it was written, spilled or not, which is only tested.
-- `feed` asks for the snapshot at the subscriber's position, and prints it before any transaction.
-  It decodes from that same position, and each poll goes on from where the last one ended.
+  in order, with each surviving change to a wanted key once, and no other. It leaves out only those
+  with no such change, and the positions that it reads have no gap. This supposes that a list of
+  changes reads back as it was written, spilled or not, which is only tested.
+- `feed` asks for the snapshot at the subscriber's position, under its prefixes, and prints it before
+  any transaction. It decodes from that same position and revision, and each poll goes on from where
+  the last one ended.
+- `feed` decodes each commit under the prefixes of its revision, and prints each watch in its turn,
+  right after the commit at its position. For a watch it asks for the rows at that position whose
+  keys are under just one of the two sets of prefixes, and prints each as a `row` or a `drop`.
+- A `progress` line comes only once the commits through its position, and the watches that were
+  waiting, have been printed. Short of its limit, a feed gets to the latest commit and the last watch.
 - `feed` prints each event that the decoder emits, as one line, with its key and values in full,
   however large. A table that's rebuilt gets each emitted change in full, and a subscriber's
   snapshot has every row of that table in full. This takes the JSON library's encoding as right.
 
 Proved of what's kept:
 - The catalog never lets go of a segment or a checkpoint that it records as needed by recovery, an
-  open transaction or a subscriber, and never takes back what it has let go. After a checkpoint, an
-  `ack` or an `unsubscribe`, one of those needs the first byte that it keeps.
+  open transaction, a subscriber or a watch, and never takes back what it has let go. After a
+  checkpoint, an `ack` or an `unsubscribe`, one of those needs the first byte that it keeps.
 - A sweep goes by a catalog that has been saved. Apart from leftover temporary files, it removes
   only segments and checkpoints, and none whose name that catalog needs. A new writer removes only
   segments beyond the committed end.
 - In the catalog, a new subscriber starts at the latest commit. Neither a commit, a checkpoint nor
-  another subscriber's request changes its position or drops its snapshot, or moves the place in the
-  log of one who is behind. An `ack` moves just that subscriber, to just that position.
+  another subscriber's request changes its position, its prefixes or its watches, drops its snapshot,
+  or moves the place in the log of one who is behind. An `ack` moves just that subscriber, to just
+  that position and revision. Its later watches stay as they were, and none is left behind it.
 
 Checked at run time: every record's checksum, that the log's records fit together, that a place in
 the catalog never moves back, and, whenever a table is rebuilt, that each change's "before" matches
@@ -171,6 +230,8 @@ Only tested:
 - That the decoder accepts every log that the writer makes, and that it prints nothing wrong before
   it fails.
 - That the locks keep commands that run at once apart, and that unneeded files really go.
+- That `--limit` counts the right transactions, that a `progress` line comes whenever it's due, that
+  every `ack` that should be accepted is, and that older databases open.
 - Parsing a script, the JSON that's printed, and that a full disk can be emptied.
 - That spilling writes at most twice what it is given, however often a transaction rolls back.
 

@@ -1,8 +1,9 @@
 // Subscribers who follow only some keys, and change their choice.
 import json
-import server/scenarios { CommandResult, run_command, start_command }
+import server/scenarios { CommandResult, run_command, start_command, write_file }
 import ./main {
-  files_named, lines, put, snapshot, status, succeed, transaction, type_lines, with_database,
+  files_named, lines, put, shop_script, snapshot, status, succeed, transaction, type_lines,
+  with_database,
 }
 
 with scenarios
@@ -186,5 +187,23 @@ test "a follower stops if its watch is acknowledged past it, or its name gets an
     _ = succeed("run", meanwhile + lines(put("b", "1") + put("c", "2")))
     follower.signal(:cont)
     expect follower.wait_for_exit(1s) == 1 and follower.stdout() == expected
+  })
+}
+
+test "the README's example of a watch" {
+  with_database(() => {
+    write_file("script", shop_script)
+    _ = succeed("run script")
+    _ = succeed(
+      "run",
+      lines(["subscribe menu tea", "ack menu 3", "watch menu scone"] + put("tea", "3.40")),
+    )
+    expect succeed("feed menu")
+      == watched(3, 1, ["scone"], [("scone", "2.50"), ("tea", none)]) + progress(4)
+
+    expect run_command("db ack menu 4").exit_code == 1
+    _ = succeed("ack menu 4 1")
+    expect succeed("feed menu") == ""
+    expect succeed("watch menu -- -x") != "" and succeed("status").contains(`"prefixes":["-x"]`)
   })
 }

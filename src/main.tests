@@ -495,7 +495,7 @@ test "a sweep removes a temporary file that a kill left, and no file of the user
   })
 }
 
-const shop_script: [u8] = embed "../examples/shop.script"
+pub const shop_script: [u8] = embed "../examples/shop.script"
 
 test "the README's example, and a script that is its own subscriber" {
   with_database(() => {
