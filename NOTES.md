@@ -8,8 +8,11 @@ SPEC.md is a brief, so these were decided here.
 - **What if two sessions write the same key?** A script can't wait, so the second write is refused.
 - **Can a subscriber get a transaction twice?** Yes, until it acknowledges it. Positions let it tell.
 - **May a stalled subscriber fill the disk?** Yes. Its log is kept until it is unsubscribed.
-- **May a prefix end partway through a character?** No. Keys are UTF-8 and prefixes are printed as
-  JSON, so one that isn't UTF-8 isn't a word, and the exit code is 2.
+- **May a rewind go back past a watch that was acknowledged?** No. The database no longer has that
+  watch or the prefixes before it, and a feed without them would break rules 3 and 4. So it's refused,
+  even if the watch changed nothing, and the message says to subscribe anew.
+- **May it go back to that watch's own position?** Yes, and the watch isn't repeated. `rewind` takes no
+  revision, so it can't tell a backup from just before the watch. That backup's `ack` is refused.
 
 ## What must always hold
 These speak of the keys that I follow.
@@ -21,7 +24,7 @@ These speak of the keys that I follow.
    that position under my prefixes at that point, whenever I subscribed.
 4. Each change's "before" is the value that I hold for that key.
 5. After a kill or a power cut, my feed resumes right after the position and the revision that I
-   acknowledged.
+   acknowledged, or the position of a later rewind that was reported.
 6. A commit that was reported, or that any subscriber saw, is never lost.
 7. Log that I or an open transaction still need is never freed.
 8. A commit is never reported on top of log that was already unreadable when its script began, if
@@ -31,7 +34,8 @@ These speak of the keys that I follow.
 10. The feed prints every surviving change in full, however large.
 11. No acknowledgment, kill or checkpoint makes me miss a watch that I haven't acknowledged by its
     revision or a later one.
-12. One subscriber's prefixes and watches never change another's feed.
+12. One subscriber's prefixes, watches and rewinds never change the table or another's feed.
+13. A rewind that's refused changes nothing.
 
 ## Other rules
 - Settled by the owner: `table` may hold up commits while it rebuilds the table.
@@ -39,6 +43,7 @@ These speak of the keys that I follow.
   steps made due. It leaves the reserve alone.
 - Settled by the owner: `checkpoint` needn't get past a lost end of the log while a killed writer's
   transaction is open.
+- Settled by the owner: a prefix that isn't UTF-8 gives exit code 2.
 - A commit with no surviving change takes no position, and isn't in the feed. Its reply's position
   is null.
 - The feed has every surviving write in order, even two to one key, or one that keeps the value.
@@ -53,11 +58,19 @@ These speak of the keys that I follow.
 - A CR alone isn't a line break. A last line that would be malformed even with a line break gets
   that mistake's message, and not the one about the break.
 - A commit that wasn't reported, because of a kill or a failing disk, may or may not have happened.
-  The same goes for a watch, and asking again takes another revision.
+  The same goes for a rewind, and for a watch, where asking again takes another revision.
 - A killed writer's open transactions hold their log until the next `run` or `checkpoint`.
 - Repeating an `ack` succeeds. One for an earlier position or revision is refused, so that a
   subscriber who has lost data finds out. One for a commit or a watch that was never printed is
   believed.
+- A rewind needs all the log of each transaction that committed after its position. It needs none of
+  one that was rolled back, and not the commit at the position itself.
+- A rewind leaves the revision, the prefixes and the waiting watches as they are. If a build from
+  before `rewind` recorded the acknowledgment of the watch, its position is unknown, and it counts as
+  being at the last position that build recorded.
+- A rewind reads the log that it goes back over, and exits with 3 if that's damaged. It frees no log,
+  so it doesn't use the reserve, and on a full disk it exits with 3 too.
+- A position above 2^56 is malformed, for `rewind` as for `ack`, and gives exit code 2.
 - A feed ends with an error, and never skips, if another command drops its subscriber or
   acknowledges past it, in position or in revision, and the feed can't go on. If the name is
   subscribed again, a follower goes on only if its position, revision and prefixes fit the new one.
