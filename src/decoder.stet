@@ -160,23 +160,23 @@ fn Decoder.apply<E>(edit self, entry: log.Entry, wanted: Selection, emit: fn(Eve
   match entry.record {
     :begin(session) => @open[entry.start] = Gathered { session, changes: ChangeList() }
     :change(id, change) => {
-      edit gathered = @open.get(id) else return check_is_past(@start, entry)
+      edit gathered = @open.get(id) else return check_is_unneeded(@start, id, entry)
       gathered.changes.add(edit @store, change)
     }
     :savepoint(id, depth) => {
-      edit gathered = @open.get(id) else return check_is_past(@start, entry)
+      edit gathered = @open.get(id) else return check_is_unneeded(@start, id, entry)
       if depth > gathered.savepoints.size { fail out_of_place(entry) }
       gathered.savepoints.truncate(depth)
       gathered.savepoints.push(gathered.changes.mark())
     }
     :rollback_to(id, depth) => {
-      edit gathered = @open.get(id) else return check_is_past(@start, entry)
+      edit gathered = @open.get(id) else return check_is_unneeded(@start, id, entry)
       mark = gathered.savepoints.get(depth) else fail out_of_place(entry)
       gathered.changes.cut_to(edit @store, mark)
       gathered.savepoints.truncate(depth + 1)
     }
     :abort(id) => {
-      gathered = @open.swap_remove(id) else return check_is_past(@start, entry)
+      gathered = @open.swap_remove(id) else return check_is_unneeded(@start, id, entry)
       (take gathered.changes).discard(edit @store)
     }
     :abort_all => for _, gathered in take replace(edit @open, Map()) {
@@ -195,8 +195,14 @@ fn Decoder.apply<E>(edit self, entry: log.Entry, wanted: Selection, emit: fn(Eve
   }
 }
 
-// Checks a record that can only lie before the start. If its transaction's `begin` wasn't read,
-// that transaction is older than the start's `restart`, so it has to have ended by then.
+// Checks a record of a transaction whose `begin` wasn't read. One that's older than the start's
+// `restart` may go on after the start, so long as it never commits.
+fn check_is_unneeded(start: Cursor, id: TransactionId, entry: log.Entry) {
+  if id >= start.restart { check_is_past(start, entry) }
+}
+
+// Checks a record that can only lie before the start, such as the commit of a transaction whose
+// `begin` wasn't read.
 fn check_is_past(start: Cursor, entry: log.Entry) {
   if entry.start >= start.offset { fail out_of_place(entry) }
 }

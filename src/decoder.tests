@@ -91,3 +91,29 @@ test "a log that makes no sense is refused" {
   expect keys_in([:begin("ann"), :rollback_to(0, 0), :commit(0, 1, none)]) fails Damaged { .. }
   expect keys_in([:begin("ann"), :savepoint(0, 1), :commit(0, 1, none)]) fails Damaged { .. }
 }
+
+test "a transaction from before the restart is passed over, unless it commits" {
+  var writer = log.Writer.open(segments(), 0)
+  writer.add(:begin("slow"))
+  start = Cursor.at(0, writer.end(), none)
+  ending: Record = each(Record.abort(0), :commit(0, 1, start.offset))
+  written: [Record] = [
+    :begin("ann"),
+    :savepoint(0, 0),
+    :change(0, insert("never")),
+    :change(start.offset, insert("a")),
+    :rollback_to(0, 0),
+    ending,
+    :commit(start.offset, 1, none),
+  ]
+  for record in written { writer.add(record) }
+  writer.sync()
+
+  var decoder = Decoder(segments(), start, 1 << 16), events = List<Event>()
+  if ending is :commit(_, _, _) {
+    expect decoder.advance(1, writer.end(), Selection.all(), none, _ => {}) fails Damaged { .. }
+  } else {
+    _ = decoder.advance(1, writer.end(), Selection.all(), none, event => events.push(event))
+    expect events == [:begin(1, "ann"), :change(insert("a")), :commit(1)]
+  }
+}

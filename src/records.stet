@@ -26,7 +26,8 @@ pub type Record =
 
 pub Record is Bytes { is_saved = true }
 
-// A place between two records, from which decoding can resume.
+// A place between two records, from which decoding can resume. Its `restart` may leave out an open
+// transaction that's known to be rolled back later.
 pub data Cursor {
   position: Position = 0,  // the last commit before it
   offset: Offset = 0,
