@@ -22,6 +22,9 @@ pub data Subscriber {
   revision: Revision = 0,     // the one that it has acknowledged
   prefixes: Prefixes = [],    // of that revision
   watches: List<Watch> = [],  // the revisions after that one, in order
+
+  // Where that revision began, or none if the last `ack` came from a build that didn't record it.
+  revision_start: Position? = none,
 }
 
 // The first byte of the log that its snapshot, its feed or one of its watches reads.
@@ -68,6 +71,24 @@ pub fn Subscriber.refusal(
   none
 }
 
+// The earliest position that's known to go with that revision. The first has no watch before it, so
+// its prefixes serve for commits from before the subscription too.
+fn Subscriber.start_of(self, revision: Revision) -> Position {
+  require @revision <= revision <= @last_revision()
+
+  if revision == 0 { return 0 }
+  if revision == @revision { return @revision_start else @cursor.position }
+  @watches[revision - @revision - 1].position
+}
+
+// Why it can't go back to that position whatever log is kept, or none if it can.
+pub fn Subscriber.rewind_refusal(self, position: Position) -> SubscriberRefusal? {
+  if @snapshot_base is not none { return :needs_snapshot }
+  if position > @cursor.position { return :not_acknowledged }
+  if position < @start_of(@revision) { return :watch_is_gone }
+  none
+}
+
 // Whether its place and its watches lie in order, and at or before the commit `latest`.
 pub spec fn Subscriber.is_in_order(self, latest: Position) -> Bool {
   @cursor.position <= latest and every i, watch in @watches {
@@ -85,6 +106,10 @@ pub table SubscriberRefusal | message: Str {
   before_watch              | "that revision begins at a later position"
   skips_watch               | "a watch with a later revision comes before that position"
   overtaken                 | "another command has moved the subscriber past this feed"
+  needs_snapshot            | "the subscriber hasn't acknowledged its snapshot"
+  not_acknowledged          | "that position is later than the one acknowledged"
+  log_is_gone               | "the log from that position is gone, so unsubscribe and subscribe anew"
+  watch_is_gone             | "a watch that the feed may need is gone, so unsubscribe and subscribe anew"
 }
 
 pub type Catalog {
@@ -211,6 +236,7 @@ pub fn Catalog.acknowledge(edit self, name: Str, cursor: Cursor, revision: Revis
       revision,
       prefixes: was.prefixes_at(revision),
       watches: was.watches[revision - was.revision..],
+      revision_start: was.start_of(revision),
     }
 
   // No watch with a later revision is lost, renumbered or left behind the subscriber.
@@ -224,12 +250,38 @@ pub fn Catalog.acknowledge(edit self, name: Str, cursor: Cursor, revision: Revis
   claim @changed_only(name, old self) and @frees_all_it_can()
 
   edit subscriber = @subscribers[name]
+  subscriber.revision_start = subscriber.start_of(revision)
   subscriber.cursor = cursor
   subscriber.snapshot_base = none
   subscriber.prefixes = subscriber.prefixes_at(revision)
   subscriber.watches.remove_range(0, revision - subscriber.revision)
   subscriber.revision = revision
   @free_unneeded()
+}
+
+// Moves a subscriber back to `cursor`, whose log has to be kept already.
+pub fn Catalog.rewind(edit self, name: Str, cursor: Cursor) {
+  require @subscribers.get(name) is some(was)
+    and cursor.is_at_or_before(was.cursor)
+    and was.rewind_refusal(cursor.position) is none
+  require @freed <= cursor.restart
+  claim (old @subscribers).get(name) is some(was)
+    and @subscribers.get(name) == Subscriber { ..was, cursor }
+  claim @changed_only(name, old self) and @freed == old @freed
+
+  @subscribers[name].cursor = cursor
+}
+
+// The latest record that's known to come before all the kept log that a feed from there can need.
+pub fn Catalog.search_start(self, position: Position) -> Offset {
+  claim result >= @freed
+
+  var start = if @checkpoint.position <= position { @checkpoint.restart } else { @freed }
+  for _, subscriber in @subscribers {
+    if subscriber.cursor.position <= position { start = max(start, subscriber.cursor.restart) }
+  }
+
+  start
 }
 
 pub fn Catalog.unsubscribe(edit self, name: Str) {

@@ -31,6 +31,8 @@ fn subscribers_in(folder: Str) -> List<(Text, Int, Bool, List<Text>, Int)> {
 const lines: List<Text> = [
   "watch ab ab c",
   "ack ab 12 1",
+  "ack a 12",
+  "rewind a 10",
   "w: begin",
   "subscribe new ab",
   "w: put a 23",

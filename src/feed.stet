@@ -66,13 +66,14 @@ fn find_cursor(store: Database, current: Catalog, from: Cursor, position: Positi
   proved require from.position <= position <= current.head.position
   claim if succeeds { result.position == position }
 
-  // It's a place that the catalog has, or else the one that the writer logged with that commit.
+  // It's a place that the catalog has, or else the one that the writer logged with that commit,
+  // without any log that `from` could already do without.
   claim if succeeds {
     result == current.head or result == from or any log.Reader.next(_) returned some(entry) {
       entry.record is :commit(_, committed, oldest_open)
         and committed == position
         and result.offset == entry.end
-        and result.restart == (oldest_open else entry.end)
+        and result.restart == max(oldest_open else entry.end, from.restart)
     }
   }
 
@@ -82,11 +83,49 @@ fn find_cursor(store: Database, current: Catalog, from: Cursor, position: Positi
   var reader = log.Reader(store.segments(current), from.offset, current.head.offset)
   while reader.next() is some(entry) {
     if entry.record is :commit(_, committed, oldest_open) and committed == position {
-      return Cursor.at(position, entry.end, oldest_open)
+      return Cursor.at(position, entry.end, oldest_open).not_before(from.restart)
     }
   }
 
   fail Damaged { problem: "the log has no commit {position}" }
+}
+
+// Records durably that the subscriber has only the transactions up to `position`.
+pub fn rewind(store: Database, name: Str, position: Position) {
+  _ = store.update(current => {
+    subscriber = current.subscriber(name)
+    if subscriber.rewind_refusal(position) is some(refusal) { fail refusal }
+    current.rewind(name, find_earlier_cursor(store, current, subscriber.cursor, position))
+  })
+}
+
+// Finds where a feed resumes after `position`, if the log still has the whole of each transaction
+// that committed between there and `from`. The log can only be read forward.
+fn find_earlier_cursor(
+  store: Database,
+  current: Catalog,
+  from: Cursor,
+  position: Position,
+) -> Cursor {
+  if position == from.position { return from }
+
+  // If the commit at `position` isn't read, it lies before the start.
+  start = current.search_start(position)
+  var found = Cursor.at(position, start, none), reached = position
+  var reader = log.Reader(store.segments(current), start, from.offset)
+  while reader.next() is some(entry) {
+    :commit(id, committed, oldest_open) = entry.record else continue
+    if committed == position {
+      found = Cursor.at(position, entry.end, oldest_open).not_before(start)
+    }
+
+    if committed <= position { continue }
+    if committed != reached + 1 or id < found.restart { fail SubscriberRefusal.log_is_gone }
+    reached = committed
+  }
+
+  if reached != from.position { fail SubscriberRefusal.log_is_gone }
+  found
 }
 
 // What a running feed has printed.

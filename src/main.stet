@@ -59,6 +59,7 @@ type Command =
   | watch(name: Text, prefix: List<Text>)  // replace its prefixes, from the latest commit on
   | feed(name: Text, Feed)  // print what a subscriber hasn't acknowledged
   | ack(name: Text, position: Position, revision: Revision?)  // resume its feed after these
+  | rewind(name: Text, position: Position)  // move its acknowledged position back to this one
   | unsubscribe(name: Text)  // drop a subscriber, and free what it held
 
 data Feed {
@@ -109,6 +110,10 @@ fn answer(store: Database, request: script.Request) {
     :feed(name, limit, follows) => feed.print(store, name, limit, follows)
     :ack(name, position, revision) =>
       store.using_reserve(() => feed.acknowledge(store, name, position, revision))
+    :rewind(name, position) => {
+      feed.rewind(store, name, position)
+      io.write_stdout(Message.rewound(output.Rewound { name, position }).line())
+    }
   }
 }
 
@@ -136,6 +141,7 @@ fn run_script(store: Database, take input: io.Reader) {
   claim before feed.watch(_, _, _) { last has_line_break returned true }
   claim before feed.unsubscribe(_, _) { last has_line_break returned true }
   claim before feed.acknowledge(_, _, _, _) { last has_line_break returned true }
+  claim before feed.rewind(_, _, _) { last has_line_break returned true }
 
   var engine = store.using_reserve(() => Engine.open(store, :whole_log)), number: Size = 0
 
@@ -186,6 +192,7 @@ fn main() -> u8 {
       :watch(name, words) => answer(store, :watch(name, prefixes_in(words)))
       :feed(name, wanted) => answer(store, :feed(name, wanted.limit, wanted.follow))
       :ack(name, position, revision) => answer(store, :ack(name, position, revision else 0))
+      :rewind(name, position) => answer(store, :rewind(name, position))
       :unsubscribe(name) => answer(store, :unsubscribe(name))
       :checkpoint => store.using_reserve(() => {
         var engine = Engine.open(store, :through_commit)

@@ -135,6 +135,7 @@ test "every command refuses every kind of path that can't be a database, and lea
       "watch a",
       "feed a",
       "ack a 0",
+      "rewind a 0",
       "unsubscribe a",
     )
     ended = run_command("{path} {command}")

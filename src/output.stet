@@ -25,6 +25,7 @@ pub type Message =
   | watch_end(WatchEnd)
   | subscribed(Subscribed)
   | watching(Watching)
+  | rewound(Rewound)
   | status(Status)
 
 pub Message is Json { tag = :member("type") }
@@ -42,6 +43,7 @@ pub data Dropped { key: Text }
 pub data WatchEnd { position: Position, revision: Revision }
 pub data Subscribed { name: Text, position: Position }
 pub data Watching { name: Text, position: Position, revision: Revision }
+pub data Rewound { name: Text, position: Position }
 
 pub data Status {
   position: Position,

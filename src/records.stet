@@ -40,6 +40,11 @@ pub fn Cursor.at(position: Position, offset: Offset, oldest_open: TransactionId?
   Cursor { position, offset, restart: oldest_open else offset }
 }
 
+// The same place, for a reader who needs no transaction that began before `start`.
+pub fn Cursor.not_before(self, start: Offset) -> Cursor {
+  Cursor { ..self, restart: max(@restart, start) }
+}
+
 pub fn Cursor.is_at_or_before(self, other: Cursor) -> Bool {
   @position <= other.position and @offset <= other.offset and @restart <= other.restart
 }

@@ -13,6 +13,7 @@ pub type Request =
   | unsubscribe(name: Text)
   | feed(name: Text, limit: Size?, follows: Bool)
   | ack(name: Text, position: Position, revision: Revision)
+  | rewind(name: Text, position: Position)
 
 pub type Line = blank | step(session: Text, step: Step) | checkpoint | request(Request)
 
@@ -29,7 +30,9 @@ pub table Mistake | message: Str {
 // name, a prefix or a number, so it mustn't add, drop, move or change a subscriber.
 pub fn parse_unended(line: [u8]) -> Line {
   parsed = parse(line)
-  if parsed is :request(:subscribe(_, _) | :watch(_, _) | :unsubscribe(_) | :ack(_, _, _)) {
+  if parsed is :request(
+    :subscribe(_, _) | :watch(_, _) | :unsubscribe(_) | :ack(_, _, _) | :rewind(_, _)
+  ) {
     fail Mistake.no_line_break
   }
 
@@ -56,6 +59,8 @@ pub fn parse(line: [u8]) -> Line {
     ["feed", name] => :request(:feed(name, none, false))
     ["ack", name, position] => parse_ack(name, position, "0")
     ["ack", name, position, revision] => parse_ack(name, position, revision)
+    ["rewind", name, position] =>
+      :request(:rewind(name, parse_number(position) else fail Mistake.bad_position))
     else => fail Mistake.unknown_line
   }
 }

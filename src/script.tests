@@ -17,6 +17,7 @@ test parse {
   "subscribe s b: a b:"    => :request(:subscribe("s", ["a", "b:"]))
   "ack search 12"          => :request(:ack("search", 12, 0))
   "ack search 12 3"        => :request(:ack("search", 12, 3))
+  "rewind search 12"       => :request(:rewind("search", 12))
   "watch s"                => :request(:watch("s", []))
   "watch s b a"            => :request(:watch("s", ["a", "b"]))
   "table: begin"           => :step("table", :begin)
@@ -26,7 +27,10 @@ test "a malformed line is refused" {
   expect parse([0xff]) fails :not_utf8
   expect parse("ack search {each("-1", "x", "99999999999999999999")}") fails :bad_position
   expect parse("ack search 1 {each("-1", "x")}") fails :bad_revision
-  expect parse(each("watch", "ack search 1 2 3")) fails :unknown_line
+  expect parse("rewind search {each("-1", "1.5", "x")}") fails :bad_position
+  expect parse(
+    each("watch", "ack search 1 2 3", "rewind search", "rewind search 1 0")
+  ) fails :unknown_line
   expect parse(each("begin", ": begin", "ann:begin")) fails :unknown_line
   expect parse(
     each("ann:", "ann: put k", "ann: rollback to", "ann: commit now", "ann: get a b")

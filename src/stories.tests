@@ -52,7 +52,7 @@ const first_watch = """
 
   """
 
-fn committed(session: Str, position: Int) -> Text {
+pub fn committed(session: Str, position: Int) -> Text {
   "\{\"type\":\"committed\",\"session\":\"{session}\",\"position\":{position}}\n"
 }
 
