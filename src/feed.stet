@@ -199,10 +199,11 @@ pub fn print(store: Database, name: Str, limit: Size?, follows: Bool) {
       fail SubscriberRefusal.overtaken
     }
 
-    // The log in between held only transactions that were rolled back, and may have been freed.
+    // The log in between holds nothing that this feed has yet to print, and may have been freed.
+    // After a rewind the subscriber's place is at an earlier commit than this feed's.
     cursor = subscriber.cursor
-    if cursor.position == decoder.position and cursor.restart > decoder.offset {
-      decoder = store.decoder(current, cursor)
+    if cursor.restart > decoder.offset {
+      decoder = store.decoder(current, find_cursor(store, current, cursor, decoder.position))
     }
   }
 }

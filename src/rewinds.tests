@@ -189,3 +189,40 @@ test "a rewind keeps a waiting watch in its place, and can't pass one that was a
     expect succeed("feed audit").starts_with(snapshot(0, []))
   })
 }
+
+test "a running feed goes on from where it is" {
+  with_database(() => {
+    _ = succeed("run", lines(["subscribe audit", "subscribe search", "ack search 0"]))
+    follower = start_command("db feed search --follow --limit 2")
+    _ = succeed("run", lines(put("a", "1")))
+    first = transaction(1, "w", [("a", none, "1")])
+    expect follower.wait_for_exit(1s) is none and follower.stdout() == first
+
+    _ = succeed("run", "ack search 1\nrewind search 0\n")
+    expect follower.wait_for_exit(1s) is none and follower.stdout() == first
+    _ = succeed("run", lines(put("a", "2")))
+    expect follower.wait_for_exit(1s) == 0
+    expect follower.stdout() == first + transaction(2, "w", [("a", "1", "2")])
+  })
+}
+
+test "a running feed goes on even if the log at which it began was freed before the rewind" {
+  with_database(() => {
+    writer = start_command("db run")
+    type_lines(writer, ["slow: begin", "slow: put s {"1".repeat(200)}"] + put("a", "1"))
+    type_lines(writer, ["held: begin", "held: put h 1"] + put("a", "2"))
+    type_lines(writer, ["subscribe search", "ack search 2"])
+    follower = start_command("db feed search --follow --limit 1")
+    expect follower.wait_for_exit(1s) is none
+
+    follower.signal(:stop)
+    type_lines(writer, ["slow: rollback", "checkpoint", "rewind search 1"])
+    expect status("log_start") > 200 and writer.stdout().contains(rewound("search", 1))
+    if each(true, false) { type_lines(writer, ["held: commit"]) }
+    follower.signal(:cont)
+    _ = follower.wait_for_exit(1s)
+    type_lines(writer, ["held: commit"])
+    expect follower.wait_for_exit(1s) == 0
+    expect follower.stdout() == transaction(3, "held", [("h", none, "1")])
+  })
+}
