@@ -1,12 +1,14 @@
-// Feeds with prefixes and watches, against a plain model. It lists all that a subscriber is ever to
-// be sent, and an acknowledgment is a place in that list.
+// Feeds with prefixes, watches and rewinds, against a plain model. It lists all that a subscriber
+// is ever to be sent, and an acknowledgment is a place in that list.
+import json
 import random
-import server/scenarios { HostProcess, power_loss, run_command, start_command }
+import server/scenarios { CommandResult, HostProcess, power_loss, run_command, start_command }
 import ./choices { progress, watched }
 import ./main {
   files_named, script_line, snapshot, status, succeed, transaction, type_lines, with_database,
 }
 import ./model { Model, long_story }
+import ./rewinds { rewound }
 import ./sessions { Step }
 
 with scenarios
@@ -26,14 +28,23 @@ fn is_followed(prefixes: [Text], key: Str) -> Bool {
 data Item { position: Int, revision: Int, is_commit: Bool, text: Text }
 
 // `acknowledged` is how many of its items are.
-data Team { prefixes: List<Text>, items: List<Item>, acknowledged: Int = 0 }
+data Team {
+  first_prefixes: List<Text>,
+  prefixes: List<Text>,
+  items: List<Item>,
+  acknowledged: Int = 0,
+}
 
 fn Team.new(model: Model, prefixes: List<Text>) -> Team {
   position = model.history.size
   table = model.table_at(position)
   keys = table.keys().sorted().filter(key => is_followed(prefixes, key))
   text = snapshot(position, keys.map(key => (key[..], table[key][..])))
-  Team { prefixes, items: [Item { position, revision: 0, is_commit: false, text }] }
+  Team {
+    first_prefixes: prefixes,
+    prefixes,
+    items: [Item { position, revision: 0, is_commit: false, text }],
+  }
 }
 
 fn Team.last(self) -> Item { @items[@items.size - 1] }
@@ -96,16 +107,19 @@ fn Team.try_ack(edit self, name: Str, edit rng: random.Rng) {
   }
 }
 
+fn with_renamed_key(drawn: Step) -> Step {
+  match drawn {
+    :put(key, value) => :put(renamed(key), value)
+    :delete(key) => :delete(renamed(key))
+    else => drawn
+  }
+}
+
 fn work(writer: HostProcess, edit model: Model, seed: u64) {
   var typed = List<Text>()
   for turn in long_story(seed).first_items(25) {
     for drawn in model.steps_for(turn) {
-      step: Step = match drawn {
-        :put(key, value) => :put(renamed(key), value)
-        :delete(key) => :delete(renamed(key))
-        else => drawn
-      }
-
+      step = with_renamed_key(drawn)
       _ = model.run(turn.who.name, step)
       typed.push(script_line(turn.who.name, step))
     }
@@ -161,5 +175,107 @@ test "every feed agrees with the model, whatever its own subscriber and the othe
     }
 
     expect status("log_start") == status("log_end") and files_named("table-").size <= 1
+  })
+}
+
+// The byte of the log at which each session's transaction began, and each commit's in order.
+data Begins { open: Map<Text, Int> = Map(), committed: List<Int> = [] }
+
+// Like `work`, but it asks `status` where each transaction will begin.
+fn Begins.work(edit self, writer: HostProcess, edit model: Model, seed: u64) {
+  for turn in long_story(seed).first_items(25) {
+    session = turn.who.name
+    for drawn in model.steps_for(turn) {
+      step = with_renamed_key(drawn)
+      if model.run(session, step) is some(:committed(some(_))) { @committed.push(@open[session]) }
+      if step is :begin {
+        type_lines(writer, [])
+        @open[session] = status("log_end")
+      }
+
+      writer.type_text("{script_line(session, step)}\n")
+    }
+  }
+
+  type_lines(writer, [])
+}
+
+// Starts its list at an earlier position, with the commits from before it subscribed.
+fn Team.extend_back(edit self, model: Model, position: Int) {
+  var earlier = Team { ..self, prefixes: @first_prefixes, items: [Item { ..@items[0], position }] }
+  earlier.add_commits(model)
+  added = @items[0].position - position
+  @items = earlier.items[..added + 1] + @items[1..]
+  @acknowledged += added
+}
+
+// A rewind is accepted just if it has acknowledged its snapshot, it goes back over commits alone,
+// and none of those began before `log_start`.
+fn Team.try_rewind(edit self, name: Str, position: Int, model: Model, begins: Begins) {
+  before = succeed("status")
+  log_start = json.parse(before).at("log_start").int()
+  ended = run_command("db rewind {name} {position}")
+  reached = @items[max(@acknowledged - 1, 0)]
+  watches = @items[..@acknowledged].filter(item => not item.is_commit and item.revision > 0)
+  is_behind = @acknowledged > 0 and position <= reached.position
+  if not is_behind
+      or watches.any(watch => watch.position > position)
+      or begins.committed[position..].any(began => began < log_start) {
+    expect ended.exit_code == 1 and ended.stderr.contains("subscribe anew") == is_behind
+    expect succeed("status") == before
+    return
+  }
+
+  expect ended == CommandResult { exit_code: 0, stdout: rewound(name, position) }
+  expect status("log_start") == log_start
+  if position < @items[0].position { @extend_back(model, position) }
+  @acknowledged -= reached.position - position
+}
+
+test "a rewind is accepted just when its feed is still there, and changes no other feed" (
+  seed: u64,
+) {
+  set_time_limit(300s)
+  with_database(() => {
+    var rng = random.new(seed), model = Model(), teams = Map<Text, Team>(), begins = Begins {}
+    var writer = start_command("db run")
+    for _ in 0..40 {
+      name = if rng.below(4) == 0 { "audit" } else { "search" }
+      prefixes = all_prefixes.filter(_ => rng.below(4) == 0)
+      match rng.below(16) {
+        0..=3 => begins.work(writer, edit model, u64(rng.below(1 << 32)))
+        4 => type_lines(writer, ["checkpoint"])
+        5 => {
+          if rng.below(2) == 0 { writer.signal(:kill) } else { power_loss() }
+          model.crash()
+          writer = start_command("db run")
+          type_lines(writer, [])
+        }
+        luck => if edit teams.get(name) is some(team) {
+          if luck == 6 {
+            _ = succeed("watch {name} {prefixes.join(" ")}")
+            team.add_watch(model, prefixes)
+          } else if luck == 7 {
+            team.try_ack(name, edit rng)
+          } else {
+            if luck < 12 {
+              _ = succeed("ack {name} {team.last().position} {team.last().revision}")
+              team.acknowledged = team.items.size
+            }
+
+            near = team.items[max(team.acknowledged - 1, 0)].position
+            team.try_rewind(name, max(near + 1 - rng.below(5), 0), model, begins)
+          }
+        } else {
+          _ = succeed("subscribe {name} {prefixes.join(" ")}")
+          teams[name] = Team(model, prefixes)
+        }
+      }
+
+      for other, edit team in teams {
+        team.add_commits(model)
+        expect succeed("--spill-bytes 30 feed {other}") == team.feed(1000)
+      }
+    }
   })
 }
