@@ -230,3 +230,17 @@ test "a script is refused if the log's end is another database's, with every che
     expect_script_is_refused()
   })
 }
+
+test "a rewind over damaged log changes nothing, and one that stays after it works" {
+  with_database(() => {
+    _ = succeed("run", "subscribe stalled\n{put("a", "1".repeat(200))}{put("a", "2")}")
+    _ = succeed("run", "subscribe audit\n{put("a", "3")}checkpoint\n")
+    _ = succeed("run", "subscribe search\nack search 3\n")
+    damage(each(Harm.all), 100)
+    before = succeed("status")
+    expect run_command("db rewind search 0").exit_code == 3 and succeed("status") == before
+
+    _ = succeed("rewind search 2")
+    expect succeed("feed search").contains(`"before":"2","after":"3"`)
+  })
+}

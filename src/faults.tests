@@ -88,6 +88,58 @@ test "a watch and any other command at once act as if one ran after the other" {
   with_watches(() => check_concurrent(first, second, reads: reads))
 }
 
+// The subscriber has every commit. A checkpoint would free the log of the last two.
+fn with_kept_log(scene: fn()) {
+  with_history(() => {
+    _ = succeed("run", "w: begin\nw: put big {"1".repeat(500)}\nw: commit\n")
+    _ = succeed("run", "w: begin\nw: put a 5\nw: commit\nw: begin\nw: put a 6\nw: commit\n")
+    _ = succeed("run", "ack search 6\nrewind search 4\nack search 6\n")
+    scene()
+  })
+}
+
+test "whatever fails, a rewind happens completely or not at all" {
+  set_time_limit(300s)
+  with_kept_log(() => check_all_or_nothing("db rewind search {each(4, 5)}", reads: reads))
+}
+
+test "a rewind and any other command at once act as if one ran after the other" {
+  set_time_limit(300s)
+  other = each(
+    "db run script",
+    "db checkpoint",
+    "db watch search s",
+    "db ack search 5",
+    "db rewind search 5",
+    "db unsubscribe search",
+    "db feed search",
+  )
+  (first, second) = each(("db rewind search 4", other), (other, "db rewind search 4"))
+  with_kept_log(() => check_concurrent(first, second, reads: reads))
+}
+
+test "whatever fails, a rewind that was reported lasts, and keeps its log from the others" {
+  set_time_limit(300s)
+  with_kept_log(() => {
+    _ = succeed("run", "subscribe audit\nrewind search 4\n")
+    expected = succeed("feed search")
+    _ = succeed("ack search 6")
+    (rewind, _, _) = simulate(
+      () => tasks.all(
+        () => run_command("db rewind search 4"),
+        () => run_command("db unsubscribe audit"),
+        () => run_command("db checkpoint"),
+      )
+    )
+
+    power_loss()
+    fed = succeed("feed search")
+    if rewind.stdout.contains("rewound") { expect fed == expected }
+    if rewind.exit_code == 1 { expect fed == "" }
+    expect fed == expected or fed == ""
+  })
+}
+
 test "whatever fails, a database is created or not" {
   scenarios.run(main.main, autostart: false, () => {
     check_all_or_nothing("db init", reads: ["db table"])

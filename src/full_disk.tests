@@ -231,3 +231,13 @@ test "prefixes can't outgrow the reserve, even if no script runs after them" {
     _ = succeed("ack search 1")
   })
 }
+
+test "a rewind on a full disk changes nothing, and leaves the reserve for freeing log" {
+  with_subscriber(() => {
+    _ = succeed("ack search 1")
+    before = succeed("status")
+    leave_room(0)
+    expect run_command("db rewind search 0").exit_code == 3
+    expect succeed("status") == before and count_files("reserve") == 1
+  })
+}

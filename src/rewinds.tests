@@ -1,5 +1,8 @@
 // Subscribers who go back a few commits.
-import server/scenarios { CommandResult, HostProcess, power_loss, run_command, start_command }
+import codec
+import server/scenarios {
+  CommandResult, HostProcess, power_loss, run_command, start_command, write_file,
+}
 import ./choices { progress, watched }
 import ./main { lines, put, snapshot, status, succeed, transaction, type_lines, with_database }
 import ./stories { committed }
@@ -224,5 +227,42 @@ test "a running feed goes on even if the log at which it began was freed before 
     type_lines(writer, ["held: commit"])
     expect follower.wait_for_exit(1s) == 0
     expect follower.stdout() == transaction(3, "held", [("h", none, "1")])
+  })
+}
+
+// As the last build wrote them. `all` holds the whole log. `plain` and `search` are at position 2,
+// and `search` has acknowledged a watch of b at position 1.
+const old_files: List<(Text, Text)> = [
+  (
+    "catalog",
+    "8901df03347c859b52ed63aa79f7a075ae8302c745dd70ef1856021856008302c745dd70ef185602"
+      + "18566643616c6c856941e6440e798eb939d1e06060008302c745dd70ef0000004673656172636885"
+      + "6941e6440e798eb939d1e060614162018302c745dd70ef185602185645706c61696e856941e6440e"
+      + "798eb939d1e06060008302c745dd70ef18560218561840",
+  ),
+  (
+    "log-000000000000",
+    "052c5ab294c14ae2417710c4318670c220730083a76679a07bc741314161e006294624eec3b7e300"
+      + "01e005b9a54570c14ae2417711ded991d7c22073182a83a7",
+  ),
+  ("log-000000000001", "6679a07bc741324162e0079cc58596c3b7e3182a02e0"),
+  ("table-000000000002", "0755425384c2755941614131073c80b9d4c275594162413204da5275dec1241f02"),
+]
+
+test "in a database from before rewinds, a watch counts as made at the acknowledged position" {
+  with_database(() => {
+    for (name, digits) in old_files {
+      write_file("db/{name}", codec.from_hex(digits) else panic("those are hex digits"))
+    }
+
+    _ = succeed("rewind plain 0")
+    expect succeed("feed plain")
+      == transaction(1, "w", [("a", none, "1")]) + transaction(2, "w", [("b", none, "2")])
+
+    expect_refusal("search 0", "subscribe anew")
+    _ = succeed("run", lines(put("b", "3") + ["ack search 3 1"]))
+    expect_refusal("search 1", "subscribe anew")
+    _ = succeed("rewind search 2")
+    expect succeed("feed search") == transaction(3, "w", [("b", "2", "3")])
   })
 }

@@ -1,10 +1,11 @@
 #!/usr/bin/env python3
 """Kills the built program's writer and followers again and again, while new subscribers join
-and some change their prefixes.
+and some change their prefixes or are restored from a backup.
 
 Every transaction moves money between two accounts, so a replica whose balances don't add up to 0
 has seen part of one. In the end each replica has to equal the table, under its prefixes.
 """
+import copy
 import json
 import os
 import random
@@ -120,6 +121,12 @@ def main():
         command("subscribe", name)
         replicas[name] = Replica()
 
+    # `keeper` stays at the backup's position, and so holds the log that `restored` goes back over.
+    for name in ["restored", "keeper"]:
+        command("subscribe", name)
+    replicas["restored"] = Replica()
+    replicas["restored"].read(command("feed", "restored").splitlines(True))
+
     for round_number in range(ROUNDS):
         writer = start("run", stdin=subprocess.PIPE, bufsize=0)
         processes = [writer]
@@ -140,6 +147,14 @@ def main():
             if round_number % 5 == 0:
                 command("subscribe", f"team{round_number}")
                 replicas[f"team{round_number}"] = Replica()
+
+            if round_number % 3 == 1:
+                backup = copy.deepcopy(replicas["restored"])
+                backup.acknowledge("keeper")
+            elif round_number % 3 == 2:
+                replicas["restored"].acknowledge("restored")
+                command("rewind", "restored", str(backup.position))
+                replicas["restored"] = backup
 
             for name, replica in replicas.items():
                 replica.acknowledge(name)
@@ -177,6 +192,7 @@ def main():
         assert replica.revision == len(choices), name
         replica.acknowledge(name)
 
+    command("unsubscribe", "keeper")
     command("checkpoint")
     assert sum(name.startswith("log-") for name in os.listdir("db")) <= 1
     print(f"{truth.position} commits survived {ROUNDS} kills")

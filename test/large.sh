@@ -51,6 +51,11 @@ grep '"row"' narrow > added
 "$PROGRAM" db ack search 100000
 "$PROGRAM" db feed search > rest
 tail -n 400002 feed | cmp - rest
+
+# So a rewind can go back over all of it.
+"$PROGRAM" db rewind search 0 > /dev/null
+"$PROGRAM" db feed search > again
+tail -n +3 feed | cmp - again
 "$PROGRAM" db ack search 100001
 expect "$(ls db | grep -c '^log-')" 1 "segments left"
 expect "$("$PROGRAM" db table | grep -c '"row"')" 400001 "rows in the table"
