@@ -83,6 +83,13 @@ fn Subscriber.start_of(self, revision: Revision) -> Position {
 
 // Why it can't go back to that position whatever log is kept, or none if it can.
 pub fn Subscriber.rewind_refusal(self, position: Position) -> SubscriberRefusal? {
+  // It never skips its snapshot or a commit, or lands before the watch whose prefixes it has.
+  claim if result is none {
+    @snapshot_base is none
+      and position <= @cursor.position
+      and (@revision == 0 or position >= (@revision_start else @cursor.position))
+  }
+
   if @snapshot_base is not none { return :needs_snapshot }
   if position > @cursor.position { return :not_acknowledged }
   if position < @start_of(@revision) { return :watch_is_gone }
@@ -245,6 +252,15 @@ pub fn Catalog.acknowledge(edit self, name: Str, cursor: Cursor, revision: Revis
     and now.is_in_order(@head.position)
     and every later: Revision {
       if later >= revision { now.watch_after(later) == was.watch_after(later) }
+    }
+
+  // The position of the last watch that it has acknowledged isn't forgotten.
+  claim (old @subscribers).get(name) is some(was)
+    and @subscribers.get(name) is some(now)
+    and if revision > was.revision {
+      now.revision_start == was.watch_after(revision - 1)?.position
+    } else {
+      revision == 0 or now.revision_start == (was.revision_start else was.cursor.position)
     }
 
   claim @changed_only(name, old self) and @frees_all_it_can()

@@ -92,6 +92,21 @@ fn find_cursor(store: Database, current: Catalog, from: Cursor, position: Positi
 
 // Records durably that the subscriber has only the transactions up to `position`.
 pub fn rewind(store: Database, name: Str, position: Position) {
+  // It moves that subscriber alone, to the place that was found for just that position.
+  claim before Catalog.rewind(catalog, moved, cursor) {
+    moved == name
+      and cursor.position == position
+      and last find_earlier_cursor(_, _, from, _) returned found
+      and found == cursor
+      and catalog.subscribers.get(name)?.cursor == from
+  }
+
+  // It changes no file but the catalog, and not that unless it was accepted.
+  claim never uses files except [files.read, io.lock, io.sync, Database.save]
+  claim before Database.save(_, _) { Catalog.rewind returned _ }
+  claim if fails SubscriberRefusal { Database.save never called }
+  claim if succeeds { Database.save returned _ }
+
   _ = store.update(current => {
     subscriber = current.subscriber(name)
     if subscriber.rewind_refusal(position) is some(refusal) { fail refusal }
@@ -107,15 +122,28 @@ fn find_earlier_cursor(
   from: Cursor,
   position: Position,
 ) -> Cursor {
+  proved require position <= from.position and current.freed <= from.restart
+  claim if succeeds {
+    result.position == position and current.freed <= result.restart
+  }
+
+  claim if position == from.position { succeeds and result == from }
+
+  // Each commit that it goes back over was read, and the feed will start before its `begin`.
+  claim if succeeds { has_read_commits(position, from.position, result.restart) }
+
   if position == from.position { return from }
 
   // If the commit at `position` isn't read, it lies before the start.
   start = current.search_start(position)
   var found = Cursor.at(position, start, none), reached = position
   var reader = log.Reader(store.segments(current), start, from.offset)
-  while reader.next() is some(entry) {
+  loop {
+    invariant reached >= position and has_read_commits(position, reached, found.restart)
+
+    entry = reader.next() else break
     :commit(id, committed, oldest_open) = entry.record else continue
-    if committed == position {
+    if committed == position and reached == position {
       found = Cursor.at(position, entry.end, oldest_open).not_before(start)
     }
 
@@ -126,6 +154,14 @@ fn find_earlier_cursor(
 
   if reached != from.position { fail SubscriberRefusal.log_is_gone }
   found
+}
+
+spec fn has_read_commits(after: Position, through: Position, begun_from: Offset) -> Bool {
+  every position in after + 1..=through {
+    any log.Reader.next(_) returned some(entry) {
+      entry.record is :commit(id, committed, _) and committed == position and id >= begun_from
+    }
+  }
 }
 
 // What a running feed has printed.

@@ -92,6 +92,11 @@ fn prefixes_in(arguments: [Text]) -> Prefixes {
 }
 
 fn answer(store: Database, request: script.Request) {
+  // A rewind is reported only once it has been saved.
+  claim before io.write_stdout(_) {
+    if request is :rewind(name, position) { feed.rewind(_, name, position) returned _ }
+  }
+
   match request {
     :table => {
       (current, table) = store.latest(:through_commit)
