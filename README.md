@@ -38,13 +38,14 @@ After `tmp/changefeed tmp/shop ack search 2`, the feed has only the last three l
 | `watch NAME [PREFIX...]` | Replaces its prefixes from the latest commit on, and prints that position and the watch's revision |
 | `feed NAME [--limit N] [--follow]` | Prints what it hasn't acknowledged, and can wait for more. It stops right after the Nth transaction that it prints, or for 0, after any snapshot |
 | `ack NAME POSITION [REVISION]` | Records that it has its snapshot, and all up to that position and that revision (0) |
+| `rewind NAME POSITION` | Moves its acknowledged position back, if the log from there is still kept, and prints that position once it's durable |
 | `unsubscribe NAME` | Drops it, and frees what it held |
 | `checkpoint` | Saves the table and frees log. `run` does this by itself as the log grows |
 | `status` | Prints the latest position, the byte of the log that each party needs, and each subscriber's latest prefixes and acknowledged revision |
 
 `run` and `checkpoint` wait for any other of the two to end. The rest work while a script is running,
 though `table` holds up its commits while it rebuilds the table: about 0.7 s for a million rows, and
-longer if several run at once.
+longer if several run at once. So does `rewind` while it reads the log: about 0.5 s for 400 MB.
 
 A prefix is one word, and is compared byte for byte. On the command line, put `--` before any that
 starts with a dash.
@@ -67,9 +68,9 @@ transaction has written is refused. After any refused step, the transaction can 
 wholly or to a savepoint, and the script goes on. A malformed line ends the script, and what's open
 is rolled back.
 
-A `subscribe`, `watch`, `unsubscribe` or `ack` needs a line break after it, even on the last line, in a
-file as on standard input. Without one it may have been cut short, so it's malformed: it does nothing,
-and the exit code is 2. Any other last line counts with or without a line break.
+A `subscribe`, `watch`, `unsubscribe`, `ack` or `rewind` needs a line break after it, even on the last
+line, in a file as on standard input. Without one it may have been cut short, so it's malformed: it
+does nothing, and the exit code is 2. Any other last line counts with or without a line break.
 
 ## Writing a subscriber
 
@@ -118,6 +119,36 @@ latest commit. Any other pair is refused, as is going back in either number. So 
 leaves the watch in the feed, `ack menu 3 1` takes it out, `ack menu 4` is refused, and `ack menu 4 1`
 acknowledges it all.
 
+### After restoring a backup
+
+A backup is behind what you've acknowledged, and `ack` refuses to go back. Stop your feed, since one
+that's running goes on from where it is. Then `rewind` to the position that's saved in the backup, and
+`ack` that position and the backup's revision, as before any feed. Go on from "Try it", with a backup
+from position 2:
+
+    tmp/changefeed tmp/shop ack search 3
+    tmp/changefeed tmp/shop rewind search 2
+    tmp/changefeed tmp/shop ack search 2 0
+    tmp/changefeed tmp/shop feed search
+
+`rewind` prints `{"type":"rewound","name":"search","position":2}`. The feed has no snapshot, and starts
+with the commit at position 3. The position may be from before you subscribed, and rewinding to the
+one that's already acknowledged changes nothing.
+
+A rewind is refused, with exit code 1 and no change, if:
+- the subscriber is unknown, or hasn't acknowledged its snapshot;
+- the position is later than the one acknowledged;
+- a transaction that committed after the position began before the `log_start` in `status`, even if
+  that file is still there;
+- the position is before a watch that you've acknowledged, since that watch is no longer kept.
+
+In the last two cases, `unsubscribe`, `subscribe` anew, and replace your data with the new snapshot. Do
+the same if the `ack` is refused. Your backup is then from just before an acknowledged watch at that
+same position, which the feed won't repeat.
+
+No log is kept in case of a rewind. It uses what recovery or any subscriber still holds, so the next
+checkpoint or acknowledgment may put a position out of reach. Once rewound, you hold that log yourself.
+
 ## If the log is damaged
 
 Before its first line, `run` reads all the log that the table would need after a new commit, even the
@@ -147,6 +178,11 @@ freed only before the earliest of them. Recovery and snapshots use the same deco
 A watch's rows aren't stored. Like a snapshot's, they're rebuilt from a checkpoint and the log after
 it, which are kept until it's acknowledged. So each waiting watch costs a feed one pass over those:
 about 0.3 s for a million rows. A feed with prefixes still reads all of the log.
+
+A rewind reads the log forward to the subscriber's place, from the last place of a subscriber or the
+checkpoint that's early enough, or else from `log_start`. It checks that each commit which it goes
+back over began in that stretch. The decoder passes over what's left of a rolled-back transaction
+that began earlier.
 
 The writer and `table` hold the table in memory, and the writer its open transactions too. A snapshot
 holds only the rows that it prints, and a watch only those that it adds or drops. The rest of the feed
@@ -217,21 +253,31 @@ Proved of what's kept:
   or moves the place in the log of one who is behind. An `ack` moves just that subscriber, to just
   that position and revision. Its later watches stay as they were, and none is left behind it.
 
+Proved of a rewind:
+- It moves just that subscriber, to just that position, and leaves its revision, its prefixes and its
+  waiting watches alone. A rewind to the acknowledged position leaves it at the same place in the log.
+- It's accepted only after the snapshot was acknowledged, never forward, and never to before the last
+  acknowledged watch. It has read each commit that it goes back over, and none of those transactions
+  began before the byte from which the subscriber then holds the log.
+- It changes no file but the catalog, saves nothing if it's refused, and is reported only after its
+  call to save the catalog has succeeded.
+
 Checked at run time: every record's checksum, that the log's records fit together, that a place in
-the catalog never moves back, and, whenever a table is rebuilt, that each change's "before" matches
+the catalog moves back only by a rewind, and, whenever a table is rebuilt, that each change's "before" matches
 it.
 
 Only tested:
 - That the log, the checkpoints, the catalog and the spill file read back what was written, with keys
-  and values of up to about 20 MB, and that commits and acknowledgments survive a kill, a power cut or
-  a failing disk.
+  and values of up to about 20 MB, and that commits, acknowledgments and rewinds survive a kill, a
+  power cut or a failing disk.
 - That a table which is rebuilt from a checkpoint and the decoder's changes is the right one. So
   "snapshot plus feed is the table" is proved of the log and the writer, but only tested from end to end.
 - That the decoder accepts every log that the writer makes, and that it prints nothing wrong before
   it fails.
 - That the locks keep commands that run at once apart, and that unneeded files really go.
 - That `--limit` counts the right transactions, that a `progress` line comes whenever it's due, that
-  every `ack` that should be accepted is, and that older databases open.
+  every `ack` and `rewind` that should be accepted is, and that older databases open.
+- That the feed after a rewind starts at the right record, and that a running feed goes on through one.
 - Parsing a script, the JSON that's printed, and that a full disk can be emptied.
 - That spilling writes at most twice what it is given, however often a transaction rolls back.
 

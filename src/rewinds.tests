@@ -4,7 +4,9 @@ import server/scenarios {
   CommandResult, HostProcess, power_loss, run_command, start_command, write_file,
 }
 import ./choices { progress, watched }
-import ./main { lines, put, snapshot, status, succeed, transaction, type_lines, with_database }
+import ./main {
+  lines, put, shop_script, snapshot, status, succeed, transaction, type_lines, with_database,
+}
 import ./stories { committed }
 
 with scenarios
@@ -264,5 +266,13 @@ test "in a database from before rewinds, a watch counts as made at the acknowled
     expect_refusal("search 1", "subscribe anew")
     _ = succeed("rewind search 2")
     expect succeed("feed search") == transaction(3, "w", [("b", "2", "3")])
+  })
+}
+
+test "the README's example of a rewind" {
+  scenarios.run(main.main, autostart: false, files: [("script", shop_script)], () => {
+    for command in ["init", "run script", "ack search 3"] { _ = succeed(command) }
+    expect succeed("rewind search 2") == rewound("search", 2) and succeed("ack search 2 0") == ""
+    expect succeed("feed search") == transaction(3, "bo", [("scone", none, "2.50")])
   })
 }
