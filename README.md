@@ -263,13 +263,13 @@ Proved of a rewind:
   call to save the catalog has succeeded.
 
 Checked at run time: every record's checksum, that the log's records fit together, that a place in
-the catalog moves back only by a rewind, and, whenever a table is rebuilt, that each change's "before" matches
-it.
+the catalog moves back only by a rewind, and, whenever a table is rebuilt, that each change's
+"before" matches it.
 
 Only tested:
-- That the log, the checkpoints, the catalog and the spill file read back what was written, with keys
-  and values of up to about 20 MB, and that commits, acknowledgments and rewinds survive a kill, a
-  power cut or a failing disk.
+- That the log, the checkpoints, the catalog and the spill file read back what was written, with
+  keys and values of up to about 20 MB, and that commits, acknowledgments and rewinds survive a
+  kill, a power cut or a failing disk.
 - That a table which is rebuilt from a checkpoint and the decoder's changes is the right one. So
   "snapshot plus feed is the table" is proved of the log and the writer, but only tested from end to end.
 - That the decoder accepts every log that the writer makes, and that it prints nothing wrong before
