@@ -191,9 +191,12 @@ holds no rows: it decoded a transaction of 2 million changes and 230 MB in under
 ## What's proved, and what's only tested
 
 src/history.stet says what a log means: which transactions it has open, and which have committed,
-with which changes. The writer and the decoder are each proved against that. The proofs are about
-records, so they stop where bytes go to a file or come from one. `stet prove --list-claims` has the
-exact words.
+with which changes. The writer and the decoder are each proved against that.
+`stet prove --list-claims` has the exact words.
+
+All the proofs below share two gaps, which only tests cover. They're about records, so they stop where
+bytes go to a file or come from one. And they start from a request that has been understood, so they
+cover neither reading the command line or a script's words, nor what a printed reply or `status` says.
 
 Proved of that meaning:
 - A feed has only changes that were logged by a transaction that committed, and a rollback to a
@@ -206,21 +209,21 @@ Proved of the writer, for any mix of sessions' steps in one run:
 - A step is refused just when it has no transaction, begins a second one, names no savepoint, writes
   another's key, or follows a refusal without rolling back. Otherwise it does what it says. No step
   changes another session's transaction.
-- Its log's feed gains a transaction just when a `commit` is answered with a position. That has the
+- The feed gains a transaction just when a `commit` is given a position. That transaction has the
   session's surviving changes, and the next position.
 - Its table is the one that it started from plus that feed, and every "before" there is right. That
   is the table which it hands over to be saved as a checkpoint, under its own position.
-- It knows the oldest transaction that its log has open. Each commit record names that one, and no
-  head that it gives the catalog lets go of it.
-- It prints the replies to a batch that logged anything only after its calls to sync the log, to
-  move the catalog's head and to save the catalog durably have succeeded. Syncing the log syncs each
-  piece that it writes.
-- It saves no step until its call to set the reserve aside has succeeded. After each step, less than
-  1 MiB of log and replies waits in memory.
+- Each commit record names the oldest transaction that's still open, and the catalog is always told
+  to keep the log of every open transaction.
+- If steps logged anything, their replies are printed only after the calls to sync the log and to
+  save its new end in the catalog have succeeded. Each piece of log that's written is synced.
+- It saves no step until its call to set the reserve aside has succeeded. The reserve is the disk
+  space that's kept for freeing log on a full disk.
+- After each step, less than 1 MiB of log and replies waits in memory.
 
 Proved of a script:
 - No line is run until the decoder has read the log from the checkpoint's oldest open transaction
-  to the catalog's head, without a failure. That the decoder fails on damage is only tested.
+  to the end of the durable log, without a failure. That the decoder fails on damage is only tested.
 - It adds, drops or moves a subscriber, or changes its prefixes, only if a line break was waiting in
   its input as it read the line.
 
@@ -236,7 +239,9 @@ Proved of the decoder, in calls that succeed:
   right after the commit at its position. For a watch it asks for the rows at that position whose
   keys are under just one of the two sets of prefixes, and prints each as a `row` or a `drop`.
 - A `progress` line comes only once the commits through its position, and the watches that were
-  waiting, have been printed. Short of its limit, a feed gets to the latest commit and the last watch.
+  waiting, have been printed.
+- Each poll gets to the latest commit and the last watch, unless it reaches its limit. That this limit
+  is your `--limit`, and so that a feed doesn't end early, is only tested.
 - `feed` prints each event that the decoder emits, as one line, with its key and values in full,
   however large. A table that's rebuilt gets each emitted change in full, and a subscriber's
   snapshot has every row of that table in full. This takes the JSON library's encoding as right.
@@ -245,13 +250,13 @@ Proved of what's kept:
 - The catalog never lets go of a segment or a checkpoint that it records as needed by recovery, an
   open transaction, a subscriber or a watch, and never takes back what it has let go. After a
   checkpoint, an `ack` or an `unsubscribe`, one of those needs the first byte that it keeps.
-- A sweep goes by a catalog that has been saved. Apart from leftover temporary files, it removes
-  only segments and checkpoints, and none whose name that catalog needs. A new writer removes only
-  segments beyond the committed end.
-- In the catalog, a new subscriber starts at the latest commit. Neither a commit, a checkpoint nor
-  another subscriber's request changes its position, its prefixes or its watches, drops its snapshot,
-  or moves the place in the log of one who is behind. An `ack` moves just that subscriber, to just
-  that position and revision. Its later watches stay as they were, and none is left behind it.
+- Freeing space removes only leftover temporary files, and segments and checkpoints that a saved
+  catalog doesn't need. A new writer removes only segments beyond the end of the durable log.
+- In the catalog, a new subscriber starts at the latest commit. No commit, checkpoint or other
+  subscriber's request changes its position, its prefixes or its watches, or drops its snapshot. If
+  it's behind, they don't move its place in the log either.
+- An `ack` moves just that subscriber, to just that position and revision. It neither changes nor
+  skips a later watch.
 
 Proved of a rewind:
 - It moves just that subscriber, to just that position, and leaves its revision, its prefixes and its
@@ -275,10 +280,10 @@ Only tested:
 - That the decoder accepts every log that the writer makes, and that it prints nothing wrong before
   it fails.
 - That the locks keep commands that run at once apart, and that unneeded files really go.
-- That `--limit` counts the right transactions, that a `progress` line comes whenever it's due, that
-  every `ack` and `rewind` that should be accepted is, and that older databases open.
+- That a `progress` line comes whenever it's due, that every `ack` and `rewind` that should be
+  accepted is, and that older databases open.
 - That the feed after a rewind starts at the right record, and that a running feed goes on through one.
-- Parsing a script, the JSON that's printed, and that a full disk can be emptied.
+- That the JSON that's printed has the right form, and that a full disk can be emptied.
 - That spilling writes at most twice what it is given, however often a transaction rolls back.
 
 The tests compare against a plain model, simulate kills, power cuts, a failing disk and commands that
