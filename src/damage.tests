@@ -244,3 +244,42 @@ test "a rewind over damaged log changes nothing, and one that stays after it wor
     expect succeed("feed search").contains(`"before":"2","after":"3"`)
   })
 }
+
+// With the usual size of segment, these logs are one file.
+fn with_one_segment(scene: fn()) {
+  scenarios.run(main.main, autostart: false, () => {
+    _ = succeed("init")
+    scene()
+  })
+}
+
+fn cut_last_byte() {
+  saved = read_file_bytes(segment_of(0)) else panic("the segment exists")
+  write_file(segment_of(0), saved[..saved.size - 1])
+}
+
+test "a cut in a rolled-back transaction leaves the table readable" {
+  with_one_segment(() => {
+    _ = succeed("run", "{put("tea", "3.00")}bo: begin\nbo: put scone 2.50\nbo: rollback\n")
+    cut_last_byte()
+    table = succeed("table")
+    expect rows_in(table) == [`{"type":"row","key":"tea","value":"3.00"}`]
+    expect_script_is_refused()
+    _ = succeed("checkpoint")
+    expect_script_works(table)
+  })
+}
+
+test "a cut in the last of 1,000 commits leaves 999 in the feed" {
+  with_one_segment(() => {
+    commits = List.filled_by(1000, number => put("k{number}", "1")).join("")
+    write_file("script", "subscribe search\n{commits}checkpoint\n")
+    _ = succeed("run script")
+    (first, intact) = (succeed("feed search --limit 1"), succeed("feed search --limit 999"))
+    cut_last_byte()
+    expect succeed("feed search --limit 1") == first
+    fed = run_command("db feed search")
+    expect fed.exit_code == 3 and fed.stdout == intact and fed.stderr.contains("cut short")
+    _ = succeed("ack search 999")
+  })
+}
