@@ -283,3 +283,71 @@ test "a cut in the last of 1,000 commits leaves 999 in the feed" {
     _ = succeed("ack search 999")
   })
 }
+
+// Where each commit's record ends, in a log that's sound and all there.
+fn commit_ends() -> List<Size> {
+  end = saved_catalog().head.offset
+  main_host().run_function(() => {
+    var reader = log.Reader(log.Segments { folder: "db", size: segment_bytes }, 0, end)
+    var ends = List<Size>()
+    while reader.next() is some(entry) {
+      if entry.record is :commit(_, _, _) { ends.push(entry.end) }
+    }
+
+    ends
+  })
+}
+
+// What a cut takes besides the rest of its own segment.
+type Reach = nothing_more | later_bytes | later_files
+
+fn cut_log(at: Size, reach: Reach) {
+  end = status("log_end")
+  damage(if reach is :later_files and at % segment_bytes == 0 { :remove } else { :cut_short }, at)
+  if reach is :nothing_more { return }
+  for later in (at + 1).round_up(segment_bytes)..end by segment_bytes {
+    damage(if reach is :later_files { :remove } else { :cut_short }, later)
+  }
+}
+
+fn expect_cut_costs_only_what_it_took(at: Size, reach: Reach) {
+  _ = succeed("subscribe late a")
+  _ = succeed("watch late s")
+  saved = saved_catalog()
+  whole = commit_ends().count(end => end <= at)
+  has_every_commit = whole == saved.head.position
+  intact_feed = succeed("feed search --limit {whole}")
+  (table, late_feed) = (succeed("table"), succeed("feed late"))
+  cut_log(at, reach)
+
+  fed = run_command("db feed search")
+  expect fed.stdout == intact_feed and fed.exit_code == if has_every_commit { 0 } else { 3 }
+  expect succeed("feed search --follow --limit {whole}") == intact_feed
+  _ = succeed("ack search {whole}")
+  if not has_every_commit and saved.checkpoint.position < saved.head.position { return }
+
+  expect succeed("table") == table and succeed("feed late") == late_feed
+  if saved.head.restart < saved.head.offset { return }  // A killed transaction has to be ended.
+
+  _ = succeed("checkpoint")
+  expect_script_works(table)
+}
+
+test "nothing fails for a cut that lies after all the log it needs" (
+  events: Events,
+  reach: Reach,
+  from_end: u8,
+) {
+  set_time_limit(300s)
+  with_story(events, () => {
+    expect_cut_costs_only_what_it_took(status("log_end") - 1 - Int(from_end), reach)
+  })
+}
+
+test "a cut at any byte of two mixed commits and a rollback costs only what it took" {
+  set_time_limit(300s)
+  with_story([:write_slowly, :commit, :commit_slowly, :roll_back], () => {
+    at = each(commit_ends()[0] - 1..status("log_end"))
+    expect_cut_costs_only_what_it_took(at, :later_files)
+  })
+}
