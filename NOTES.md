@@ -36,6 +36,7 @@ These speak of the keys that I follow.
     revision or a later one.
 12. One subscriber's prefixes, watches and rewinds never change the table or another's feed.
 13. A rewind that's refused changes nothing.
+14. Neither `table` nor a feed fails for a cut that lies after all the log it needs.
 
 ## Other rules
 - Settled by the owner: `table` may hold up commits while it rebuilds the table.
@@ -68,8 +69,9 @@ These speak of the keys that I follow.
 - A rewind leaves the revision, the prefixes and the waiting watches as they are. If a build from
   before `rewind` recorded the acknowledgment of the watch, its position is unknown, and it counts as
   being at the last position that build recorded.
-- A rewind reads the log that it goes back over, and exits with 3 if that's damaged. It frees no log,
-  so it doesn't use the reserve, and on a full disk it exits with 3 too.
+- A rewind reads the log that it goes back over, and exits with 3 if that's damaged or cut, even in a
+  transaction that was rolled back. It frees no log, so it doesn't use the reserve, and on a full disk
+  it exits with 3 too.
 - A position above 2^56 is malformed, for `rewind` as for `ack`, and gives exit code 2.
 - A feed ends with an error, and never skips, if another command drops its subscriber or
   acknowledges past it, in position or in revision, and the feed can't go on. If the name is

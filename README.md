@@ -156,6 +156,10 @@ records of transactions that never committed. If any of that is damaged, cut sho
 runs no line, prints nothing on standard output, reports the problem and exits with 3. Damage in log
 that's kept only for a subscriber doesn't stop it, nor does the torn end that a kill leaves.
 
+A cut costs only what it took. `table` works if every commit that it needs lies before the cut. A feed
+prints each whole transaction before it, which can be acknowledged, and exits with 3 only if it needs
+more.
+
 **The way out is the `checkpoint` command,** on the command line, since a script's line wouldn't be
 run. It saves the table, which then no longer needs that log, and `run` works again. It exits with 3
 too if `table` does, or if the log's end is lost while a killed writer's transaction is open. Then

@@ -10,7 +10,6 @@ pub type Offset = Size
 pub data Damaged { problem: Text }
 
 const checksum_bytes = 4
-const max_header_bytes = leb128.max_size + checksum_bytes
 const chunk_bytes = 1 << 16
 
 // The offset seeds the checksum, so that neither zeros nor a frame from elsewhere pass for this
@@ -41,11 +40,12 @@ pub fn Reader.new(name: Str, start: Offset, end: Offset) -> Reader {
   Reader { name, at: start, end }
 }
 
-// Returns the next payload, or none at the end. `read(at, size)` has to give exactly those bytes.
+// Returns the next payload, or none at the end. `read(at, size)` has to give those bytes, or
+// at least the first. `at` is always in this frame, so what's lost after it can't cause a failure.
 pub fn Reader.next<E>(edit self, read: fn(Offset, Size) -> List<u8> fails E) -> List<u8>? {
   if @at >= @end { return none }
 
-  @fill(min(max_header_bytes, @end - @at), read)
+  @fill_header(read)
   var after_size: Int = @used
   declared_size = leb128.read(@buffer, edit after_size) else fail @damage()
   expected = @buffer.le32(after_size) else fail @damage()
@@ -64,13 +64,24 @@ pub fn Reader.next<E>(edit self, read: fn(Offset, Size) -> List<u8> fails E) -> 
   payload
 }
 
+// A whole frame may be shorter than the longest header, so this waits for no more than it must.
+fn Reader.fill_header<E>(edit self, read: fn(Offset, Size) -> List<u8> fails E) {
+  for size_bytes in 1..=leb128.max_size {
+    @fill(size_bytes + checksum_bytes, read)
+    if @buffer[@used + size_bytes - 1] < 0x80 { return }  // That's the varint's last byte.
+  }
+}
+
 fn Reader.fill<E>(edit self, wanted: Int, read: fn(Offset, Size) -> List<u8> fails E) {
   if @buffer.size - @used >= wanted { return }
+  if wanted > @end - @at { fail @damage() }
 
   @buffer.remove_range(0, @used)
   @used = 0
-  from = @at + @buffer.size
-  @buffer.append(read(from, min(max(wanted - @buffer.size, chunk_bytes), @end - from)))
+  while @buffer.size < wanted {
+    from = @at + @buffer.size
+    @buffer.append(read(from, min(max(wanted - @buffer.size, chunk_bytes), @end - from)))
+  }
 }
 
 fn Reader.damage(self) -> Damaged {

@@ -25,16 +25,13 @@ fn Segments.remove(self, number: Size) { io.remove(@path(number)) }
 
 fn cut_short(number: Size) -> Damaged { Damaged { problem: "{segment_name(number)} is cut short" } }
 
+// Reads what one segment has of those bytes, and fails only if it lacks the first.
 fn Segments.read(self, start: Offset, size: Size) -> List<u8> {
-  var found = List<u8>()
-  while found.size < size {
-    at = start + found.size
-    number = at / @size
-    wanted = min(size - found.size, @size - at % @size)
-    found.append(io.open(@path(number)).read_exact(at % @size, wanted) else fail cut_short(number))
-  }
-
-  found
+  (number, within) = (start / @size, start % @size)
+  file = io.open(@path(number))
+  present = min(file.size(), @size) - within
+  if present <= 0 { fail cut_short(number) }
+  file.read_exact(within, min(size, present)) else fail cut_short(number)
 }
 
 // A record, and the bytes of the log that it takes up.
