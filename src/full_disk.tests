@@ -241,3 +241,21 @@ test "a rewind on a full disk changes nothing, and leaves the reserve for freein
     expect succeed("status") == before and count_files("reserve") == 1
   })
 }
+
+// No checkpoint comes by itself, since the log is less than a segment.
+fn with_one_value(size: Size, scene: fn()) {
+  scenarios.run(main.main, autostart: false, () => {
+    _ = succeed("init")
+    _ = succeed("run", "subscribe s\n{put("k", size)}")
+    scene()
+  })
+}
+
+test "a subscriber can let go after a checkpoint whose table only just fit" {
+  with_one_value(each(65_500, 70_000), () => {
+    leave_room(0)
+    expect run_command("db checkpoint").exit_code == 3
+    _ = succeed("ack s 1")
+    _ = succeed("unsubscribe s")
+  })
+}
