@@ -259,3 +259,12 @@ test "a subscriber can let go after a checkpoint whose table only just fit" {
     _ = succeed("unsubscribe s")
   })
 }
+
+fn add_room(bytes: Int) { main_host().edit_disk(disk => disk.free_bytes += bytes) }
+
+test "a checkpoint succeeds with a little more room than its table takes" {
+  with_one_value(1_000_000, () => {
+    leave_room(each(999_000, 1_000_030))
+    _ = succeed("checkpoint")
+  })
+}
