@@ -20,16 +20,16 @@ fn with_subscriber(scene: fn()) {
   })
 }
 
-fn succeed(command: Str, input: Str = "") -> Text {
+pub fn succeed(command: Str, input: Str = "") -> Text {
   ended = run_command("db {command}", input: input)
   expect ended.stderr == "" and ended.exit_code == 0
   ended.stdout
 }
 
 // A transaction that gives one key a value of that size.
-fn put(key: Str, size: Size) -> Text { "w: begin\nw: put {key} {"x".repeat(size)}\nw: commit\n" }
+pub fn put(key: Str, size: Size) -> Text { "w: begin\nw: put {key} {"x".repeat(size)}\nw: commit\n" }
 
-fn leave_room(bytes: Int) {
+pub fn leave_room(bytes: Int) {
   main_host().edit_disk(disk => disk.free_bytes = min(disk.free_bytes, bytes))
 }
 
@@ -46,7 +46,7 @@ fn type_script(writer: HostProcess, script: Str) {
 
 fn has_ended(writer: HostProcess) -> Bool { writer.wait_for_exit(0s) is not none }
 
-fn status(field: Str) -> Int { json.parse(succeed("status")).at(field).int() }
+pub fn status(field: Str) -> Int { json.parse(succeed("status")).at(field).int() }
 
 fn is_log_freed() -> Bool {
   status("log_start") == status("log_end") and count_files("log-") <= 1
@@ -92,14 +92,14 @@ table Amount | bytes: Size {
 
 type Strain = commit(Amount) | write_open(Amount) | flood | squeeze(room: Amount) | ack | kill
 type Strains = List<Strain> where it.size <= 8
-type Route = command_line | piped_script | script_file
+pub type Route = command_line | piped_script | script_file
 
 // Another program fills the disk. If it took all of a spent reserve's room, nothing could be saved.
 fn squeeze(room: Size) {
   leave_room(if count_files("reserve") == 1 { room } else { 30_000 })
 }
 
-fn ask(route: Route, request: Str) {
+pub fn ask(route: Route, request: Str) {
   _ = match route {
     :command_line => succeed(request)
     :piped_script => succeed("run", "{request}\n")
@@ -259,8 +259,6 @@ test "a subscriber can let go after a checkpoint whose table only just fit" {
     _ = succeed("unsubscribe s")
   })
 }
-
-fn add_room(bytes: Int) { main_host().edit_disk(disk => disk.free_bytes += bytes) }
 
 test "a checkpoint succeeds with a little more room than its table takes" {
   with_one_value(1_000_000, () => {

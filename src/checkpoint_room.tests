@@ -1,0 +1,112 @@
+// A checkpoint that's short of room, or is killed, mustn't stand in the way of what comes after it.
+import io
+import server/scenarios { main_host, read_file_bytes, remove_file, run_command, write_file }
+import ./full_disk { Route, ask, leave_room, put, status, succeed }
+import ./main
+
+with scenarios
+
+// The table is a little larger than the reserve.
+const value_bytes = 70_000
+
+type Crowd = Int where 1 <= it <= 12
+
+// Starts at position 2, with a checkpoint at 1. Any subscribers are at 0, so the catalog grows as
+// they acknowledge, and only the last of them frees any log.
+fn with_subscribers(count: Size, scene: fn()) {
+  scenarios.run(main.main, autostart: false, () => {
+    _ = succeed("init --segment-bytes 30000")
+    joins = List.filled_by(count, number => "subscribe s{number}\nack s{number} 0\n").join("")
+    _ = succeed("run", joins + put("k", value_bytes))
+    _ = succeed("run", put("a", 1))
+    expect status("checkpoint") == 1
+    scene()
+  })
+}
+
+table Way         | command: Str | input: Str {
+  command_line    | "checkpoint" | ""
+  script          | "run"        | "checkpoint\n"
+  mid_transaction | "run"        | "slow: begin\ncheckpoint\n"
+}
+
+// Returns whether the checkpoint was taken.
+fn try_checkpoint(way: Way) -> Bool {
+  _ = run_command("db {way.command}", input: way.input)
+  status("checkpoint") == 2
+}
+
+fn set_room(bytes: Int) { main_host().edit_disk(disk => disk.free_bytes = bytes) }
+
+fn add_room(bytes: Int) { main_host().edit_disk(disk => disk.free_bytes += bytes) }
+
+fn file_names() -> List<Text> { main_host().run_function(() => io.list_names("db")) }
+
+// Finds the room with which a checkpoint only just succeeds, and leaves the files as they were.
+fn room_needed(way: Way) -> Int {
+  files = file_names().map(name => (name, read_file_bytes("db/{name}") else panic("it's listed")))
+  var too_little = -1, enough = 2 * value_bytes
+  while enough - too_little > 1 {
+    room = (too_little + enough) / 2
+    set_room(room)
+    if try_checkpoint(way) { enough = room } else { too_little = room }
+    set_room(1 << 30)
+    for name in file_names() { remove_file("db/{name}") }
+    for (name, contents) in files { write_file("db/{name}", contents) }
+  }
+
+  enough
+}
+
+fn expect_subscribers_let_go(count: Crowd, route: Route) {
+  for number in 0..count { ask(route, "ack s{number} 2") }
+  for number in 0..count { ask(route, "unsubscribe s{number}") }
+  expect not file_names().has("log-000000000000")
+}
+
+// A script's file would take room itself.
+const routes: List<Route> = [:command_line, :piped_script]
+
+test "however little room a checkpoint has or leaves, every subscriber can let go" (
+  count: Crowd,
+  way: Way,
+  margin: i8,
+  is_reserve_spent: Bool,
+  is_scripted: Bool,
+) {
+  set_time_limit(300s)
+  with_subscribers(count, () => {
+    if is_reserve_spent { remove_file("db/reserve") }
+    set_room(room_needed(way) + Int(margin))
+    _ = try_checkpoint(way)
+
+    // Other programs take what's left, unless an `ack` had already put the reserve in their reach.
+    if not is_reserve_spent { leave_room(0) }
+    expect_subscribers_let_go(count, if is_scripted { :piped_script } else { :command_line })
+  })
+}
+
+// With the reserve, these are too little for the table, enough for just the table, and enough. The
+// last two are the same without it.
+const rooms: List<Int> = [0, 4550, 5500, 70_060, 71_000]
+
+test "wherever a checkpoint is killed or fails, every subscriber can let go" {
+  set_time_limit(300s)
+  (room, route, is_reserve_spent) = (each(rooms), each(routes), each(false, true))
+  with_subscribers(2, () => {
+    if is_reserve_spent { remove_file("db/reserve") }
+    set_room(max(room, if is_reserve_spent { 1000 } else { 0 }))
+    _ = simulate(except: [:disk_full], () => run_command("db checkpoint"))
+    expect_subscribers_let_go(2, route)
+  })
+}
+
+test "a checkpoint whose table can't fit never lets other programs take all of the reserve" {
+  set_time_limit(300s)
+  with_subscribers(2, () => {
+    leave_room(0)
+    _ = simulate(except: [:disk_full], () => run_command("db checkpoint"))
+    leave_room(0)
+    expect_subscribers_let_go(2, :command_line)
+  })
+}
