@@ -42,17 +42,23 @@ fn add_room(bytes: Int) { main_host().edit_disk(disk => disk.free_bytes += bytes
 
 fn file_names() -> List<Text> { main_host().run_function(() => io.list_names("db")) }
 
-// Finds the room with which a checkpoint only just succeeds, and leaves the files as they were.
-fn room_needed(way: Way) -> Int {
+// Whether a checkpoint can be taken with that much room. It leaves the files as they were.
+fn is_enough(room: Int, way: Way) -> Bool {
   files = file_names().map(name => (name, read_file_bytes("db/{name}") else panic("it's listed")))
+  set_room(room)
+  is_taken = try_checkpoint(way)
+  set_room(1 << 30)
+  for name in file_names() { remove_file("db/{name}") }
+  for (name, contents) in files { write_file("db/{name}", contents) }
+  is_taken
+}
+
+// The room with which a checkpoint only just succeeds.
+fn room_needed(way: Way) -> Int {
   var too_little = -1, enough = 2 * value_bytes
   while enough - too_little > 1 {
     room = (too_little + enough) / 2
-    set_room(room)
-    if try_checkpoint(way) { enough = room } else { too_little = room }
-    set_room(1 << 30)
-    for name in file_names() { remove_file("db/{name}") }
-    for (name, contents) in files { write_file("db/{name}", contents) }
+    if is_enough(room, way) { enough = room } else { too_little = room }
   }
 
   enough
@@ -108,5 +114,54 @@ test "a checkpoint whose table can't fit never lets other programs take all of t
     _ = simulate(except: [:disk_full], () => run_command("db checkpoint"))
     leave_room(0)
     expect_subscribers_let_go(2, :command_line)
+  })
+}
+
+test "more room never makes a checkpoint fail" {
+  set_time_limit(300s)
+  (way, is_reserve_spent) = (each(Way.all), each(false, true))
+  with_subscribers(2, () => {
+    if is_reserve_spent { remove_file("db/reserve") }
+    needed = room_needed(way)
+    for edge in [needed, value_bytes] {
+      for room in edge - 100..edge + 500 by 30 { expect is_enough(room, way) == (room >= needed) }
+    }
+  })
+}
+
+test "a checkpoint that fails leaves the next as much of the reserve as it had" (shortfall: u8) {
+  set_time_limit(300s)
+  with_subscribers(2, () => {
+    needed = room_needed(:command_line)
+    set_room(needed - 1 - Int(shortfall))
+    expect not try_checkpoint(:command_line)
+    expect is_enough(needed, :command_line)
+  })
+}
+
+test "with room for the table a checkpoint succeeds, whatever happened to the one before" {
+  set_time_limit(300s)
+  (room, route) = (each(rooms), each(routes))
+  with_subscribers(0, () => {
+    set_room(room)
+    _ = simulate(except: [:disk_full], () => run_command("db checkpoint"))
+    add_room(max(5500 - room, 0))
+    ask(route, "checkpoint")
+    expect status("checkpoint") == 2
+  })
+}
+
+test "a checkpoint that's due has room for the table, whatever happened to the one before" {
+  set_time_limit(300s)
+  with_subscribers(0, () => {
+    set_room(value_bytes + 1000)
+    _ = simulate(except: [:disk_full], () => run_command("db checkpoint"))
+
+    // These commits leave the table as large as it was, and their log comes to more than that.
+    commits = put("b", 40_000) + "w: begin\nw: delete b\nw: commit\n"
+    add_room(81_000 + commits.size)
+    write_file("script", commits)
+    _ = succeed("run script")
+    expect status("checkpoint") == 4
   })
 }
