@@ -373,3 +373,17 @@ pub fn Catalog.can_remove_table(self, position: Position) -> Bool {
   position < @checkpoint.position
     and not @subscribers.any((_, subscriber) => subscriber.needs_table(position))
 }
+
+// Whether a file with that table can only be from a checkpoint that hasn't finished.
+pub fn Catalog.is_unrecorded(self, position: Position) -> Bool {
+  // Neither recovery nor any snapshot or watch is rebuilt from it.
+  claim if result {
+    position != @checkpoint.position and every _, subscriber in @subscribers {
+      subscriber.snapshot_base?.position != position
+        and every watch in subscriber.watches { watch.base.position != position }
+    }
+  }
+
+  position > @checkpoint.position
+    and not @subscribers.any((_, subscriber) => subscriber.needs_table(position))
+}

@@ -52,8 +52,10 @@ fn Database.take_turn(self) -> io.Lock {
 // Waits until no other process is writing to the log, and keeps them out.
 pub fn Database.become_writer(self) -> io.Lock {
   _ = @catalog()  // So that a mistyped folder isn't left with a lock file.
-  io.lock("{@folder}/writer.lock")
+  io.lock(@writer_lock_path())
 }
+
+fn Database.writer_lock_path(self) -> Path { "{@folder}/writer.lock" }
 
 pub fn Database.catalog(self) -> Catalog {
   claim if succeeds { io.sync returned _ }
@@ -217,6 +219,44 @@ pub fn Database.sweep(self, saved: Catalog) {
   _ = file_changes.remove_temps(@folder)
 }
 
+// Sweeps if a crash kept a sweep from finishing. It needs room to save the catalog only then.
+pub fn Database.finish_sweep(self) {
+  current = @catalog()
+  if io.list_names(@folder).any(name => is_unneeded(current, name)) {
+    @sweep(@update(_ => {}))
+  }
+}
+
+// Removes what a checkpoint wrote and never recorded, which takes no room to do. The caller has to
+// hold the writer's lock, or the writer might be about to record it.
+pub fn Database.remove_unrecorded(self, _writer: io.Lock) {
+  claim before Database.remove(_, name) {
+    last Database.catalog returned current and any position: Position {
+      name == checkpoints.file_name(position) and current.is_unrecorded(position)
+    }
+  }
+
+  claim never uses files except [files.read, io.sync, Database.remove, file_changes.remove_temps]
+
+  saved = @catalog()
+  for name in io.list_names(@folder) {
+    if checkpoints.position_of(name) is some(position) and saved.is_unrecorded(position) {
+      @remove(name)
+    }
+  }
+
+  _ = file_changes.remove_temps(@folder)
+}
+
+// A writer that's running has done this for itself.
+fn Database.remove_unrecorded_if_idle(self) {
+  writer = io.lock(@writer_lock_path(), wait: 0s) catch io.Error { reason: :busy | :denied, .. } {
+    return
+  }
+
+  @remove_unrecorded(writer)
+}
+
 fn Database.remove(self, name: Str) { io.remove("{@folder}/{name}", durable: false) }
 
 spec fn is_ours(name: Str) -> Bool {
@@ -280,13 +320,14 @@ fn Database.set_aside(self, wanted: Int) {
 }
 
 // Runs work that may free log. If the disk is full, it gives up the reserve and whatever a crash
-// kept from being swept, and runs it again.
+// left behind, and runs it again.
 pub fn Database.using_reserve<T, E>(
   self,
   work: fn() -> T fails E | io.Error | Damaged | FolderProblem,
 ) -> T {
   work() catch io.Error { reason: :full, .. } {
     io.remove(@reserve_path())
+    @remove_unrecorded_if_idle()
     @sweep(@update(_ => {}))
     work()
   }

@@ -49,6 +49,11 @@ pub fn Engine.open(store: Database, extent: Extent) -> Engine {
 
   lock = store.become_writer()
   (current, table) = store.latest(extent)
+
+  // The last writer may have died in a checkpoint. What that left mustn't take this one's room.
+  store.remove_unrecorded(lock)
+  store.finish_sweep() catch io.Error { reason: :full, .. } {}
+
   head = current.head
   var writer = log.Writer.open(store.segments(current), head.offset, current.checkpoint.restart)
   if head.restart < head.offset { writer.add(:abort_all) }
@@ -138,7 +143,11 @@ fn Engine.save_checkpoint(edit self) {
     @checkpoint_bytes = checkpoints.size(@database.folder, @published.position)
   }
 
-  saved = @database.update(current => current.checkpoint_head())
+  saved = @database.update(current => current.checkpoint_head()) catch io.Error(error) {
+    @database.remove_unrecorded(@lock)
+    fail error
+  }
+
   @checkpoint = saved.checkpoint
   @database.sweep(saved)
 }

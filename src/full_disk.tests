@@ -2,7 +2,8 @@
 import io
 import json
 import server/scenarios {
-  HostProcess, becomes_true, main_host, power_loss, run_command, start_command, write_file,
+  HostProcess, becomes_true, main_host, power_loss, remove_file, run_command, start_command,
+  write_file,
 }
 import ./main
 
@@ -27,7 +28,9 @@ pub fn succeed(command: Str, input: Str = "") -> Text {
 }
 
 // A transaction that gives one key a value of that size.
-pub fn put(key: Str, size: Size) -> Text { "w: begin\nw: put {key} {"x".repeat(size)}\nw: commit\n" }
+pub fn put(key: Str, size: Size) -> Text {
+  "w: begin\nw: put {key} {"x".repeat(size)}\nw: commit\n"
+}
 
 pub fn leave_room(bytes: Int) {
   main_host().edit_disk(disk => disk.free_bytes = min(disk.free_bytes, bytes))
@@ -257,6 +260,16 @@ test "a subscriber can let go after a checkpoint whose table only just fit" {
     expect run_command("db checkpoint").exit_code == 3
     _ = succeed("ack s 1")
     _ = succeed("unsubscribe s")
+  })
+}
+
+test "a disk that an older build's checkpoint left stuck can be emptied" {
+  with_one_value(65_500, () => {
+    remove_file("db/reserve")
+    write_file("db/table-000000000001", "x".repeat(65_530))
+    leave_room(0)
+    ask(each(Route.command_line, :piped_script), each("ack s 1", "unsubscribe s"))
+    expect count_files("table-") == 0 and succeed("table").contains("x".repeat(65_500))
   })
 }
 

@@ -34,6 +34,7 @@ claim never uses files except [
   io.sync,
   Database.save,
   Database.sweep,
+  Database.remove_unrecorded,
   Database.set_aside,
   Database.using_reserve,
   checkpoints.save,
