@@ -37,6 +37,9 @@ These speak of the keys that I follow.
 12. One subscriber's prefixes, watches and rewinds never change the table or another's feed.
 13. A rewind that's refused changes nothing.
 14. Neither `table` nor a feed fails for a cut that lies after all the log it needs.
+15. No checkpoint, however it ends, keeps `ack` or `unsubscribe` from emptying a full disk.
+16. A checkpoint that failed or was killed never adds to the room that the next one needs, and more
+    room never makes one fail.
 
 ## Other rules
 - Settled by the owner: `table` may hold up commits while it rebuilds the table.
@@ -82,8 +85,14 @@ These speak of the keys that I follow.
   rollback of a killed writer's transactions. It's 64 KiB, or more if the catalog is over half of
   that, and no session's step is saved until it has been set aside again. A `subscribe` or a `watch`
   that needs a larger reserve fails unless there's room for that too.
-- A checkpoint after new commits still needs room for the table, and a feed needs room to spill
-  unless `--spill-bytes` is raised. `run`, `checkpoint` and `table` use memory if they can't spill.
+- A checkpoint after new commits still needs room for the table. That may take all of the reserve but
+  what `ack` and `unsubscribe` need: a little more than the catalog, and 4 KiB more while a transaction
+  is open. A checkpoint that can't leave that much fails. Either way it puts the rest back if it fits.
+- An `ack` or an `unsubscribe` that competes with a running command for the last room may exit with 3,
+  and can be repeated. If one has spent the reserve and another program takes that room, nothing can be
+  saved until some is freed.
+- A feed needs room to spill unless `--spill-bytes` is raised. `run`, `checkpoint` and `table` use
+  memory if they can't spill.
 - A feed isn't disturbed by other subscribers' commands, or by a checkpoint.
 - A damaged file is reported when it's read, and is never repaired. If the log's end was lost and
   the table doesn't need it, the next writer leaves zeros there, which a feed reports as damage.

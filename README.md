@@ -188,6 +188,11 @@ checkpoint that's early enough, or else from `log_start`. It checks that each co
 back over began in that stretch. The decoder passes over what's left of a rolled-back transaction
 that began earlier.
 
+The file `reserve` holds disk space for saving the catalog, which has to come before any log is freed.
+A checkpoint's table may borrow some of it, but never the part that `ack` and `unsubscribe` need. A table
+that was saved and never recorded is removed by the checkpoint that failed, or after a kill by the next
+writer, or by an `ack` or an `unsubscribe` that finds the disk full.
+
 The writer and `table` hold the table in memory, and the writer its open transactions too. A snapshot
 holds only the rows that it prints, and a watch only those that it adds or drops. The rest of the feed
 holds no rows: it decoded a transaction of 2 million changes and 230 MB in under 14 MB of memory.

@@ -309,6 +309,22 @@ pub fn Catalog.unsubscribe(edit self, name: Str) {
   @free_unneeded()
 }
 
+// The most that its encoding can grow to by checkpoints and acknowledgments, which move no place
+// past the end of the log.
+pub fn Catalog.largest_bytes(self) -> Int {
+  end = Cursor.at(@head.position, @head.offset, none)
+  var total = bytes.encode(self).size + growth(@checkpoint, end) + growth(@freed, end.offset)
+  for _, subscriber in @subscribers {
+    total += growth(subscriber.cursor, end) + growth(subscriber.revision_start, some(end.position))
+  }
+
+  total
+}
+
+fn growth<T: Bytes<bytes.Anywhere>>(from: T, to: T) -> Int {
+  bytes.encode(to).size - bytes.encode(from).size
+}
+
 spec fn Catalog.changed_only(self, name: Str, was: Catalog) -> Bool {
   @head == was.head
     and @checkpoint == was.checkpoint

@@ -1,5 +1,6 @@
 // A checkpoint that's short of room, or is killed, mustn't stand in the way of what comes after it.
 import io
+import tasks
 import server/scenarios { main_host, read_file_bytes, remove_file, run_command, write_file }
 import ./full_disk { Route, ask, leave_room, put, status, succeed }
 import ./main
@@ -114,6 +115,31 @@ test "a checkpoint whose table can't fit never lets other programs take all of t
     _ = simulate(except: [:disk_full], () => run_command("db checkpoint"))
     leave_room(0)
     expect_subscribers_let_go(2, :command_line)
+  })
+}
+
+test "a checkpoint and an ack that compete for the reserve leave every subscriber a way out" {
+  set_time_limit(300s)
+  room = each(0, 4550, 5500)
+  with_subscribers(2, () => {
+    table = succeed("table")
+    set_room(room)
+    _ = simulate(
+      only: [],
+      () => tasks.all(() => run_command("db checkpoint"), () => run_command("db ack s0 1")),
+    )
+    expect_subscribers_let_go(2, :command_line)
+    expect succeed("table") == table
+  })
+}
+
+test "a new subscriber can't outgrow what a checkpoint left of the reserve" {
+  with_subscribers(1, () => {
+    set_room(room_needed(:command_line) + each(2500, 10_000))
+    _ = succeed("checkpoint")
+    _ = run_command("db subscribe {"x".repeat(2000)}")
+    leave_room(0)
+    _ = succeed("ack s0 2")
   })
 }
 

@@ -3,7 +3,7 @@
 import io
 import ./catalog { Catalog }
 import ./checkpoints
-import ./database { Database, Extent }
+import ./database { Database, Extent, Loan }
 import ./history { draft_of }
 import ./log
 import ./output { Message }
@@ -113,19 +113,27 @@ pub fn Engine.checkpoint_if_due(edit self) {
 
   // Saving the table pays once it spares recovery, or frees, as much log as it writes.
   gain = max(@published.offset - @checkpoint.offset, @published.restart - @checkpoint.restart)
-  if gain >= max(@checkpoint_bytes, @segment_bytes) { @save_checkpoint() }
+  if gain >= max(@checkpoint_bytes, @segment_bytes) { @save_checkpoint(may_borrow: false) }
 }
 
 // Takes a checkpoint that was asked for, even on a full disk.
 pub fn Engine.take_checkpoint(edit self) {
   @publish()
-  store = copy @database
-  store.using_reserve(() => @save_checkpoint())
+  reserved = @database.reserve_bytes()
+  {
+    @database.borrowing(:all, () => @database.finish_sweep())
+    @save_checkpoint(may_borrow: true)
+  } catch io.Error(error) {
+    @database.restore_reserve(reserved)
+    fail error
+  }
+
+  @database.restore_reserve(reserved)
 }
 
 // Saves the committed table, so that recovery no longer needs the log that led to it. Every step
 // has to be published first. Unlike the rest, this can be tried again after a failure.
-fn Engine.save_checkpoint(edit self) {
+fn Engine.save_checkpoint(edit self, may_borrow: Bool) {
   proved require @published.position == @sessions.position
   claim @published == old @published and @sessions.position == old @sessions.position
 
@@ -138,12 +146,25 @@ fn Engine.save_checkpoint(edit self) {
     checkpoints.save returned _ or old @sessions.position <= old @checkpoint.position
   }
 
-  if @published.position > @checkpoint.position {
-    checkpoints.save(@database.folder, @published.position, @sessions.rows)
-    @checkpoint_bytes = checkpoints.size(@database.folder, @published.position)
+  // A table keeps the room that it takes, while the catalog gives back its last copy's.
+  (for_table, for_catalog) = if may_borrow {
+    (Loan.spare, Loan.all)
+  } else {
+    (Loan.nothing, Loan.nothing)
   }
 
-  saved = @database.update(current => current.checkpoint_head()) catch io.Error(error) {
+  saved = {
+    if @published.position > @checkpoint.position {
+      @database.borrowing(
+        for_table,
+        () => checkpoints.save(@database.folder, @published.position, @sessions.rows),
+      )
+      @checkpoint_bytes = checkpoints.size(@database.folder, @published.position)
+      @database.keep_least_reserve()  // An `ack` may have spent it.
+    }
+
+    @database.borrowing(for_catalog, () => @database.update(current => current.checkpoint_head()))
+  } catch io.Error(error) {
     @database.remove_unrecorded(@lock)
     fail error
   }

@@ -10,6 +10,7 @@ pub type Offset = Size
 pub data Damaged { problem: Text }
 
 const checksum_bytes = 4
+pub const max_header_bytes = leb128.max_size + checksum_bytes
 const chunk_bytes = 1 << 16
 
 // The offset seeds the checksum, so that neither zeros nor a frame from elsewhere pass for this

@@ -216,6 +216,16 @@ test "an acknowledgment is saved on a full disk when the catalog is over 64 KiB"
   expect_ack_on_full_disk([70_000])
 }
 
+test "a small table is saved on a full disk, even if the catalog needs half of the reserve" {
+  with_subscriber(() => {
+    _ = succeed("run", "subscribe {"x".repeat(each(32_000, 32_600, 70_000))}\n{put("a", 1)}")
+    leave_room(0)
+    _ = succeed("checkpoint")
+    leave_room(0)
+    _ = succeed("ack search 2")
+  })
+}
+
 type Amounts = List<Amount> where 1 <= it.size <= 5
 
 test "however the catalog grows, the reserve has room for it" (amounts: Amounts) {

@@ -36,7 +36,7 @@ claim never uses files except [
   Database.sweep,
   Database.remove_unrecorded,
   Database.set_aside,
-  Database.using_reserve,
+  Database.cut_reserve,
   checkpoints.save,
   log.Writer.open,
   log.Writer.sync,
@@ -200,10 +200,10 @@ fn main() -> u8 {
       :ack(name, position, revision) => answer(store, :ack(name, position, revision else 0))
       :rewind(name, position) => answer(store, :rewind(name, position))
       :unsubscribe(name) => answer(store, :unsubscribe(name))
-      :checkpoint => store.using_reserve(() => {
-        var engine = Engine.open(store, :through_commit)
+      :checkpoint => {
+        var engine = store.borrowing(:all, () => Engine.open(store, :through_commit))
         engine.take_checkpoint()
-      })
+      }
     }
   } catch e {
     return match e {
