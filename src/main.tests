@@ -446,6 +446,21 @@ test "a last line that was cut off drops no subscriber, and what was open is rol
   })
 }
 
+test "a comment after `subscribe` or `watch` ends the script, and changes no prefixes" {
+  with_database(() => {
+    _ = succeed("subscribe tags #")
+    before = succeed("status")
+    expect before.contains(`"prefixes":["#"]`)
+    line = each("subscribe s # all keys", "watch tags tea #and jam")
+    expect run_command("db run", input: lines(["# a comment", line, "table"])) == CommandResult {
+      exit_code: 2,
+      stderr: "changefeed: line 2: a prefix can't start with #, and a comment needs a line of its own\n",
+    }
+
+    expect succeed("status") == before
+  })
+}
+
 test "acknowledging part of a feed frees that part of the log" {
   with_database(() => {
     _ = succeed("run", lines(["subscribe search"] + put("a", "1".repeat(500))))
