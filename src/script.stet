@@ -40,6 +40,11 @@ pub fn parse_unended(line: [u8]) -> Line {
 }
 
 pub fn parse(line: [u8]) -> Line {
+  // The start of a comment never becomes a prefix.
+  claim if succeeds and result is :request(:subscribe(_, prefixes) | :watch(_, prefixes)) {
+    every prefix in prefixes { not prefix.starts_with("#") }
+  }
+
   text = line.utf8() else fail Mistake.not_utf8
   (first, rest) = cut_word(text)
   if first.is_empty() or first.starts_with("#") { return :blank }

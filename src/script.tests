@@ -20,6 +20,9 @@ test parse {
   "rewind search 12"       => :request(:rewind("search", 12))
   "watch s"                => :request(:watch("s", []))
   "watch s b a"            => :request(:watch("s", ["a", "b"]))
+  "watch #s a#"            => :request(:watch("#s", ["a#"]))
+  "#ann: put k v"          => :blank
+  "ann: put #k #v"         => :step("ann", :put("#k", "#v"))
   "table: begin"           => :step("table", :begin)
 }
 
@@ -41,4 +44,22 @@ test "any space that separates words also ends a key" (byte: u8) {
   parsed = parse(concat(["ann: put k", [byte], "v w"])) catch _ { return }
   expect parsed is :step(_, :put(key, value))
     and (key, value) == if byte.is_space() { ("k", "v w") } else { ("k{Char(byte)}v", "w") }
+}
+
+test "no command takes a comment for its operands" {
+  command = each(
+    "checkpoint",
+    "table",
+    "status",
+    "subscribe",
+    "watch",
+    "unsubscribe",
+    "feed",
+    "ack",
+    "rewind",
+  )
+  line = "{command}{each("", " s", " s 1", " s 1 2", " #s a#")}"
+  _ = parse(line) catch _ { return }
+  commented = "{line}{each(" ", "\t")}{each("#", "#note", "# all keys")}"
+  expect parse(commented) fails _
 }
