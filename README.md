@@ -63,6 +63,10 @@ A line is `SESSION: STEP`, where the step is `begin`, `get KEY`, `put KEY VALUE`
 word, and a value is the rest of the line. A line may also be a comment that starts with `#`, or any
 command above but `init` and `run`, without options.
 
+A comment needs a line of its own. So a `subscribe` or a `watch` with a prefix that starts with `#` is
+malformed, though that prefix works on the command line. Keys, values and names may have `#` anywhere,
+except that a line that starts with it is a comment.
+
 A session reads its own writes, and otherwise the latest commit. A write to a key that another open
 transaction has written is refused. After any refused step, the transaction can only be rolled back,
 wholly or to a savepoint, and the script goes on. A malformed line ends the script, and what's open
@@ -205,7 +209,8 @@ with which changes. The writer and the decoder are each proved against that.
 
 All the proofs below share two gaps, which only tests cover. They're about records, so they stop where
 bytes go to a file or come from one. And they start from a request that has been understood, so they
-cover neither reading the command line or a script's words, nor what a printed reply or `status` says.
+cover neither reading the command line or a script's words (but for the rule on `#`), nor what a printed
+reply or `status` says.
 
 Proved of that meaning:
 - A feed has only changes that were logged by a transaction that committed, and a rollback to a
@@ -235,6 +240,8 @@ Proved of a script:
   to the end of the durable log, without a failure. That the decoder fails on damage is only tested.
 - It adds, drops or moves a subscriber, or changes its prefixes, only if a line break was waiting in
   its input as it read the line.
+- The parser gives a `subscribe` or a `watch` no prefix that starts with `#`. That it refuses such a
+  line, and accepts the others, is only tested.
 
 Proved of the decoder, in calls that succeed:
 - It emits just the transactions that commit after its start in the records that it reads: each

@@ -80,7 +80,7 @@ data BadLine { number: Size, mistake: script.Mistake }
 data LinesRefused { count: Size }
 data BadPrefix {}
 
-// Accepts just the prefixes that a script could give.
+// Accepts just the prefixes that a script could give, and those that start with `#`.
 fn prefixes_in(arguments: [Text]) -> Prefixes {
   var words = List<Text>()
   for argument in arguments {

@@ -22,6 +22,7 @@ pub table Mistake | message: Str {
   unknown_line    | "expected SESSION: STEP, or a command and its operands"
   bad_position    | "a position is a whole number"
   bad_revision    | "a revision is a whole number"
+  comment         | "a prefix can't start with #, and a comment needs a line of its own"
   no_line_break   | "it needs a line break, since it may have been cut short"
   unknown_step    | "expected begin, get KEY, put KEY VALUE, delete KEY, savepoint NAME, rollback to NAME, release NAME, commit or rollback"
 }
@@ -70,7 +71,10 @@ pub fn parse(line: [u8]) -> Line {
   }
 }
 
-fn prefixes_in(words: [Str]) -> Prefixes { selections.tidy(words.map(word => "{word}")) }
+fn prefixes_in(words: [Str]) -> Prefixes {
+  if words.any(word => word.starts_with("#")) { fail Mistake.comment }
+  selections.tidy(words.map(word => "{word}"))
+}
 
 fn parse_ack(name: Str, position: Str, revision: Str) -> Line {
   :request(
