@@ -8,11 +8,6 @@ SPEC.md is a brief, so these were decided here.
 - **What if two sessions write the same key?** A script can't wait, so the second write is refused.
 - **Can a subscriber get a transaction twice?** Yes, until it acknowledges it. Positions let it tell.
 - **May a stalled subscriber fill the disk?** Yes. Its log is kept until it is unsubscribed.
-- **May a rewind go back past a watch that was acknowledged?** No. The database no longer has that
-  watch or the prefixes before it, and a feed without them would break rules 3 and 4. So it's refused,
-  even if the watch changed nothing, and the message says to subscribe anew.
-- **May it go back to that watch's own position?** Yes, and the watch isn't repeated. `rewind` takes no
-  revision, so it can't tell a backup from just before the watch. That backup's `ack` is refused.
 
 ## What must always hold
 These speak of the keys that I follow.
@@ -48,6 +43,10 @@ These speak of the keys that I follow.
 - Settled by the owner: `checkpoint` needn't get past a lost end of the log while a killed writer's
   transaction is open.
 - Settled by the owner: a prefix that isn't UTF-8 gives exit code 2.
+- Settled by the owner: a rewind to before an acknowledged watch is refused, even if the watch changed
+  nothing. One to that watch's own position is accepted, and the watch isn't repeated.
+- Settled by the owner: `ack` and `rewind` don't check which subscription a position came from. The rules
+  above hold only for a subscriber who starts anew after the database is restored, as README.md says.
 - A commit with no surviving change takes no position, and isn't in the feed. Its reply's position
   is null.
 - The feed has every surviving write in order, even two to one key, or one that keeps the value.

@@ -92,6 +92,12 @@ You then hold exactly the table's rows at that position, under your prefixes. On
 run `ack NAME POSITION REVISION` with both numbers. If you repeat that before each `feed`, you get
 each transaction and each watch exactly once.
 
+**A saved position or a backup is good only for the subscription that it came from.** The program can't
+tell whose position it's given, so an `ack` of another's may succeed, and skip rows with no warning.
+After the database is restored from a copy, every subscriber has to `unsubscribe` and `subscribe` anew.
+Whoever subscribes anew acknowledges nothing, not even by that repeated `ack`, until it has saved the
+new snapshot. Its revision starts at 0 again.
+
 A transaction has only the changes to your keys, and is left out if it has none, so positions may
 skip. If the feed reaches the latest commit without having printed its position, and you haven't
 acknowledged it either, it prints a `progress` line. Acknowledge those too, or you'll hold the log.
@@ -123,12 +129,16 @@ latest commit. Any other pair is refused, as is going back in either number. So 
 leaves the watch in the feed, `ack menu 3 1` takes it out, `ack menu 4` is refused, and `ack menu 4 1`
 acknowledges it all.
 
-### After restoring a backup
+### After restoring a subscriber's backup
 
-A backup is behind what you've acknowledged, and `ack` refuses to go back. Stop your feed, since one
-that's running goes on from where it is. Then `rewind` to the position that's saved in the backup, and
-`ack` that position and the backup's revision, as before any feed. Go on from "Try it", with a backup
-from position 2:
+A saved position or a backup is good only for the subscription that it came from. So don't rewind if,
+since the backup, the database was restored or the name was subscribed anew. Instead `unsubscribe`,
+`subscribe` anew, and acknowledge nothing until you've saved the new snapshot.
+
+Otherwise, a backup is behind what you've acknowledged, and `ack` refuses to go back. Stop your feed,
+since one that's running goes on from where it is. Then `rewind` to the position that's saved in the
+backup, and `ack` that position and the backup's revision, as before any feed. Go on from "Try it", with
+a backup from position 2:
 
     tmp/changefeed tmp/shop ack search 3
     tmp/changefeed tmp/shop rewind search 2
@@ -168,6 +178,11 @@ more.
 run. It saves the table, which then no longer needs that log, and `run` works again. It exits with 3
 too if `table` does, or if the log's end is lost while a killed writer's transaction is open. Then
 the folder has to be restored from a copy, or filled anew from what `table` prints, if it still can.
+
+**After a restore, every subscriber has to `unsubscribe` and `subscribe` anew,** as it does if the
+folder was filled anew. A saved position or a backup is good only for the subscription that it came
+from, and the restored database gives the same positions to other commits. Whoever subscribes anew
+acknowledges nothing until it has saved the new snapshot.
 
 **A subscriber whose feed stops at the damage** can't get the transactions behind it. After the
 `checkpoint`, it should `unsubscribe`, `subscribe` again, and replace its data with the new snapshot.

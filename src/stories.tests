@@ -1,8 +1,8 @@
-// The story that was given with the ticket for prefixes and watches, and a database from before it.
+// Stories that were given with tickets, and a database from before prefixes and watches.
 import codec
-import server/scenarios { run_command, write_file }
+import server/scenarios { read_file_bytes, remove_file, run_command, write_file }
 import ./choices { progress, watched }
-import ./main { lines, snapshot, succeed, transaction, with_database }
+import ./main { files_named, lines, put, snapshot, succeed, transaction, with_database }
 
 with scenarios
 
@@ -110,6 +110,72 @@ test "a search team follows its products, and changes its mind three times" {
       lines(["ack search 6 2", "ack search 6 2", "feed search", "ack search 7 3", "feed search"])
     cut = run_command("db run", input: last + "watch search")
     expect cut.exit_code == 2 and cut.stdout == orders and cut.stderr.contains("break")
+  })
+}
+
+test "a shop gets past a cut log, and two comments that aren't on lines of their own" {
+  scenarios.run(main.main, autostart: false, () => {
+    _ = succeed("init --segment-bytes 200")
+    scone = "2.50 with jam and cream, or 2.00 plain, until the end of the month"
+    _ = succeed(
+      "run",
+      lines(
+        ["subscribe search", "ack search 0"]
+          + ["ann: begin", "ann: put tea 3.00", "ann: commit"]
+          + ["ann: begin", "ann: put jam 4.00", "ann: commit", "checkpoint"]
+          + ["ann: begin", "ann: put tea 3.20", "ann: commit"]
+          + ["bo: begin", "bo: put scone {scone}", "bo: rollback"]
+      ),
+    )
+    write_file("db/log-000000000001", "")
+    expect succeed("table") == snapshot(3, [("jam", "4.00"), ("tea", "3.20")])
+    expect succeed("checkpoint") == ""
+
+    special: List<Text> = [
+      "cy: begin",
+      "cy: put #special soup # today only",
+      "cy: commit",
+      "checkpoint",
+    ]
+    late = run_command("db run", input: lines(special + ["subscribe late # all keys", "table"]))
+    expect late.exit_code == 2 and late.stderr.contains("line 5")
+    expect late.stdout == committed("cy", 4)
+
+    write_file("db/log-000000000001", "")
+    fed = run_command("db feed search")
+    expect fed.exit_code == 3 and fed.stderr.contains("damaged")
+    expect fed.stdout
+      == transaction(1, "ann", [("tea", none, "3.00")])
+        + transaction(2, "ann", [("jam", none, "4.00")])
+        + transaction(3, "ann", [("tea", "3.00", "3.20")])
+
+    expect succeed("subscribe tags #")
+      == lines([`{"type":"subscribed","name":"tags","position":4}`])
+    tags = run_command(
+      "db run",
+      input: "subscribe late\nfeed tags\nwatch tags tea #and jam\nfeed tags\n",
+    )
+    expect tags.exit_code == 2 and tags.stderr.contains("line 3")
+    expect tags.stdout
+      == lines([`{"type":"subscribed","name":"late","position":4}`])
+        + snapshot(4, [("#special", "soup # today only")])
+  })
+}
+
+test "a subscriber who starts anew after the database is restored gets just its rows" {
+  with_database(() => {
+    _ = succeed("run", lines(["subscribe s"] + put("a", "1") + ["ack s 1"]))
+    backup =
+      files_named("").map(name => (name, read_file_bytes("db/{name}") else panic("it's listed")))
+    _ = succeed("run", lines(put("lost", "1") + ["ack s 2"]))
+    for name in files_named("") { remove_file("db/{name}") }
+    for (name, contents) in backup { write_file("db/{name}", contents) }
+    _ = succeed("run", lines(put("b", "1") + put("c", "1")))
+
+    // The old position is believed, which is why README.md rules it out.
+    if each(false, true) { _ = succeed("ack s 2 0") }
+    _ = succeed("run", "unsubscribe s\nsubscribe s\n")
+    expect succeed("feed s") == snapshot(3, [("a", "1"), ("b", "1"), ("c", "1")])
   })
 }
 
