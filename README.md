@@ -282,7 +282,9 @@ Proved of what's kept:
   open transaction, a subscriber or a watch, and never takes back what it has let go. After a
   checkpoint, an `ack` or an `unsubscribe`, one of those needs the first byte that it keeps.
 - Freeing space removes only leftover temporary files, and segments and checkpoints that a saved
-  catalog doesn't need. A new writer removes only segments beyond the end of the durable log.
+  catalog doesn't need. A new writer cuts the log by removing only segments beyond its durable end.
+- A table that's removed as unrecorded is not the checkpoint's, a snapshot's or a watch's, in the
+  catalog that was just read. That no writer is about to record it is only tested.
 - In the catalog, a new subscriber starts at the latest commit. No commit, checkpoint or other
   subscriber's request changes its position, its prefixes or its watches, or drops its snapshot. If
   it's behind, they don't move its place in the log either.
@@ -314,7 +316,10 @@ Only tested:
 - That a `progress` line comes whenever it's due, that every `ack` and `rewind` that should be
   accepted is, and that older databases open.
 - That the feed after a rewind starts at the right record, and that a running feed goes on through one.
-- That the JSON that's printed has the right form, and that a full disk can be emptied.
+- That a cut in the log costs only what it took.
+- That the JSON that's printed has the right form.
+- That a full disk can be emptied, whatever became of a checkpoint, and that an unfinished one doesn't
+  add to the room that the next needs. The tests' disk counts bytes, where a real one counts blocks.
 - That spilling writes at most twice what it is given, however often a transaction rolls back.
 
 The tests compare against a plain model, simulate kills, power cuts, a failing disk and commands that
