@@ -135,6 +135,7 @@ test "a checkpoint and an ack that compete for the reserve leave every subscribe
 
 test "a new subscriber can't outgrow what a checkpoint left of the reserve" {
   set_time_limit(120s)
+  run_as_written()  // Each damaged input would repeat the whole search.
   with_subscribers(1, () => {
     set_room(room_needed(:command_line) + each(2500, 10_000))
     _ = succeed("checkpoint")
