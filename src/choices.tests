@@ -49,6 +49,21 @@ test "a prefix that isn't one word is a wrong argument" {
   })
 }
 
+test "a prefix may start with a dash or an accent, and a refused command leaves its snapshot alone" {
+  with_database(() => {
+    _ = succeed("run", lines(put("-x", `"odd" \ key`) + put("tea", "3.00") + put("éclair", "2.50")))
+    expect succeed("subscribe odd -- é -x")
+      == lines([`{"type":"subscribed","name":"odd","position":3}`])
+    _ = succeed("run", lines(put("éclair", "2.60")))
+
+    expect run_command("db watch odd 'tea jam'")
+      == CommandResult { exit_code: 2, stderr: "changefeed: a prefix is one word, in UTF-8\n" }
+    expect run_command("db init").stderr.contains("empty folder")
+    expect succeed("feed odd --limit 0")
+      == snapshot(3, [("-x", `\"odd\" \\ key`), ("éclair", "2.50")])
+  })
+}
+
 pub fn progress(position: Int) -> Text { "\{\"type\":\"progress\",\"position\":{position}}\n" }
 
 test "a quiet subscriber is told its progress, and frees log by acknowledging it" {

@@ -245,6 +245,16 @@ test "a rewind over damaged log changes nothing, and one that stays after it wor
   })
 }
 
+test "a rewind fails for damage before its position, in log that it reads on the way" {
+  with_database(() => {
+    _ = succeed("run", "subscribe stalled\n{put("a", "1".repeat(200))}{put("a", "2")}")
+    _ = succeed("run", "{put("a", "3")}checkpoint\nsubscribe search\nack search 3\n")
+    damage(:change_byte, 100)
+    before = succeed("status")
+    expect run_command("db rewind search 2").exit_code == 3 and succeed("status") == before
+  })
+}
+
 // With the usual size of segment, these logs are one file.
 fn with_one_segment(scene: fn()) {
   scenarios.run(main.main, autostart: false, () => {

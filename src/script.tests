@@ -1,3 +1,10 @@
+import server/scenarios { CommandResult, run_command }
+import ./main { lines, snapshot, succeed, transaction, with_database }
+import ./rewinds { rewound }
+import ./stories { committed }
+
+with scenarios
+
 test parse {
   ""                       => :blank
   "  # ann: begin"         => :blank
@@ -62,4 +69,122 @@ test "no command takes a comment for its operands" {
   _ = parse(line) catch _ { return }
   commented = "{line}{each(" ", "\t")}{each("#", "#note", "# all keys")}"
   expect parse(commented) fails _
+}
+
+// Every kind of step and most ways to refuse one, with keys and a value that JSON has to escape.
+const mixed_steps: List<Text> = [
+  "subscribe search",
+  "ann: begin",
+  "bo: begin",
+  "ann: put tea 3.00",
+  "bo: get tea",
+  "bo: savepoint s",
+  "bo: put tea 2.00",
+  "bo: get tea",
+  "bo: rollback to s",
+  `bo: put -x "odd" \ key`,
+  "bo: savepoint s",
+  "bo: put jam 9.00",
+  "bo: rollback to s",
+  "bo: put jam 4.00",
+  "bo: release s",
+  "bo: put jam 4.00",
+  "bo: commit",
+  "ann: get jam",
+  "ann: put éclair 2.50",
+  "ann: commit",
+  "cy: begin",
+  "cy: delete scone",
+  "cy: commit",
+  "cy: begin",
+  "cy: delete tea",
+  "cy: release s",
+  "cy: commit",
+  "cy: get tea",
+  "cy: begin",
+  "cy: delete jam",
+  "cy: commit",
+  "checkpoint",
+  "bo: begin",
+  "ann: begin",
+  "ann: put tea 9.99",
+]
+
+test "each refused step gets its reason, and the feed has every write that survived" {
+  with_database(() => {
+    expect run_command("db run", input: lines(mixed_steps)) == CommandResult {
+      exit_code: 1,
+      stdout: lines([
+        `{"type":"subscribed","name":"search","position":0}`,
+        `{"type":"value","session":"bo","key":"tea","value":null}`,
+        `{"type":"refused","line":7,"reason":"another open transaction has written that key"}`,
+        `{"type":"refused","line":8,"reason":"an earlier step was refused, so only a rollback can follow"}`,
+        `{"type":"committed","session":"bo","position":1}`,
+        `{"type":"value","session":"ann","key":"jam","value":"4.00"}`,
+        `{"type":"committed","session":"ann","position":2}`,
+        `{"type":"committed","session":"cy","position":null}`,
+        `{"type":"refused","line":26,"reason":"there's no such savepoint"}`,
+        `{"type":"refused","line":27,"reason":"an earlier step was refused, so the transaction was rolled back"}`,
+        `{"type":"refused","line":28,"reason":"no transaction is open"}`,
+        `{"type":"committed","session":"cy","position":3}`,
+        `{"type":"rolled_back","session":"bo"}`,
+        `{"type":"rolled_back","session":"ann"}`,
+      ]),
+      stderr: "changefeed: refused 5 lines\n",
+    }
+
+    odd = `\"odd\" \\ key`
+    expect succeed("--spill-bytes 5 feed search --follow --limit 2")
+      == snapshot(0, [])
+        + transaction(1, "bo", [("-x", none, odd), ("jam", none, "4.00"), ("jam", "4.00", "4.00")])
+        + transaction(2, "ann", [("tea", none, "3.00"), ("éclair", none, "2.50")])
+  })
+}
+
+test "each refused command gets its reason, in a script whose lines end in CR LF" {
+  with_database(() => {
+    _ = run_command("db run", input: lines(mixed_steps))
+    _ = succeed("subscribe odd -- é -x")
+    script: List<Text> = [
+      "# The lines of this script end in CR LF.",
+      "",
+      "subscribe keeper",
+      "ack search 3",
+      "watch search tea",
+      "ann: begin",
+      "ann: put tea 3.20",
+      "ann: put éclair 2.60",
+      "ann: commit",
+      "ack search 4",
+      "ack search 4 1",
+      "rewind search 2",
+      "rewind search 3",
+      "ack search 3 0",
+      "feed search",
+      "subscribe odd",
+      "feed nobody",
+    ]
+    expect run_command("db run", input: script.join("\r\n") + "\r\n") == CommandResult {
+      exit_code: 1,
+      stdout: lines([
+        `{"type":"subscribed","name":"keeper","position":3}`,
+        `{"type":"watching","name":"search","position":3,"revision":1}`,
+      ])
+        + committed("ann", 4)
+        + lines([
+          `{"type":"refused","line":10,"reason":"a watch with a later revision comes before that position"}`,
+          `{"type":"refused","line":12,"reason":"a watch that the feed may need is gone, so unsubscribe and subscribe anew"}`,
+        ])
+        + rewound("search", 3)
+        + lines([
+          `{"type":"refused","line":14,"reason":"the subscriber is already past that revision"}`,
+        ])
+        + transaction(4, "ann", [("tea", "3.00", "3.20")])
+        + lines([
+          `{"type":"refused","line":16,"reason":"that subscriber already exists"}`,
+          `{"type":"refused","line":17,"reason":"there's no such subscriber"}`,
+        ]),
+      stderr: "changefeed: refused 5 lines\n",
+    }
+  })
 }
