@@ -14,9 +14,6 @@ import ./rows { Rows }
 import ./selections { Selection }
 import ./spill
 
-const reserve_step_bytes = 1 << 16
-const disk_block_bytes = 4096
-
 pub table FolderProblem | message: Str {
   not_a_database        | "there's no database in that folder"
   not_empty             | "a new database needs an empty folder"
@@ -25,9 +22,6 @@ pub table FolderProblem | message: Str {
 // How far a rebuild reads. The table needs the log only through its last commit, but the next
 // commit will need all of it, even the records of transactions that never committed.
 pub type Extent = through_commit | whole_log
-
-// How much of the reserve some work may take. What's spare is all but the part that `ack` needs.
-pub type Loan = nothing | spare | all
 
 pub data Database { folder: Path, spill_bytes: spill.BlockBytes }
 
@@ -47,7 +41,7 @@ pub fn Database.create(self, segment_bytes: log.SegmentBytes) {
 }
 
 // Nothing may be printed during a turn, since the output's reader may be waiting for one too.
-fn Database.take_turn(self) -> io.Lock {
+pub fn Database.take_turn(self) -> io.Lock {
   io.lock("{@folder}/") catch io.Error { reason: :missing | :not_folder, .. } {
     fail FolderProblem.not_a_database
   }
@@ -83,6 +77,9 @@ pub fn Database.catalog(self) -> Catalog {
 
   fail Damaged { problem: "the catalog can't be read" }
 }
+
+// The size of the catalog's file.
+pub fn Database.catalog_bytes(self) -> Size { io.open(@catalog_path()).size() }
 
 fn Database.save(self, changed: Catalog) {
   claim if succeeds { io.save(durable: true) returned _ }
@@ -252,6 +249,12 @@ pub fn Database.remove_unrecorded(self, _writer: io.Lock) {
   _ = file_changes.remove_temps(@folder)
 }
 
+// Makes room by removing whatever a crash left behind.
+pub fn Database.remove_leftovers(self) {
+  @remove_unrecorded_if_idle()
+  @sweep(@update(_ => {}))
+}
+
 // A writer that's running has done this for itself.
 fn Database.remove_unrecorded_if_idle(self) {
   writer = io.lock(@writer_lock_path(), wait: 0s) catch io.Error { reason: :busy | :denied, .. } {
@@ -300,119 +303,4 @@ fn is_unneeded(saved: Catalog, name: Str) -> Bool {
 
   if log.segment_number(name) is some(number) { return saved.can_remove_segment(number) }
   checkpoints.position_of(name) is some(position) and saved.can_remove_table(position)
-}
-
-fn Database.reserve_path(self) -> Path { "{@folder}/reserve" }
-
-// Freeing log takes a save of the catalog first. So some room is set aside before the log grows,
-// or a disk that it had filled could never be emptied.
-pub fn Database.keep_reserve(self) { @set_aside(reserve_for(io.open(@catalog_path()).size())) }
-
-// Prefixes can make the catalog outgrow the reserve, so a larger one is set aside before it's
-// saved.
-pub fn Database.grow_reserve(self, grown: Catalog) {
-  wanted = reserve_for(bytes.encode(grown).size)
-  if wanted > reserve_step_bytes {
-    @set_aside(wanted)
-  } else if 0 < @reserve_bytes() < wanted {
-    @set_aside(@least_reserve(grown))  // A checkpoint may have left only that much.
-  }
-}
-
-// The catalog's numbers grow with the log, so its next copy may be larger.
-fn reserve_for(catalog_bytes: Size) -> Int { (2 * catalog_bytes).round_up(reserve_step_bytes) }
-
-// The part of the reserve that no table may take, since every subscriber has to be able to let go.
-fn Database.least_reserve(self, current: Catalog) -> Int {
-  now = io.open(@catalog_path()).size()
-  largest = frames.max_header_bytes + current.largest_bytes()
-
-  // The rollback of a killed writer's transactions may start a new block of the log.
-  rollback = if current.head.restart < current.head.offset { disk_block_bytes } else { 0 }
-  min(room_to_grow(now, max(largest, now)) + rollback, reserve_for(now))
-}
-
-// The room that a file needs beside it, to be saved again and again as it grows to `largest`.
-fn room_to_grow(now: Size, largest: Size) -> Int {
-  require now <= largest
-
-  // A save holds two copies at once, whether the disk counts bytes or whole blocks.
-  claim now + result >= 2 * largest
-  claim on_disk(now) + on_disk(result) >= 2 * on_disk(largest)
-
-  largest + (largest - now) + (on_disk(largest) - on_disk(now))
-}
-
-fn on_disk(size: Int) -> Int { size.round_up(disk_block_bytes) }
-
-pub fn Database.keep_least_reserve(self) {
-  _turn = @take_turn()
-  @set_aside(@least_reserve(@catalog()))
-}
-
-fn Database.release_spare_reserve(self) {
-  _turn = @take_turn()
-  @cut_reserve(@least_reserve(@catalog()))
-}
-
-pub fn Database.reserve_bytes(self) -> Int { io.stat(@reserve_path())?.size else 0 }
-
-// Takes back what a checkpoint has borrowed from a reserve of that size, if there's room.
-pub fn Database.restore_reserve(self, size: Int) {
-  {
-    @keep_least_reserve()
-    @set_aside(size)
-  } catch io.Error { reason: :full, .. } {}
-}
-
-// The file grows in place, since a new copy would need room beside what's there.
-fn Database.set_aside(self, wanted: Int) {
-  if @reserve_bytes() >= wanted { return }
-
-  file = io.open_to_write(@reserve_path())
-  kept = file.size()
-  {
-    file.write_at(kept, List.filled(max(wanted - kept, 0), u8(0)))
-    file.sync()
-  } catch error {
-    @cut_reserve(kept)
-    fail error
-  }
-}
-
-fn Database.cut_reserve(self, size: Int) {
-  if size == 0 { return io.remove(@reserve_path()) }
-  if @reserve_bytes() <= size { return }
-
-  file = io.open_to_write(@reserve_path())
-  file.resize(min(size, file.size()))  // An `ack` may just have removed it, and a hole is no room.
-}
-
-// Runs a part of a checkpoint. If the disk is full, it gives up as little of the reserve as it can,
-// and no more than `most`, and runs it again.
-pub fn Database.borrowing<T, E>(
-  self,
-  most: Loan,
-  work: fn() -> T fails E | io.Error | Damaged | FolderProblem,
-) -> T {
-  if most is :nothing { return work() }
-
-  work() catch io.Error { reason: :full, .. } {
-    @release_spare_reserve()
-    if most is :spare { work() } else { @using_reserve(work) }
-  }
-}
-
-// Runs work that may free log. If the disk is full, it gives up the reserve and whatever a crash
-// left behind, and runs it again.
-pub fn Database.using_reserve<T, E>(
-  self,
-  work: fn() -> T fails E | io.Error | Damaged | FolderProblem,
-) -> T {
-  work() catch io.Error { reason: :full, .. } {
-    @cut_reserve(0)
-    @remove_unrecorded_if_idle()
-    @sweep(@update(_ => {}))
-    work()
-  }
 }

@@ -3,11 +3,12 @@
 import io
 import ./catalog { Catalog }
 import ./checkpoints
-import ./database { Database, Extent, Loan }
+import ./database { Database, Extent }
 import ./history { draft_of }
 import ./log
 import ./output { Message }
 import ./records { Cursor, TransactionId }
+import ./reserve { Loan }
 import ./sessions { Sessions, Step }
 
 const batch_bytes = 1 << 20
@@ -119,16 +120,16 @@ pub fn Engine.checkpoint_if_due(edit self) {
 // Takes a checkpoint that was asked for, even on a full disk.
 pub fn Engine.take_checkpoint(edit self) {
   @publish()
-  reserved = @database.reserve_bytes()
+  reserved = reserve.size(@database)
   {
-    @database.borrowing(:all, () => @database.finish_sweep())
+    reserve.borrowing(@database, :all, () => @database.finish_sweep())
     @save_checkpoint(may_borrow: true)
   } catch io.Error(error) {
-    @database.restore_reserve(reserved)
+    reserve.repay(@database, reserved)
     fail error
   }
 
-  @database.restore_reserve(reserved)
+  reserve.repay(@database, reserved)
 }
 
 // Saves the committed table, so that recovery no longer needs the log that led to it. Every step
@@ -155,15 +156,20 @@ fn Engine.save_checkpoint(edit self, may_borrow: Bool) {
 
   saved = {
     if @published.position > @checkpoint.position {
-      @database.borrowing(
+      reserve.borrowing(
+        @database,
         for_table,
         () => checkpoints.save(@database.folder, @published.position, @sessions.rows),
       )
       @checkpoint_bytes = checkpoints.size(@database.folder, @published.position)
-      @database.keep_least_reserve()  // An `ack` may have spent it.
+      reserve.grow_to_least(@database)  // An `ack` may have spent it.
     }
 
-    @database.borrowing(for_catalog, () => @database.update(current => current.checkpoint_head()))
+    reserve.borrowing(
+      @database,
+      for_catalog,
+      () => @database.update(current => current.checkpoint_head()),
+    )
   } catch io.Error(error) {
     @database.remove_unrecorded(@lock)
     fail error
@@ -184,10 +190,10 @@ fn Engine.publish(edit self) {
 
   // The sessions' log never takes the room that it would need to be freed.
   claim before log.Writer.sync(_) {
-    Database.keep_reserve returned _ or (old @published).offset == (old @writer).end()
+    reserve.fill_before_logging returned _ or (old @published).offset == (old @writer).end()
   }
 
-  if @has_unsaved_log() { @database.keep_reserve() }
+  if @has_unsaved_log() { reserve.fill_before_logging(@database) }
   @save_batch()
   if not @replies.is_empty() { io.write_stdout(replace(edit @replies, "")) }
 }

@@ -9,6 +9,7 @@ import ./frames { Damaged, Offset }
 import ./log
 import ./output { Message }
 import ./records { Cursor, Position }
+import ./reserve
 import ./selections { Prefixes, Selection }
 
 const poll_interval = 50ms
@@ -17,7 +18,7 @@ const poll_interval = 50ms
 pub fn subscribe(store: Database, name: Str, prefixes: Prefixes) -> Position {
   saved = store.update(current => {
     current.subscribe(name, prefixes)
-    store.grow_reserve(current)
+    reserve.fill_before_catalog_grows(store, current)
   })
 
   saved.head.position
@@ -27,7 +28,7 @@ pub fn subscribe(store: Database, name: Str, prefixes: Prefixes) -> Position {
 pub fn watch(store: Database, name: Str, prefixes: Prefixes) -> (Position, Revision) {
   saved = store.update(current => {
     current.watch(name, prefixes)
-    store.grow_reserve(current)
+    reserve.fill_before_catalog_grows(store, current)
   })
 
   (saved.head.position, saved.subscriber(name).last_revision())

@@ -11,6 +11,7 @@ import ./frames { Damaged }
 import ./log
 import ./output { Message }
 import ./records { Position }
+import ./reserve
 import ./script
 import ./selections { Prefixes }
 import ./spill
@@ -35,8 +36,8 @@ claim never uses files except [
   Database.save,
   Database.sweep,
   Database.remove_unrecorded,
-  Database.set_aside,
-  Database.cut_reserve,
+  reserve.grow_to,
+  reserve.shrink_to,
   checkpoints.save,
   log.Writer.open,
   log.Writer.sync,
@@ -112,10 +113,10 @@ fn answer(store: Database, request: script.Request) {
       (position, revision) = feed.watch(store, name, prefixes)
       io.write_stdout(Message.watching(output.Watching { name, position, revision }).line())
     }
-    :unsubscribe(name) => store.using_reserve(() => feed.unsubscribe(store, name))
+    :unsubscribe(name) => reserve.using_all(store, () => feed.unsubscribe(store, name))
     :feed(name, limit, follows) => feed.print(store, name, limit, follows)
     :ack(name, position, revision) =>
-      store.using_reserve(() => feed.acknowledge(store, name, position, revision))
+      reserve.using_all(store, () => feed.acknowledge(store, name, position, revision))
     :rewind(name, position) => {
       feed.rewind(store, name, position)
       io.write_stdout(Message.rewound(output.Rewound { name, position }).line())
@@ -149,7 +150,7 @@ fn run_script(store: Database, take input: io.Reader) {
   claim before feed.acknowledge(_, _, _, _) { last has_line_break returned true }
   claim before feed.rewind(_, _, _) { last has_line_break returned true }
 
-  var engine = store.using_reserve(() => Engine.open(store, :whole_log)), number: Size = 0
+  var engine = reserve.using_all(store, () => Engine.open(store, :whole_log)), number: Size = 0
 
   // One that the last writer left due can wait, since this script may be about to make room.
   engine.checkpoint_if_due() catch io.Error { reason: :full, .. } {}
@@ -201,7 +202,7 @@ fn main() -> u8 {
       :rewind(name, position) => answer(store, :rewind(name, position))
       :unsubscribe(name) => answer(store, :unsubscribe(name))
       :checkpoint => {
-        var engine = store.borrowing(:all, () => Engine.open(store, :through_commit))
+        var engine = reserve.borrowing(store, :all, () => Engine.open(store, :through_commit))
         engine.take_checkpoint()
       }
     }

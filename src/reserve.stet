@@ -1,0 +1,136 @@
+// The file `reserve`, which holds disk space. Freeing log takes a save of the catalog first, so
+// without some room set aside, a disk that the log had filled could never be emptied.
+//
+// Its full size is enough for any such save. Its least size is just what `ack` and `unsubscribe`
+// need, and the difference is spare.
+import bytes
+import io
+import ./catalog { Catalog }
+import ./database { Database, FolderProblem }
+import ./frames { Damaged }
+
+const step_bytes = 1 << 16
+const disk_block_bytes = 4096
+
+// How much of the reserve some work may take.
+pub type Loan = nothing | spare | all
+
+// Runs a part of a checkpoint. If the disk is full, it gives up as little of the reserve as it can,
+// and no more than `most`, and runs it again.
+pub fn borrowing<T, E>(
+  store: Database,
+  most: Loan,
+  work: fn() -> T fails E | io.Error | Damaged | FolderProblem,
+) -> T {
+  if most is :nothing { return work() }
+
+  work() catch io.Error { reason: :full, .. } {
+    shrink_to_least(store)
+    if most is :spare { work() } else { using_all(store, work) }
+  }
+}
+
+// Runs work that may free log. If the disk is full, it gives up the reserve and whatever a crash
+// left behind, and runs it again.
+pub fn using_all<T, E>(
+  store: Database,
+  work: fn() -> T fails E | io.Error | Damaged | FolderProblem,
+) -> T {
+  work() catch io.Error { reason: :full, .. } {
+    shrink_to(store, 0)
+    store.remove_leftovers()
+    work()
+  }
+}
+
+// Takes back what a checkpoint has borrowed from a reserve of that size, if there's room.
+pub fn repay(store: Database, held: Int) {
+  {
+    grow_to_least(store)
+    grow_to(store, held)
+  } catch io.Error { reason: :full, .. } {}
+}
+
+// Call this before the sessions' steps are logged, or they could take the room to free their log.
+pub fn fill_before_logging(store: Database) { grow_to(store, full_size(store.catalog_bytes())) }
+
+// Call this during the turn in which a `subscribe` or a `watch` is about to save a larger catalog.
+pub fn fill_before_catalog_grows(store: Database, grown: Catalog) {
+  full = full_size(bytes.encode(grown).size)
+  grow_to(store, match level_to_keep(size(store), full) {
+    :empty => 0
+    :least => least_size(store, grown)
+    :full => full
+  })
+}
+
+type Level = empty | least | full
+
+// As the catalog grows, a reserve of the size `held` stays at its level, so that a nearly full disk
+// needn't refuse a subscriber. Once the catalog needs more than one step, the level is always full.
+fn level_to_keep(held: Int, full: Int) -> Level {
+  if full > step_bytes or held >= full { :full } else if held > 0 { :least } else { :empty }
+}
+
+// The catalog's numbers grow with the log, so its next copy may be larger.
+fn full_size(catalog_bytes: Size) -> Int { (2 * catalog_bytes).round_up(step_bytes) }
+
+// The part of the reserve that no table may take, since every subscriber has to be able to let go.
+fn least_size(store: Database, current: Catalog) -> Int {
+  now = store.catalog_bytes()
+  largest = frames.max_header_bytes + current.largest_bytes()
+
+  // The rollback of a killed writer's transactions may start a new block of the log.
+  rollback = if current.head.restart < current.head.offset { disk_block_bytes } else { 0 }
+  min(room_to_grow(now, max(largest, now)) + rollback, full_size(now))
+}
+
+// The room that a file needs beside it, to be saved again and again as it grows to `largest`.
+fn room_to_grow(now: Size, largest: Size) -> Int {
+  require now <= largest
+
+  // A save holds two copies at once, whether the disk counts bytes or whole blocks.
+  claim now + result >= 2 * largest
+  claim on_disk(now) + on_disk(result) >= 2 * on_disk(largest)
+
+  largest + (largest - now) + (on_disk(largest) - on_disk(now))
+}
+
+fn on_disk(size: Int) -> Int { size.round_up(disk_block_bytes) }
+
+fn path(store: Database) -> Path { "{store.folder}/reserve" }
+
+pub fn size(store: Database) -> Int { io.stat(path(store))?.size else 0 }
+
+pub fn grow_to_least(store: Database) {
+  _turn = store.take_turn()
+  grow_to(store, least_size(store, store.catalog()))
+}
+
+fn shrink_to_least(store: Database) {
+  _turn = store.take_turn()
+  shrink_to(store, least_size(store, store.catalog()))
+}
+
+// The file grows in place, since a new copy would need room beside what's there.
+fn grow_to(store: Database, wanted: Int) {
+  if size(store) >= wanted { return }
+
+  file = io.open_to_write(path(store))
+  kept = file.size()
+  {
+    file.write_at(kept, List.filled(max(wanted - kept, 0), u8(0)))
+    file.sync()
+  } catch error {
+    shrink_to(store, kept)
+    fail error
+  }
+}
+
+fn shrink_to(store: Database, kept: Int) {
+  if kept == 0 { return io.remove(path(store)) }
+  if size(store) <= kept { return }
+
+  file = io.open_to_write(path(store))
+  file.resize(min(kept, file.size()))  // An `ack` may just have removed it, and a hole is no room.
+}
