@@ -8,7 +8,7 @@ import ./history { draft_of }
 import ./log
 import ./output { Message }
 import ./records { Cursor, TransactionId }
-import ./reserve { Loan }
+import ./reserve { Borrower }
 import ./sessions { Sessions, Step }
 
 const batch_bytes = 1 << 20
@@ -114,27 +114,22 @@ pub fn Engine.checkpoint_if_due(edit self) {
 
   // Saving the table pays once it spares recovery, or frees, as much log as it writes.
   gain = max(@published.offset - @checkpoint.offset, @published.restart - @checkpoint.restart)
-  if gain >= max(@checkpoint_bytes, @segment_bytes) { @save_checkpoint(may_borrow: false) }
+  if gain >= max(@checkpoint_bytes, @segment_bytes) { @save_checkpoint(:due_checkpoint) }
 }
 
 // Takes a checkpoint that was asked for, even on a full disk.
 pub fn Engine.take_checkpoint(edit self) {
   @publish()
-  reserved = reserve.size(@database)
-  {
-    reserve.borrowing(@database, :all, () => @database.finish_sweep())
-    @save_checkpoint(may_borrow: true)
-  } catch io.Error(error) {
-    reserve.repay(@database, reserved)
-    fail error
-  }
-
-  reserve.repay(@database, reserved)
+  store = copy @database
+  reserve.repaying(store, () => {
+    reserve.lend(store, :requested_checkpoint, () => store.finish_sweep())
+    @save_checkpoint(:requested_checkpoint)
+  })
 }
 
 // Saves the committed table, so that recovery no longer needs the log that led to it. Every step
 // has to be published first. Unlike the rest, this can be tried again after a failure.
-fn Engine.save_checkpoint(edit self, may_borrow: Bool) {
+fn Engine.save_checkpoint(edit self, borrower: Borrower) {
   proved require @published.position == @sessions.position
   claim @published == old @published and @sessions.position == old @sessions.position
 
@@ -147,29 +142,15 @@ fn Engine.save_checkpoint(edit self, may_borrow: Bool) {
     checkpoints.save returned _ or old @sessions.position <= old @checkpoint.position
   }
 
-  // A table keeps the room that it takes, while the catalog gives back its last copy's.
-  (for_table, for_catalog) = if may_borrow {
-    (Loan.spare, Loan.all)
-  } else {
-    (Loan.nothing, Loan.nothing)
-  }
-
   saved = {
     if @published.position > @checkpoint.position {
-      reserve.borrowing(
-        @database,
-        for_table,
-        () => checkpoints.save(@database.folder, @published.position, @sessions.rows),
-      )
-      @checkpoint_bytes = checkpoints.size(@database.folder, @published.position)
-      reserve.grow_to_least(@database)  // An `ack` may have spent it.
+      reserve.lend_for_table(@database, borrower, () => {
+        checkpoints.save(@database.folder, @published.position, @sessions.rows)
+        @checkpoint_bytes = checkpoints.size(@database.folder, @published.position)
+      })
     }
 
-    reserve.borrowing(
-      @database,
-      for_catalog,
-      () => @database.update(current => current.checkpoint_head()),
-    )
+    reserve.lend(@database, borrower, () => @database.update(current => current.checkpoint_head()))
   } catch io.Error(error) {
     @database.remove_unrecorded(@lock)
     fail error

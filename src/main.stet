@@ -113,10 +113,10 @@ fn answer(store: Database, request: script.Request) {
       (position, revision) = feed.watch(store, name, prefixes)
       io.write_stdout(Message.watching(output.Watching { name, position, revision }).line())
     }
-    :unsubscribe(name) => reserve.using_all(store, () => feed.unsubscribe(store, name))
+    :unsubscribe(name) => reserve.lend(store, :letting_go, () => feed.unsubscribe(store, name))
     :feed(name, limit, follows) => feed.print(store, name, limit, follows)
     :ack(name, position, revision) =>
-      reserve.using_all(store, () => feed.acknowledge(store, name, position, revision))
+      reserve.lend(store, :letting_go, () => feed.acknowledge(store, name, position, revision))
     :rewind(name, position) => {
       feed.rewind(store, name, position)
       io.write_stdout(Message.rewound(output.Rewound { name, position }).line())
@@ -150,7 +150,8 @@ fn run_script(store: Database, take input: io.Reader) {
   claim before feed.acknowledge(_, _, _, _) { last has_line_break returned true }
   claim before feed.rewind(_, _, _) { last has_line_break returned true }
 
-  var engine = reserve.using_all(store, () => Engine.open(store, :whole_log)), number: Size = 0
+  var engine = reserve.lend(store, :letting_go, () => Engine.open(store, :whole_log))
+  var number: Size = 0
 
   // One that the last writer left due can wait, since this script may be about to make room.
   engine.checkpoint_if_due() catch io.Error { reason: :full, .. } {}
@@ -202,7 +203,8 @@ fn main() -> u8 {
       :rewind(name, position) => answer(store, :rewind(name, position))
       :unsubscribe(name) => answer(store, :unsubscribe(name))
       :checkpoint => {
-        var engine = reserve.borrowing(store, :all, () => Engine.open(store, :through_commit))
+        var engine =
+          reserve.lend(store, :requested_checkpoint, () => Engine.open(store, :through_commit))
         engine.take_checkpoint()
       }
     }

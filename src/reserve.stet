@@ -12,43 +12,86 @@ import ./frames { Damaged }
 const step_bytes = 1 << 16
 const disk_block_bytes = 4096
 
-// How much of the reserve some work may take.
-pub type Loan = nothing | spare | all
+// With the whole reserve goes whatever a crash left behind, since that takes room too.
+pub type Loan = spare | whole
 
-// Runs a part of a checkpoint. If the disk is full, it gives up as little of the reserve as it can,
-// and no more than `most`, and runs it again.
-pub fn borrowing<T, E>(
-  store: Database,
-  most: Loan,
-  work: fn() -> T fails E | io.Error | Damaged | FolderProblem,
-) -> T {
-  if most is :nothing { return work() }
+// Who may take what, on finding the disk full. The work gets each loan in turn, until it succeeds.
+pub table Borrower     | for_table: [Loan] | for_rest: [Loan] {
+  // An `ack`, an `unsubscribe`, or the recovery that starts a script, which may have one of those.
+  // It puts nothing back, since `fill_before_logging` will.
+  letting_go           | []                | [:whole]
 
-  work() catch io.Error { reason: :full, .. } {
-    shrink_to_least(store)
-    if most is :spare { work() } else { using_all(store, work) }
-  }
+  // A checkpoint that a script's steps made due takes nothing.
+  due_checkpoint       | []                | []
+
+  // A checkpoint that was asked for. Its table keeps the room that it takes, so that gets only
+  // what's spare. Its recovery, its sweep and its catalog may take it all. Once it has recovered,
+  // it runs inside `repaying`, and so has to put back what it takes from then on, if that fits.
+  requested_checkpoint | [:spare]          | [:spare, :whole]
 }
 
-// Runs work that may free log. If the disk is full, it gives up the reserve and whatever a crash
-// left behind, and runs it again.
-pub fn using_all<T, E>(
+// Runs any work but saving a table. It has to be safe to repeat after a failure.
+pub fn lend<T, E>(
   store: Database,
+  borrower: Borrower,
   work: fn() -> T fails E | io.Error | Damaged | FolderProblem,
 ) -> T {
-  work() catch io.Error { reason: :full, .. } {
-    shrink_to(store, 0)
-    store.remove_leftovers()
-    work()
-  }
+  retry(store, borrower.for_rest, work)
 }
 
-// Takes back what a checkpoint has borrowed from a reserve of that size, if there's room.
-pub fn repay(store: Database, held: Int) {
+// Saves a checkpoint's table. Any checkpoint fails here unless the least reserve fits beside that
+// table, even if it was an `ack` that spent it.
+pub fn lend_for_table<E>(
+  store: Database,
+  borrower: Borrower,
+  save_table: fn() fails E | io.Error | Damaged | FolderProblem,
+) {
+  retry(store, borrower.for_table, save_table)
+  grow_to_least(store)
+}
+
+// Runs a checkpoint. Even if the disk fails it, the reserve then goes back to the size that it had,
+// or else to its least size, if there's room.
+pub fn repaying<E>(store: Database, checkpoint: fn() fails E | io.Error | Damaged | FolderProblem) {
+  held = size(store)
+  checkpoint() catch io.Error(error) {
+    repay(store, held)
+    fail error
+  }
+
+  repay(store, held)
+}
+
+fn repay(store: Database, held: Int) {
   {
     grow_to_least(store)
     grow_to(store, held)
   } catch io.Error { reason: :full, .. } {}
+}
+
+fn retry<T, E>(
+  store: Database,
+  loans: [Loan],
+  work: fn() -> T fails E | io.Error | Damaged | FolderProblem,
+) -> T {
+  for loan in loans {
+    return work() catch io.Error { reason: :full, .. } {
+      give_up(store, loan)
+      continue
+    }
+  }
+
+  work()
+}
+
+fn give_up(store: Database, loan: Loan) {
+  match loan {
+    :spare => shrink_to_least(store)
+    :whole => {
+      shrink_to(store, 0)
+      store.remove_leftovers()
+    }
+  }
 }
 
 // Call this before the sessions' steps are logged, or they could take the room to free their log.
@@ -100,9 +143,9 @@ fn on_disk(size: Int) -> Int { size.round_up(disk_block_bytes) }
 
 fn path(store: Database) -> Path { "{store.folder}/reserve" }
 
-pub fn size(store: Database) -> Int { io.stat(path(store))?.size else 0 }
+fn size(store: Database) -> Int { io.stat(path(store))?.size else 0 }
 
-pub fn grow_to_least(store: Database) {
+fn grow_to_least(store: Database) {
   _turn = store.take_turn()
   grow_to(store, least_size(store, store.catalog()))
 }
