@@ -1,169 +1,16 @@
-// What subscribers ask of the database. None of it needs the writer's lock, so it works while a
-// script is running.
+// Prints a subscriber's feed. It changes nothing, and works while a script is running.
 import io
 import tasks
 import ./catalog { Catalog, Revision, Subscriber, SubscriberRefusal, Watch }
+import ./cursors
 import ./database { Database }
 import ./decoder as decoding { Decoder }
-import ./frames { Damaged, Offset }
-import ./log
+import ./frames { Offset }
 import ./output { Message }
-import ./records { Cursor, Position }
-import ./reserve
+import ./records { Position }
 import ./selections { Prefixes, Selection }
 
 const poll_interval = 50ms
-
-// Returns the position of the new subscriber's snapshot.
-pub fn subscribe(store: Database, name: Str, prefixes: Prefixes) -> Position {
-  saved = store.update(current => {
-    current.subscribe(name, prefixes)
-    reserve.fill_before_catalog_grows(store, current)
-  })
-
-  saved.head.position
-}
-
-// Returns the watch's position and its revision.
-pub fn watch(store: Database, name: Str, prefixes: Prefixes) -> (Position, Revision) {
-  saved = store.update(current => {
-    current.watch(name, prefixes)
-    reserve.fill_before_catalog_grows(store, current)
-  })
-
-  (saved.head.position, saved.subscriber(name).last_revision())
-}
-
-pub fn unsubscribe(store: Database, name: Str) {
-  store.sweep(store.update(current => current.unsubscribe(name)))
-}
-
-// Records durably that the subscriber has its snapshot, every transaction up to `position` and
-// every watch up to `revision`.
-pub fn acknowledge(store: Database, name: Str, position: Position, revision: Revision) {
-  // It moves that subscriber alone, to the place that was found for just that position.
-  claim before Catalog.acknowledge(_, moved, cursor, reached) {
-    moved == name
-      and cursor.position == position
-      and reached == revision
-      and last find_cursor returned found
-      and found == cursor
-  }
-
-  saved = store.update(current => {
-    subscriber = current.subscriber(name)
-    if subscriber.refusal(position, revision, current.head.position) is some(refusal) {
-      fail refusal
-    }
-
-    current.acknowledge(name, find_cursor(store, current, subscriber.cursor, position), revision)
-  })
-
-  store.sweep(saved)
-}
-
-// Finds where a feed resumes after `position`, by reading on from `from`.
-fn find_cursor(store: Database, current: Catalog, from: Cursor, position: Position) -> Cursor {
-  proved require from.position <= position <= current.head.position
-  claim if succeeds { result.position == position }
-
-  // It's a place that the catalog has, or else the one that the writer logged with that commit,
-  // without any log that `from` could already do without.
-  claim if succeeds {
-    result == current.head or result == from or any log.Reader.next(_) returned some(entry) {
-      entry.record is :commit(_, committed, oldest_open)
-        and committed == position
-        and result.offset == entry.end
-        and result.restart == max(oldest_open else entry.end, from.restart)
-    }
-  }
-
-  if position == current.head.position { return current.head }
-  if position == from.position { return from }
-
-  var reader = log.Reader(store.segments(current), from.offset, current.head.offset)
-  while reader.next() is some(entry) {
-    if entry.record is :commit(_, committed, oldest_open) and committed == position {
-      return Cursor.at(position, entry.end, oldest_open).not_before(from.restart)
-    }
-  }
-
-  fail Damaged { problem: "the log has no commit {position}" }
-}
-
-// Records durably that the subscriber has only the transactions up to `position`.
-pub fn rewind(store: Database, name: Str, position: Position) {
-  // It moves that subscriber alone, to the place that was found for just that position.
-  claim before Catalog.rewind(catalog, moved, cursor) {
-    moved == name
-      and cursor.position == position
-      and last find_earlier_cursor(_, _, from, _) returned found
-      and found == cursor
-      and catalog.subscribers.get(name)?.cursor == from
-  }
-
-  // It changes no file but the catalog, and not that unless it was accepted.
-  claim never uses files except [files.read, io.lock, io.sync, Database.save]
-  claim before Database.save(_, _) { Catalog.rewind returned _ }
-  claim if fails SubscriberRefusal { Database.save never called }
-  claim if succeeds { Database.save returned _ }
-
-  _ = store.update(current => {
-    subscriber = current.subscriber(name)
-    if subscriber.rewind_refusal(position) is some(refusal) { fail refusal }
-    current.rewind(name, find_earlier_cursor(store, current, subscriber.cursor, position))
-  })
-}
-
-// Finds where a feed resumes after `position`, if the log still has the whole of each transaction
-// that committed between there and `from`. The log can only be read forward.
-fn find_earlier_cursor(
-  store: Database,
-  current: Catalog,
-  from: Cursor,
-  position: Position,
-) -> Cursor {
-  proved require position <= from.position and current.freed <= from.restart
-  claim if succeeds {
-    result.position == position and current.freed <= result.restart
-  }
-
-  claim if position == from.position { succeeds and result == from }
-
-  // Each commit that it goes back over was read, and the feed will start before its `begin`.
-  claim if succeeds { has_read_commits(position, from.position, result.restart) }
-
-  if position == from.position { return from }
-
-  // If the commit at `position` isn't read, it lies before the start.
-  start = current.search_start(position)
-  var found = Cursor.at(position, start, none), reached = position
-  var reader = log.Reader(store.segments(current), start, from.offset)
-  loop {
-    invariant reached >= position and has_read_commits(position, reached, found.restart)
-
-    entry = reader.next() else break
-    :commit(id, committed, oldest_open) = entry.record else continue
-    if committed == position and reached == position {
-      found = Cursor.at(position, entry.end, oldest_open).not_before(start)
-    }
-
-    if committed <= position { continue }
-    if committed != reached + 1 or id < found.restart { fail SubscriberRefusal.log_is_gone }
-    reached = committed
-  }
-
-  if reached != from.position { fail SubscriberRefusal.log_is_gone }
-  found
-}
-
-spec fn has_read_commits(after: Position, through: Position, begun_from: Offset) -> Bool {
-  every position in after + 1..=through {
-    any log.Reader.next(_) returned some(entry) {
-      entry.record is :commit(id, committed, _) and committed == position and id >= begun_from
-    }
-  }
-}
 
 // What a running feed has printed.
 data Printed {
@@ -240,7 +87,7 @@ pub fn print(store: Database, name: Str, limit: Size?, follows: Bool) {
     // After a rewind the subscriber's place is at an earlier commit than this feed's.
     cursor = subscriber.cursor
     if cursor.restart > decoder.offset {
-      decoder = store.decoder(current, find_cursor(store, current, cursor, decoder.position))
+      decoder = store.decoder(current, cursors.find_ahead(store, current, cursor, decoder.position))
     }
   }
 }

@@ -15,6 +15,7 @@ import ./reserve
 import ./script
 import ./selections { Prefixes }
 import ./spill
+import ./subscriptions
 
 // Files are swept only by a catalog that has been saved.
 claim before Database.sweep(_, swept) {
@@ -96,7 +97,7 @@ fn prefixes_in(arguments: [Text]) -> Prefixes {
 fn answer(store: Database, request: script.Request) {
   // A rewind is reported only once it has been saved.
   claim before io.write_stdout(_) {
-    if request is :rewind(name, position) { feed.rewind(_, name, position) returned _ }
+    if request is :rewind(name, position) { subscriptions.rewind(_, name, position) returned _ }
   }
 
   match request {
@@ -106,19 +107,18 @@ fn answer(store: Database, request: script.Request) {
     }
     :status => output.print_status(store.catalog())
     :subscribe(name, prefixes) => {
-      position = feed.subscribe(store, name, prefixes)
+      position = subscriptions.subscribe(store, name, prefixes)
       io.write_stdout(Message.subscribed(output.Subscribed { name, position }).line())
     }
     :watch(name, prefixes) => {
-      (position, revision) = feed.watch(store, name, prefixes)
+      (position, revision) = subscriptions.watch(store, name, prefixes)
       io.write_stdout(Message.watching(output.Watching { name, position, revision }).line())
     }
-    :unsubscribe(name) => reserve.lend(store, :letting_go, () => feed.unsubscribe(store, name))
+    :unsubscribe(name) => subscriptions.unsubscribe(store, name)
     :feed(name, limit, follows) => feed.print(store, name, limit, follows)
-    :ack(name, position, revision) =>
-      reserve.lend(store, :letting_go, () => feed.acknowledge(store, name, position, revision))
+    :ack(name, position, revision) => subscriptions.acknowledge(store, name, position, revision)
     :rewind(name, position) => {
-      feed.rewind(store, name, position)
+      subscriptions.rewind(store, name, position)
       io.write_stdout(Message.rewound(output.Rewound { name, position }).line())
     }
   }
@@ -144,11 +144,11 @@ fn run_script(store: Database, take input: io.Reader) {
   claim before script.parse(_) { Engine.open(extent: :whole_log) returned _ }
 
   // A line that may have been cut short adds, drops, moves and changes no subscriber.
-  claim before feed.subscribe(_, _, _) { last has_line_break returned true }
-  claim before feed.watch(_, _, _) { last has_line_break returned true }
-  claim before feed.unsubscribe(_, _) { last has_line_break returned true }
-  claim before feed.acknowledge(_, _, _, _) { last has_line_break returned true }
-  claim before feed.rewind(_, _, _) { last has_line_break returned true }
+  claim before subscriptions.subscribe(_, _, _) { last has_line_break returned true }
+  claim before subscriptions.watch(_, _, _) { last has_line_break returned true }
+  claim before subscriptions.unsubscribe(_, _) { last has_line_break returned true }
+  claim before subscriptions.acknowledge(_, _, _, _) { last has_line_break returned true }
+  claim before subscriptions.rewind(_, _, _) { last has_line_break returned true }
 
   var engine = reserve.lend(store, :letting_go, () => Engine.open(store, :whole_log))
   var number: Size = 0
