@@ -52,8 +52,19 @@ pub fn Subscriber.prefixes_at(self, revision: Revision) -> Prefixes {
   if revision == @revision { @prefixes } else { @watches[revision - @revision - 1].prefixes }
 }
 
-// Why that isn't a place in what's left of its feed, or none if it is.
-pub fn Subscriber.refusal(
+// Whether that's a place in what's left of its feed, when the last commit is `latest`. Those are
+// just the places that it may acknowledge.
+pub fn Subscriber.has_place(
+  self,
+  position: Position,
+  revision: Revision,
+  latest: Position,
+) -> Bool {
+  @ack_refusal(position, revision, latest) is none
+}
+
+// Why it can't acknowledge that position and revision, or none if it can.
+pub fn Subscriber.ack_refusal(
   self,
   position: Position,
   revision: Revision,
@@ -234,7 +245,7 @@ pub fn Catalog.watch(edit self, name: Str, prefixes: Prefixes) {
 pub fn Catalog.acknowledge(edit self, name: Str, cursor: Cursor, revision: Revision) {
   require @subscribers.get(name) is some(was)
     and was.cursor.is_at_or_before(cursor)
-    and was.refusal(cursor.position, revision, @head.position) is none
+    and was.ack_refusal(cursor.position, revision, @head.position) is none
   require cursor.is_at_or_before(@head)
   claim (old @subscribers).get(name) is some(was)
     and @subscribers.get(name) == Subscriber {

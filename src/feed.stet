@@ -21,9 +21,9 @@ data Printed {
 }
 
 // Prints what the subscriber hasn't acknowledged: its snapshot, and at most `limit` transactions
-// with the watches between them. With `follows`, it waits for more until it has reached the limit.
+// with the watches between them. With `follow`, it waits for more until it has reached the limit.
 // It takes no turn, since the subscriber's own place in the catalog holds all that it reads.
-pub fn print(store: Database, name: Str, limit: Size?, follows: Bool) {
+pub fn print(store: Database, name: Str, limit: Size?, follow: Bool) {
   // The snapshot is rebuilt at the subscriber's position, and one that's due comes before the feed.
   claim before output.print_snapshot(table, position) {
     last Catalog.subscriber(_, name) returned place
@@ -72,13 +72,13 @@ pub fn print(store: Database, name: Str, limit: Size?, follows: Bool) {
 
   loop {
     catch_up(store, current, subscriber, edit decoder, edit printed)
-    if not follows or printed.left == 0 { return }
+    if not follow or printed.left == 0 { return }
     if tasks.sleep(poll_interval) is not :woke { return }
 
     // Another command may have acknowledged past this feed, or subscribed the name anew.
     current = store.catalog()
     subscriber = current.subscriber(name)
-    if subscriber.refusal(decoder.position, printed.revision, current.head.position) is not none
+    if not subscriber.has_place(decoder.position, printed.revision, current.head.position)
         or subscriber.prefixes_at(printed.revision) != printed.prefixes {
       fail SubscriberRefusal.overtaken
     }
@@ -108,7 +108,7 @@ fn catch_up(
   // Commits are printed under the prefixes of their revision, and never past a watch.
   claim before print_through(from, target, _, so_far) {
     is_in_feed(subscriber, current.head.position, from.position, so_far)
-      and subscriber.refusal(target, so_far.revision, current.head.position) is none
+      and subscriber.has_place(target, so_far.revision, current.head.position)
   }
 
   // Each watch comes in its turn, right after the commit at its position.
@@ -155,7 +155,7 @@ spec fn is_in_feed(
   at: Position,
   printed: Printed,
 ) -> Bool {
-  subscriber.refusal(at, printed.revision, latest) is none
+  subscriber.has_place(at, printed.revision, latest)
     and printed.prefixes == subscriber.prefixes_at(printed.revision)
 }
 

@@ -2,7 +2,7 @@
 // the writer or the decoder, which are each proved against it.
 import ./frames { Offset }
 import ./records { Change, Position, Record, TransactionId }
-import ./selections { follows }
+import ./selections { covers }
 
 part proofs/history
 
@@ -218,10 +218,10 @@ pub proof fn followed_changes_are_enough(
   key: Text,
   was: Text?,
 ) {
-  spec fed = changes.filter(change => follows(prefixes, change.key))
+  spec fed = changes.filter(change => covers(prefixes, change.key))
   claim last_change(fed, key)
-    == if follows(prefixes, key) { last_change(changes, key) } else { none }
-  claim if follows(prefixes, key) { value_after(fed, key, was) == value_after(changes, key, was) }
+    == if covers(prefixes, key) { last_change(changes, key) } else { none }
+  claim if covers(prefixes, key) { value_after(fed, key, was) == value_after(changes, key, was) }
   claim if befores_match(changes, key, was) { befores_match(fed, key, was) }
 
   if changes.size > 0 {

@@ -83,7 +83,7 @@ data LinesRefused { count: Size }
 data BadPrefix {}
 
 // Accepts just the prefixes that a script could give, and those that start with `#`.
-fn prefixes_in(arguments: [Text]) -> Prefixes {
+fn read_prefix_arguments(arguments: [Text]) -> Prefixes {
   var words = List<Text>()
   for argument in arguments {
     word = system.raw_name_bytes(argument).into_text() else fail BadPrefix {}
@@ -115,7 +115,7 @@ fn answer(store: Database, request: script.Request) {
       io.write_stdout(Message.watching(output.Watching { name, position, revision }).line())
     }
     :unsubscribe(name) => subscriptions.unsubscribe(store, name)
-    :feed(name, limit, follows) => feed.print(store, name, limit, follows)
+    :feed(name, limit, follow) => feed.print(store, name, limit, follow)
     :ack(name, position, revision) => subscriptions.acknowledge(store, name, position, revision)
     :rewind(name, position) => {
       subscriptions.rewind(store, name, position)
@@ -196,8 +196,8 @@ fn main() -> u8 {
       :run(file) => run_script(store, io.reader_or_stdin(file?.path()))
       :table => answer(store, :table)
       :status => answer(store, :status)
-      :subscribe(name, words) => answer(store, :subscribe(name, prefixes_in(words)))
-      :watch(name, words) => answer(store, :watch(name, prefixes_in(words)))
+      :subscribe(name, words) => answer(store, :subscribe(name, read_prefix_arguments(words)))
+      :watch(name, words) => answer(store, :watch(name, read_prefix_arguments(words)))
       :feed(name, wanted) => answer(store, :feed(name, wanted.limit, wanted.follow))
       :ack(name, position, revision) => answer(store, :ack(name, position, revision else 0))
       :rewind(name, position) => answer(store, :rewind(name, position))

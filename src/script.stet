@@ -11,7 +11,7 @@ pub type Request =
   | subscribe(name: Text, prefixes: Prefixes)
   | watch(name: Text, prefixes: Prefixes)
   | unsubscribe(name: Text)
-  | feed(name: Text, limit: Size?, follows: Bool)
+  | feed(name: Text, limit: Size?, follow: Bool)
   | ack(name: Text, position: Position, revision: Revision)
   | rewind(name: Text, position: Position)
 
@@ -59,8 +59,8 @@ pub fn parse(line: [u8]) -> Line {
     ["checkpoint"] => :checkpoint
     ["table"] => :request(:table)
     ["status"] => :request(:status)
-    ["subscribe", name, ..] => :request(:subscribe(name, prefixes_in(words[2..])))
-    ["watch", name, ..] => :request(:watch(name, prefixes_in(words[2..])))
+    ["subscribe", name, ..] => :request(:subscribe(name, parse_prefixes(words[2..])))
+    ["watch", name, ..] => :request(:watch(name, parse_prefixes(words[2..])))
     ["unsubscribe", name] => :request(:unsubscribe(name))
     ["feed", name] => :request(:feed(name, none, false))
     ["ack", name, position] => parse_ack(name, position, "0")
@@ -71,7 +71,7 @@ pub fn parse(line: [u8]) -> Line {
   }
 }
 
-fn prefixes_in(words: [Str]) -> Prefixes {
+fn parse_prefixes(words: [Str]) -> Prefixes {
   if words.any(word => word.starts_with("#")) { fail Mistake.comment }
   selections.tidy(words.map(word => "{word}"))
 }

@@ -12,8 +12,8 @@ pub fn tidy(words: [Text]) -> Prefixes {
   prefixes
 }
 
-// The rule, for claims alone.
-pub spec fn follows(prefixes: [Text], key: Str) -> Bool {
+// Whether a subscriber with those prefixes gets that key. This is for claims alone.
+pub spec fn covers(prefixes: [Text], key: Str) -> Bool {
   prefixes.is_empty() or any prefix in prefixes { prefix.bytes.is_prefix_of(key.bytes) }
 }
 
@@ -40,7 +40,7 @@ fn Index.new(prefixes: Prefixes) -> Index {
 }
 
 fn Index.has(self, key: Str) -> Bool {
-  claim result == follows(@prefixes, key)
+  claim result == covers(@prefixes, key)
 
   @sizes.is_empty() or @sizes.any(size => size <= key.size and @starts.has(key.bytes[..size]))
 }
@@ -69,11 +69,9 @@ pub fn Selection.has(self, key: Str) -> Bool {
 }
 
 pub spec fn Selection.is_under(self, prefixes: [Text]) -> Bool {
-  every key: Text { @has(key) == follows(prefixes, key) }
+  every key: Text { @has(key) == covers(prefixes, key) }
 }
 
 pub spec fn Selection.is_switch(self, earlier: [Text], prefixes: [Text]) -> Bool {
-  every key: Text {
-    @has(key) == (follows(earlier, key) != follows(prefixes, key))
-  }
+  every key: Text { @has(key) == (covers(earlier, key) != covers(prefixes, key)) }
 }

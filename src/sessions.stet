@@ -81,7 +81,7 @@ pub type Sessions {
       and transaction.matches(draft)
   }
   claim every _, transaction in @open { has_locks(transaction.id, transaction.changes, @writes) }
-  claim every _, transaction in @open { transaction.follows(@rows) }
+  claim every _, transaction in @open { transaction.has_right_befores(@rows) }
   claim every id: TransactionId {
     if draft_of(@log, id) is some(draft) {
       @open.get(draft.session) is some(transaction) and transaction.id == id
@@ -410,8 +410,8 @@ fn Transaction.write(
   edit writes: Map<Text, Write>,
   committed: Rows,
 ) -> Outcome {
-  proved require has_locks(@id, @changes, writes) and @follows(committed)
-  claim has_locks(@id, @changes, writes) and @follows(committed)
+  proved require has_locks(@id, @changes, writes) and @has_right_befores(committed)
+  claim has_locks(@id, @changes, writes) and @has_right_befores(committed)
   claim keeps_others(@id, old writes, writes)
 
   if writes.get(key) is some(write) and write.owner != @id { fail Refusal.locked }
@@ -452,7 +452,7 @@ fn Transaction.undo_to(edit self, kept: Size, edit writes: Map<Text, Write>) {
   claim @changes == (old @changes)[..min(kept, old @changes.size)]
   claim has_locks(@id, @changes, writes) and keeps_others(@id, old writes, writes)
   claim every table: Rows {
-    if (old self).follows(table) { @follows(table) }
+    if (old self).has_right_befores(table) { @has_right_befores(table) }
   }
 
   while @undo.size > kept and @undo.pop() is some(undo) {

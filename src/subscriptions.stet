@@ -49,7 +49,7 @@ pub fn acknowledge(store: Database, name: Str, position: Position, revision: Rev
   reserve.lend(store, :letting_go, () => {
     saved = store.update(current => {
       subscriber = current.subscriber(name)
-      if subscriber.refusal(position, revision, current.head.position) is some(refusal) {
+      if subscriber.ack_refusal(position, revision, current.head.position) is some(refusal) {
         fail refusal
       }
 

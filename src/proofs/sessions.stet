@@ -33,7 +33,7 @@ spec fn keeps_others(id: TransactionId, was: Map<Text, Write>, now: Map<Text, Wr
 }
 
 // Its "before" values are right for that table.
-spec fn Transaction.follows(self, table: Rows) -> Bool {
+spec fn Transaction.has_right_befores(self, table: Rows) -> Bool {
   every key: Text { befores_match(@changes, key, table.get(key)) }
 }
 
