@@ -220,12 +220,17 @@ pub fn Database.sweep(self, saved: Catalog) {
   _ = file_changes.remove_temps(@folder)
 }
 
+// Sweeps for a caller who has no change to save. A catalog that was only read may come from a save
+// whose sync failed, and a later sync needn't make that good. A power cut could then bring back an
+// older one, which needs the files that were swept. So a sweep goes only by a save that succeeded.
+fn Database.resave_and_sweep(self) {
+  @sweep(@update(_ => {}))
+}
+
 // Sweeps if a crash kept a sweep from finishing. It needs room to save the catalog only then.
 pub fn Database.finish_sweep(self) {
   current = @catalog()
-  if io.list_names(@folder).any(name => is_unneeded(current, name)) {
-    @sweep(@update(_ => {}))
-  }
+  if io.list_names(@folder).any(name => is_unneeded(current, name)) { @resave_and_sweep() }
 }
 
 // Removes what a checkpoint wrote and never recorded, which takes no room to do. The caller has to
@@ -252,7 +257,7 @@ pub fn Database.remove_unrecorded(self, _writer: io.Lock) {
 // Makes room by removing whatever a crash left behind.
 pub fn Database.remove_leftovers(self) {
   @remove_unrecorded_if_idle()
-  @sweep(@update(_ => {}))
+  @resave_and_sweep()
 }
 
 // A writer that's running has done this for itself.

@@ -57,7 +57,7 @@ pub fn Engine.open(store: Database, extent: Extent) -> Engine {
 
   head = current.head
   var writer = log.Writer.open(store.segments(current), head.offset, current.checkpoint.restart)
-  if head.restart < head.offset { writer.add(:abort_all) }
+  if head.open_since() is not none { writer.add(:abort_all) }
   var engine = Engine {
     database: store,
     lock,

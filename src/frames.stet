@@ -41,8 +41,12 @@ pub fn Reader.new(name: Str, start: Offset, end: Offset) -> Reader {
   Reader { name, at: start, end }
 }
 
-// Returns the next payload, or none at the end. `read(at, size)` has to give those bytes, or
-// at least the first. `at` is always in this frame, so what's lost after it can't cause a failure.
+// Returns the next payload, or none at the end.
+//
+// `read(offset, size)` fetches up to `size` bytes of the stream from that offset. It may return
+// fewer, but has to fail if it can't return any. The reader asks for a whole chunk at a time, and
+// calls it only while this frame still lacks a byte. So a stream that's cut after this frame can't
+// fail it.
 pub fn Reader.next<E>(edit self, read: fn(Offset, Size) -> List<u8> fails E) -> List<u8>? {
   if @at >= @end { return none }
 

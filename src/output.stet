@@ -172,7 +172,7 @@ pub fn print_status(current: Catalog) {
     checkpoint: current.checkpoint.position,
     log_start: current.freed,
     log_end: head.offset,
-    open_since: if head.restart < head.offset { head.restart } else { none },
+    open_since: head.open_since(),
     subscribers: current.subscribers
       .map((name, subscriber) => SubscriberStatus {
         name,

@@ -40,6 +40,11 @@ pub fn Cursor.at(position: Position, offset: Offset, oldest_open: TransactionId?
   Cursor { position, offset, restart: oldest_open else offset }
 }
 
+// Where the oldest transaction that's open here began, or none if none is.
+pub fn Cursor.open_since(self) -> Offset? {
+  if @restart < @offset { @restart } else { none }
+}
+
 // The same place, for a reader who needs no transaction that began before `start`.
 pub fn Cursor.not_before(self, start: Offset) -> Cursor {
   Cursor { ..self, restart: max(@restart, start) }

@@ -124,7 +124,7 @@ fn least_size(store: Database, current: Catalog) -> Int {
   largest = frames.max_header_bytes + current.largest_bytes()
 
   // The rollback of a killed writer's transactions may start a new block of the log.
-  rollback = if current.head.restart < current.head.offset { disk_block_bytes } else { 0 }
+  rollback = if current.head.open_since() is not none { disk_block_bytes } else { 0 }
   min(room_to_grow(now, max(largest, now)) + rollback, full_size(now))
 }
 
