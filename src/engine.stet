@@ -41,6 +41,8 @@ pub fn Engine.open(store: Database, extent: Extent) -> Engine {
       and needed_from == found.0.checkpoint.restart
   }
 
+  claim if succeeds { result.published.position == result.sessions.position }
+
   // Its sessions go on from the table at that head.
   claim if succeeds {
     last Database.latest returned found
@@ -69,13 +71,13 @@ pub fn Engine.open(store: Database, extent: Extent) -> Engine {
     segment_bytes: current.segment_bytes,
   }
 
-  engine.save_batch()
+  engine.save_log()
   engine
 }
 
 // Runs a step from that line of the script.
 pub fn Engine.run(edit self, line: Size, session: Str, step: Step) {
-  claim never uses Stdout except [Engine.publish]
+  claim never uses Stdout except [Engine.save_and_reply]
 
   // However long the script, less than 1 MiB of its log and replies waits in memory.
   claim if succeeds { @writer.end() - @published.offset + @replies.size < 1 << 20 }
@@ -91,7 +93,7 @@ pub fn Engine.run(edit self, line: Size, session: Str, step: Step) {
     }
   }
 
-  if @writer.end() - @published.offset + @replies.size >= batch_bytes { @flush() }
+  if @writer.end() - @published.offset + @replies.size >= batch_bytes { @end_batch() }
 }
 
 fn Engine.reply(edit self, message: Message) { @replies.add(message.line()) }
@@ -103,14 +105,17 @@ pub fn Engine.refuse(edit self, line: Size, reason: Str) {
 
 fn Engine.has_unsaved_log(self) -> Bool { @writer.end() != @published.offset }
 
-// Ends a batch. One that logged nothing needs no room on the disk.
-pub fn Engine.flush(edit self) {
-  if @has_unsaved_log() { @checkpoint_if_due() } else { @publish() }
+// Ends a batch of steps: makes it durable, prints its replies, and takes a checkpoint if it made
+// one due. A batch that logged nothing needs no room on the disk.
+pub fn Engine.end_batch(edit self) {
+  has_logged = @has_unsaved_log()
+  @save_and_reply()
+  if has_logged { @checkpoint_if_due() }
 }
 
-// Ends a batch, and takes a checkpoint if one is due.
+// No step may be waiting to be saved.
 pub fn Engine.checkpoint_if_due(edit self) {
-  @publish()
+  proved require @published.position == @sessions.position
 
   // Saving the table pays once it spares recovery, or frees, as much log as it writes.
   gain = max(@published.offset - @checkpoint.offset, @published.restart - @checkpoint.restart)
@@ -119,7 +124,7 @@ pub fn Engine.checkpoint_if_due(edit self) {
 
 // Takes a checkpoint that was asked for, even on a full disk.
 pub fn Engine.take_checkpoint(edit self) {
-  @publish()
+  @save_and_reply()
   store = copy @database
   reserve.repaying(store, () => {
     reserve.lend(store, :requested_checkpoint, () => store.finish_sweep())
@@ -128,7 +133,7 @@ pub fn Engine.take_checkpoint(edit self) {
 }
 
 // Saves the committed table, so that recovery no longer needs the log that led to it. Every step
-// has to be published first. Unlike the rest, this can be tried again after a failure.
+// has to be saved first. Unlike the rest, this can be tried again after a failure.
 fn Engine.save_checkpoint(edit self, borrower: Borrower) {
   proved require @published.position == @sessions.position
   claim @published == old @published and @sessions.position == old @sessions.position
@@ -161,7 +166,7 @@ fn Engine.save_checkpoint(edit self, borrower: Borrower) {
 }
 
 // Makes the steps so far durable, shows them to other processes, and then prints their replies.
-fn Engine.publish(edit self) {
+fn Engine.save_and_reply(edit self) {
   claim if succeeds { @published.position == @sessions.position }
   claim if succeeds { @published.offset == @writer.end() and @replies.is_empty() }
   claim before io.write_stdout(_) {
@@ -175,11 +180,14 @@ fn Engine.publish(edit self) {
   }
 
   if @has_unsaved_log() { reserve.fill_before_logging(@database) }
-  @save_batch()
+  @save_log()
   if not @replies.is_empty() { io.write_stdout(replace(edit @replies, "")) }
 }
 
-fn Engine.save_batch(edit self) {
+// Syncs the log and moves the catalog's head to its end, which is what commits it. This alone
+// leaves the reserve as it is, so that recovery can end a dead writer's transactions on a full
+// disk.
+fn Engine.save_log(edit self) {
   claim before Database.update(_, _) { log.Writer.sync returned _ }
 
   // The catalog is told to keep the log of every transaction that's open.
@@ -202,5 +210,5 @@ fn Engine.save_batch(edit self) {
 // Rolls back what the script left open.
 pub fn Engine.finish(edit self, last_line: Size) {
   for session in @sessions.unfinished() { @run(last_line, session, :rollback) }
-  @flush()
+  @end_batch()
 }

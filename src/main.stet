@@ -23,7 +23,7 @@ claim before Database.sweep(_, swept) {
 }
 
 // The catalog's head moves only where the log is synced first.
-claim never uses Catalog.move_head except [Engine.save_batch]
+claim never uses Catalog.move_head except [Engine.save_log]
 
 // Only a script commits, so no commit is made on top of log that wasn't read.
 claim never uses Engine.run except [run_script]
@@ -157,7 +157,7 @@ fn run_script(store: Database, take input: io.Reader) {
   engine.checkpoint_if_due() catch io.Error { reason: :full, .. } {}
   loop {
     // Whoever writes to a pipe may be waiting for our replies. A file's lines share their syncs.
-    if input.size() is none and not input.buffered().has('\n') { engine.flush() }
+    if input.size() is none and not input.buffered().has('\n') { engine.end_batch() }
     is_ended = has_line_break(edit input)
     text = input.read_line() else break
     number += 1
@@ -171,7 +171,7 @@ fn run_script(store: Database, take input: io.Reader) {
       :step(session, step) => engine.run(number, session, step)
       :checkpoint => engine.take_checkpoint()
       :request(request) => {
-        engine.flush()
+        engine.end_batch()
         answer(store, request) catch SubscriberRefusal(refusal) {
           engine.refuse(number, refusal.message)
         }
