@@ -3,12 +3,9 @@
 import json
 import random
 import server/scenarios { CommandResult, HostProcess, power_loss, run_command, start_command }
-import ./choices { progress, watched }
-import ./main {
-  files_named, script_line, snapshot, status, succeed, transaction, type_lines, with_database,
-}
+import ./expected { progress, rewound, snapshot, transaction, watched }
+import ./main { files_named, script_line, status, succeed, type_lines, with_database }
 import ./model { Model, long_story }
-import ./rewinds { rewound }
 import ./sessions { Step }
 
 with scenarios
@@ -51,10 +48,10 @@ fn Team.last(self) -> Item { @items[@items.size - 1] }
 
 fn Team.add_commits(edit self, model: Model) {
   for position in @last().position + 1..=model.history.size {
-    committed = model.history[position - 1]
-    followed = committed.changes.filter(it => is_followed(@prefixes, it.key))
+    commit = model.history[position - 1]
+    followed = commit.changes.filter(it => is_followed(@prefixes, it.key))
     changes = followed.map(it => (it.key[..], it.before.map(v => v[..]), it.after.map(v => v[..])))
-    text = if changes.is_empty() { "" } else { transaction(position, committed.session, changes) }
+    text = if changes.is_empty() { "" } else { transaction(position, commit.session, changes) }
     @items.push(Item { position, revision: @last().revision, is_commit: true, text })
   }
 }

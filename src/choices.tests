@@ -1,10 +1,7 @@
 // Subscribers who follow only some keys, and change their choice.
-import json
 import server/scenarios { CommandResult, run_command, start_command, write_file }
-import ./main {
-  files_named, lines, put, shop_script, snapshot, status, succeed, transaction, type_lines,
-  with_database,
-}
+import ./expected { progress, snapshot, subscribed, transaction, watched, watching }
+import ./main { files_named, lines, put, shop_script, status, succeed, type_lines, with_database }
 
 with scenarios
 
@@ -52,8 +49,7 @@ test "a prefix that isn't one word is a wrong argument" {
 test "a prefix may start with a dash or an accent, and a refused command leaves its snapshot alone" {
   with_database(() => {
     _ = succeed("run", lines(put("-x", `"odd" \ key`) + put("tea", "3.00") + put("éclair", "2.50")))
-    expect succeed("subscribe odd -- é -x")
-      == lines([`{"type":"subscribed","name":"odd","position":3}`])
+    expect succeed("subscribe odd -- é -x") == subscribed("odd", 3)
     _ = succeed("run", lines(put("éclair", "2.60")))
 
     expect run_command("db watch odd 'tea jam'")
@@ -63,8 +59,6 @@ test "a prefix may start with a dash or an accent, and a refused command leaves 
       == snapshot(3, [("-x", `\"odd\" \\ key`), ("éclair", "2.50")])
   })
 }
-
-pub fn progress(position: Int) -> Text { "\{\"type\":\"progress\",\"position\":{position}}\n" }
 
 test "a quiet subscriber is told its progress, and frees log by acknowledging it" {
   with_database(() => {
@@ -106,30 +100,11 @@ test "a follower is told its progress once each time that it catches up" {
   })
 }
 
-// What a feed prints for a watch. A key that has no value is dropped.
-pub fn watched(position: Int, revision: Int, prefixes: [Text], keys: [(Str, Str?)]) -> Text {
-  place = "\"position\":{position},\"revision\":{revision}"
-  listed = prefixes.map(prefix => json.quote(prefix)).join(",")
-  var text = "\{\"type\":\"watch_begin\",{place},\"prefixes\":[{listed}]}\n"
-  for (key, value) in keys {
-    text.add(
-      if value is some(held) {
-        "\{\"type\":\"row\",\"key\":\"{key}\",\"value\":\"{held}\"}\n"
-      } else {
-        "\{\"type\":\"drop\",\"key\":\"{key}\"}\n"
-      }
-    )
-  }
-
-  text + "\{\"type\":\"watch_end\",{place}}\n"
-}
-
 test "a watch holds its checkpoint and its log until its revision is acknowledged" {
   with_database(() => {
     _ = succeed("run", lines(put("a", "1".repeat(500)) + ["checkpoint"] + put("b", "2")))
     _ = succeed("run", lines(["subscribe search a", "ack search 2"]))
-    expect succeed("watch search b")
-      == lines([`{"type":"watching","name":"search","position":2,"revision":1}`])
+    expect succeed("watch search b") == watching("search", 2, 1)
 
     _ = succeed("run", lines(put("b", "3") + ["checkpoint", "ack search 2"]))
     later = transaction(3, "w", [("b", "2", "3")])

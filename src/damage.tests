@@ -6,6 +6,7 @@ import server/scenarios {
 }
 import ./catalog { Catalog }
 import ./database { Database }
+import ./expected { committed }
 import ./log
 import ./main
 
@@ -95,8 +96,7 @@ fn with_story(events: [Event], scene: fn()) {
 // A script commits, and after a power cut the table is as it was but for that change.
 fn expect_script_works(table_before: Str) {
   position = status("position") + 1
-  expect succeed("run", put("z", "new"))
-    == "\{\"type\":\"committed\",\"session\":\"w\",\"position\":{position}}\n"
+  expect succeed("run", put("z", "new")) == committed("w", position)
   power_loss()
   expect rows_in(succeed("table"))
     == rows_in(table_before) + [`{"type":"row","key":"z","value":"new"}`]

@@ -6,6 +6,7 @@ import server/scenarios {
   CommandResult, HostProcess, becomes_true, main_host, power_loss, read_file_bytes, run_command,
   start_command, write_file,
 }
+import ./expected { committed, snapshot, subscribed, transaction }
 import ./model { Model, Turn, long_story }
 import ./sessions { Step }
 
@@ -27,15 +28,6 @@ pub fn succeed(command: Str, input: Str = "") -> Text {
 }
 
 pub fn lines(all: [Text]) -> Text { all.map(line => "{line}\n").join("") }
-
-pub fn snapshot(position: Int, table: [(Str, Str)]) -> Text {
-  var text = "\{\"type\":\"snapshot_begin\",\"position\":{position}}\n"
-  for (key, value) in table {
-    text.add("\{\"type\":\"row\",\"key\":\"{key}\",\"value\":\"{value}\"}\n")
-  }
-
-  text + "\{\"type\":\"snapshot_end\",\"position\":{position}}\n"
-}
 
 // Gives a running script more lines, and waits until they are durable.
 pub fn type_lines(writer: HostProcess, typed: [Text]) {
@@ -223,27 +215,11 @@ test "a killed transaction holds its log only until the next writer" {
   })
 }
 
-// What a feed prints for a transaction. Each change is a key, its old value and its new one.
-pub fn transaction(position: Int, session: Str, changes: [(Str, Str?, Str?)]) -> Text {
-  var text = "\{\"type\":\"begin\",\"position\":{position},\"session\":\"{session}\"}\n"
-  for (key, before, after) in changes {
-    values = "\"before\":{quoted(before)},\"after\":{quoted(after)}"
-    text.add("\{\"type\":\"change\",\"key\":\"{key}\",{values}}\n")
-  }
-
-  text + "\{\"type\":\"commit\",\"position\":{position}}\n"
-}
-
-fn quoted(value: Str?) -> Text {
-  if value is some(text) { "\"{text}\"" } else { "null" }
-}
-
 test "a transaction that is open at the snapshot arrives whole in the feed" {
   with_database(() => {
     writer = start_command("db run")
     type_lines(writer, put("a", "1") + ["slow: begin", "slow: put s 1"] + put("b", "2"))
-    expect succeed("subscribe search")
-      == lines([`{"type":"subscribed","name":"search","position":2}`])
+    expect succeed("subscribe search") == subscribed("search", 2)
 
     type_lines(
       writer,
@@ -422,7 +398,7 @@ test "a script's file keeps what it committed before a malformed line" {
     write_file("script", lines(put("a", "1") + ["nonsense"] + put("a", "2")))
     stopped = run_command("db run script")
     expect stopped.exit_code == 2
-    expect stopped.stdout == lines([`{"type":"committed","session":"w","position":1}`])
+    expect stopped.stdout == committed("w", 1)
     expect succeed("table") == snapshot(1, [("a", "1")])
   })
 }
@@ -539,18 +515,17 @@ test "a shop gets past damage and two cut-off scripts, and then feeds a large va
 
     expect succeed("checkpoint") == ""
     start = snapshot(2, [("tea", "3.20")])
-    expect succeed("run", lines(put("tea", "3.20")) + "table")
-      == lines([`{"type":"committed","session":"w","position":2}`]) + start
+    expect succeed("run", lines(put("tea", "3.20")) + "table") == committed("w", 2) + start
 
     expect run_command("db run", input: "subscribe search\nunsubscribe search").exit_code == 2
     write_file("cut.script", lines(put("jam", "4.00")) + "ack search 3")
     cut = run_command("db run cut.script")
     expect cut.exit_code == 2 and cut.stderr.contains("break")
-    expect cut.stdout == lines([`{"type":"committed","session":"w","position":3}`])
+    expect cut.stdout == committed("w", 3)
 
     menu = "m".repeat(70_001)
     expect succeed("run", lines(put("menu", menu) + ["feed search"]))
-      == lines([`{"type":"committed","session":"w","position":4}`])
+      == committed("w", 4)
         + start
         + transaction(3, "w", [("jam", none, "4.00")])
         + transaction(4, "w", [("menu", none, menu)])
@@ -617,10 +592,10 @@ fn model_snapshot(model: Model, position: Int) -> Text {
 fn model_feed(model: Model, place: Place) -> Text {
   var text = if place.needs_snapshot { model_snapshot(model, place.position) } else { "" }
   for index in place.position..model.history.size {
-    committed = model.history[index]
+    commit = model.history[index]
     changes =
-      committed.changes.map(it => (it.key[..], it.before.map(v => v[..]), it.after.map(v => v[..])))
-    text.add(transaction(index + 1, committed.session, changes))
+      commit.changes.map(it => (it.key[..], it.before.map(v => v[..]), it.after.map(v => v[..])))
+    text.add(transaction(index + 1, commit.session, changes))
   }
 
   text

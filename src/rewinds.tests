@@ -3,17 +3,10 @@ import codec
 import server/scenarios {
   CommandResult, HostProcess, power_loss, run_command, start_command, write_file,
 }
-import ./choices { progress, watched }
-import ./main {
-  lines, put, shop_script, snapshot, status, succeed, transaction, type_lines, with_database,
-}
-import ./stories { committed }
+import ./expected { committed, progress, rewound, snapshot, subscribed, transaction, watched }
+import ./main { lines, put, shop_script, status, succeed, type_lines, with_database }
 
 with scenarios
-
-pub fn rewound(name: Str, position: Int) -> Text {
-  "\{\"type\":\"rewound\",\"name\":\"{name}\",\"position\":{position}}\n"
-}
 
 fn expect_refusal(operands: Str, reason: Str) {
   before = succeed("status")
@@ -60,10 +53,6 @@ const going_on = """
   subscribe late
 
   """
-
-fn subscribed(name: Str, position: Int) -> Text {
-  "\{\"type\":\"subscribed\",\"name\":\"{name}\",\"position\":{position}}\n"
-}
 
 test "a search team goes back over log that another held, and a late one to before it came" {
   scenarios.run(main.main, autostart: false, () => {

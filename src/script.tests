@@ -1,7 +1,6 @@
 import server/scenarios { CommandResult, run_command }
-import ./main { lines, snapshot, succeed, transaction, with_database }
-import ./rewinds { rewound }
-import ./stories { committed }
+import ./expected { committed, rewound, snapshot, subscribed, transaction, watching }
+import ./main { lines, succeed, with_database }
 
 with scenarios
 
@@ -166,10 +165,8 @@ test "each refused command gets its reason, in a script whose lines end in CR LF
     ]
     expect run_command("db run", input: script.join("\r\n") + "\r\n") == CommandResult {
       exit_code: 1,
-      stdout: lines([
-        `{"type":"subscribed","name":"keeper","position":3}`,
-        `{"type":"watching","name":"search","position":3,"revision":1}`,
-      ])
+      stdout: subscribed("keeper", 3)
+        + watching("search", 3, 1)
         + committed("ann", 4)
         + lines([
           `{"type":"refused","line":10,"reason":"a watch with a later revision comes before that position"}`,

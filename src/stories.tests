@@ -1,8 +1,8 @@
 // Stories that were given with tickets, and a database from before prefixes and watches.
 import codec
 import server/scenarios { read_file_bytes, remove_file, run_command, write_file }
-import ./choices { progress, watched }
-import ./main { files_named, lines, put, snapshot, succeed, transaction, with_database }
+import ./expected { committed, progress, snapshot, subscribed, transaction, watched, watching }
+import ./main { files_named, lines, put, succeed, with_database }
 
 with scenarios
 
@@ -52,26 +52,18 @@ const first_watch = """
 
   """
 
-pub fn committed(session: Str, position: Int) -> Text {
-  "\{\"type\":\"committed\",\"session\":\"{session}\",\"position\":{position}}\n"
-}
-
-fn watching(name: Str, position: Int, revision: Int) -> Text {
-  "\{\"type\":\"watching\",\"name\":\"{name}\",\"position\":{position},\"revision\":{revision}}\n"
-}
-
 test "a search team follows its products, and changes its mind three times" {
   with_database(() => {
     start = snapshot(1, [("product:tea", "3.00")])
       + transaction(3, "ann", [("product:tea", "3.00", "3.20"), ("product:scone", none, "2.50")])
     expect succeed("run", opening)
-      == lines([`{"type":"subscribed","name":"audit","position":0}`])
+      == subscribed("audit", 0)
         + watching("audit", 0, 1)
         + `{"type":"status","position":0,"checkpoint":0,"log_start":0,"log_end":0,"open_since":null,`
         + `"subscribers":[{"name":"audit","position":0,"needs_snapshot":true,"needs_log_from":0,`
         + lines([`"prefixes":["cart:","order:"],"revision":0}]}`])
         + committed("ann", 1)
-        + lines([`{"type":"subscribed","name":"search","position":1}`])
+        + subscribed("search", 1)
         + committed("bo", 2)
         + committed("ann", 3)
         + committed("bo", 4)
@@ -149,16 +141,13 @@ test "a shop gets past a cut log, and two comments that aren't on lines of their
         + transaction(2, "ann", [("jam", none, "4.00")])
         + transaction(3, "ann", [("tea", "3.00", "3.20")])
 
-    expect succeed("subscribe tags #")
-      == lines([`{"type":"subscribed","name":"tags","position":4}`])
+    expect succeed("subscribe tags #") == subscribed("tags", 4)
     tags = run_command(
       "db run",
       input: "subscribe late\nfeed tags\nwatch tags tea #and jam\nfeed tags\n",
     )
     expect tags.exit_code == 2 and tags.stderr.contains("line 3")
-    expect tags.stdout
-      == lines([`{"type":"subscribed","name":"late","position":4}`])
-        + snapshot(4, [("#special", "soup # today only")])
+    expect tags.stdout == subscribed("late", 4) + snapshot(4, [("#special", "soup # today only")])
   })
 }
 
