@@ -1,9 +1,10 @@
 // A checkpoint that's short of room, or is killed, mustn't stand in the way of what comes after it.
-import io
 import tasks
-import server/scenarios { main_host, read_file_bytes, remove_file, run_command, write_file }
-import ./full_disk { Route, ask, leave_room, put, status, succeed }
-import ./main
+import server/scenarios { remove_file, run_command, write_file }
+import ./harness {
+  Route, add_room, ask, copy_database, files_named, filler, leave_room, lines, put,
+  restore_database, set_room, status, succeed, with_database,
+}
 
 with scenarios
 
@@ -15,11 +16,10 @@ type Crowd = Int where 1 <= it <= 12
 // Starts at position 2, with a checkpoint at 1. Any subscribers are at 0, so the catalog grows as
 // they acknowledge, and only the last of them frees any log.
 fn with_subscribers(count: Size, scene: fn()) {
-  scenarios.run(main.main, autostart: false, () => {
-    _ = succeed("init --segment-bytes 30000")
+  with_database(segment_bytes: 30_000, () => {
     joins = List.filled_by(count, number => "subscribe s{number}\nack s{number} 0\n").join("")
-    _ = succeed("run", joins + put("k", value_bytes))
-    _ = succeed("run", put("a", 1))
+    _ = succeed("run", joins + lines(put("k", filler(value_bytes))))
+    _ = succeed("run", lines(put("a", "x")))
     expect status("checkpoint") == 1
     scene()
   })
@@ -37,20 +37,13 @@ fn try_checkpoint(way: Way) -> Bool {
   status("checkpoint") == 2
 }
 
-fn set_room(bytes: Int) { main_host().edit_disk(disk => disk.free_bytes = bytes) }
-
-fn add_room(bytes: Int) { main_host().edit_disk(disk => disk.free_bytes += bytes) }
-
-fn file_names() -> List<Text> { main_host().run_function(() => io.list_names("db")) }
-
 // Whether a checkpoint can be taken with that much room. It leaves the files as they were.
 fn is_enough(room: Int, way: Way) -> Bool {
-  files = file_names().map(name => (name, read_file_bytes("db/{name}") else panic("it's listed")))
+  backup = copy_database()
   set_room(room)
   is_taken = try_checkpoint(way)
   set_room(1 << 30)
-  for name in file_names() { remove_file("db/{name}") }
-  for (name, contents) in files { write_file("db/{name}", contents) }
+  restore_database(backup)
   is_taken
 }
 
@@ -68,7 +61,7 @@ fn room_needed(way: Way) -> Int {
 fn expect_subscribers_let_go(count: Crowd, route: Route) {
   for number in 0..count { ask(route, "ack s{number} 2") }
   for number in 0..count { ask(route, "unsubscribe s{number}") }
-  expect not file_names().has("log-000000000000")
+  expect not files_named("log-").has("log-000000000000")
 }
 
 // A script's file would take room itself.
@@ -139,7 +132,7 @@ test "a new subscriber can't outgrow what a checkpoint left of the reserve" {
   with_subscribers(1, () => {
     set_room(room_needed(:command_line) + each(2500, 10_000))
     _ = succeed("checkpoint")
-    _ = run_command("db subscribe {"x".repeat(2000)}")
+    _ = run_command("db subscribe {filler(2000)}")
     leave_room(0)
     _ = succeed("ack s0 2")
   })
@@ -186,7 +179,7 @@ test "a checkpoint that's due has room for the table, whatever happened to the o
     _ = simulate(except: [:disk_full], () => run_command("db checkpoint"))
 
     // These commits leave the table as large as it was, and their log comes to more than that.
-    commits = put("b", 40_000) + "w: begin\nw: delete b\nw: commit\n"
+    commits = lines(put("b", filler(40_000)) + ["w: begin", "w: delete b", "w: commit"])
     add_room(81_000 + commits.size)
     write_file("script", commits)
     _ = succeed("run script")

@@ -4,7 +4,8 @@ import json
 import random
 import server/scenarios { CommandResult, HostProcess, power_loss, run_command, start_command }
 import ./expected { progress, rewound, snapshot, transaction, watched }
-import ./main { files_named, script_line, status, succeed, type_lines, with_database }
+import ./harness { files_named, status, succeed, type_lines, with_database }
+import ./main { script_line }
 import ./model { Model, long_story }
 import ./sessions { Step }
 

@@ -1,7 +1,9 @@
 // Subscribers who follow only some keys, and change their choice.
 import server/scenarios { CommandResult, run_command, start_command, write_file }
 import ./expected { progress, snapshot, subscribed, transaction, watched, watching }
-import ./main { files_named, lines, put, shop_script, status, succeed, type_lines, with_database }
+import ./harness {
+  files_named, lines, put, shop_script, status, succeed, type_lines, with_database,
+}
 
 with scenarios
 

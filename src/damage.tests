@@ -1,5 +1,4 @@
 // The real main on a log that a bad disk has harmed between two commands.
-import json
 import server/scenarios {
   becomes_true, main_host, power_loss, read_file_bytes, remove_file, run_command, start_command,
   write_file,
@@ -7,41 +6,28 @@ import server/scenarios {
 import ./catalog { Catalog }
 import ./database { Database }
 import ./expected { committed }
+import ./harness {
+  contents_of, lines, put, small_segment_bytes, status, succeed, usual_segments, with_database,
+}
 import ./log
-import ./main
 
 with scenarios
 
-const segment_bytes = 64
-
-fn with_database(scene: fn()) {
-  scenarios.run(main.main, autostart: false, () => {
-    _ = succeed("init --segment-bytes {segment_bytes}")
-    scene()
-  })
+fn rolled_back_put(key: Str, value: Str) -> List<Text> {
+  ["bo: begin", "bo: put {key} {value}", "bo: rollback"]
 }
-
-fn succeed(command: Str, input: Str = "") -> Text {
-  ended = run_command("db {command}", input: input)
-  expect ended.stderr == "" and ended.exit_code == 0
-  ended.stdout
-}
-
-fn status(field: Str) -> Int { json.parse(succeed("status")).at(field).int() }
-
-fn put(key: Str, value: Str) -> Text { "w: begin\nw: put {key} {value}\nw: commit\n" }
 
 type Harm = change_byte | cut_short | remove
 
 // The file that has that byte of the log.
-fn segment_of(at: Size) -> Text { "db/{log.segment_name(at / segment_bytes)}" }
+fn segment_of(at: Size) -> Text { "db/{log.segment_name(at / small_segment_bytes)}" }
 
 fn damage(harm: Harm, at: Size) {
   name = segment_of(at)
-  var saved = read_file_bytes(name) else panic("the segment exists")
+  var saved = contents_of(name)
   match harm {
-    :change_byte => saved[at % segment_bytes] ^= 1
-    :cut_short => saved.truncate(at % segment_bytes)
+    :change_byte => saved[at % small_segment_bytes] ^= 1
+    :cut_short => saved.truncate(at % small_segment_bytes)
     :remove => return remove_file(name)
   }
 
@@ -50,10 +36,10 @@ fn damage(harm: Harm, at: Size) {
 
 test "a script runs again once a checkpoint has got past the loss of the log's end" {
   with_database(() => {
-    _ = succeed("run", "{put("tea", "3.00")}checkpoint\nbo: begin\nbo: put a 1\nbo: rollback\n")
+    _ = succeed("run", lines(put("tea", "3.00") + ["checkpoint"] + rolled_back_put("a", "1")))
     damage(each(Harm.cut_short, :remove), status("log_end") - 1)
     _ = succeed("checkpoint")
-    _ = succeed("run", put("tea", "3.20"))
+    _ = succeed("run", lines(put("tea", "3.20")))
     expect succeed("table").contains(`"key":"tea","value":"3.20"`)
   })
 }
@@ -65,13 +51,13 @@ type Events = List<Event> where it.size <= 8
 // so large that few checkpoints come by themselves.
 fn with_story(events: [Event], scene: fn()) {
   with_database(() => {
-    _ = succeed("run", "subscribe search\n{put("large", "1".repeat(300))}")
+    _ = succeed("run", lines(["subscribe search"] + put("large", "1".repeat(300))))
     var writer = start_command("db run"), is_slow_open = false
     for number, event in events {
       begin_slow = if is_slow_open { "" } else { "slow: begin\n" }
       typed: Text = match event {
-        :commit => put("a", "{number}")
-        :roll_back => "bo: begin\nbo: put never {"1".repeat(40)}\nbo: rollback\n"
+        :commit => lines(put("a", "{number}"))
+        :roll_back => lines(rolled_back_put("never", "1".repeat(40)))
         :write_slowly => "{begin_slow}slow: put s {number}\n"
         :commit_slowly => "{begin_slow}slow: commit\n"
         :checkpoint => "checkpoint\n"
@@ -96,7 +82,7 @@ fn with_story(events: [Event], scene: fn()) {
 // A script commits, and after a power cut the table is as it was but for that change.
 fn expect_script_works(table_before: Str) {
   position = status("position") + 1
-  expect succeed("run", put("z", "new")) == committed("w", position)
+  expect succeed("run", lines(put("z", "new"))) == committed("w", position)
   power_loss()
   expect rows_in(succeed("table"))
     == rows_in(table_before) + [`{"type":"row","key":"z","value":"new"}`]
@@ -111,7 +97,7 @@ fn expect_only_feed_is_harmed(harm: Harm, from_end: u8) {
   table = succeed("table")
   whole_feed = succeed("feed search")
   at = status("log_end") - 1 - Int(from_end)
-  sound = read_file_bytes(segment_of(at)) else panic("the segment exists")
+  sound = contents_of(segment_of(at))
   damage(harm, at)
   expect_script_works(table)
 
@@ -141,22 +127,23 @@ test "log that only a subscriber needs stops no script, and its feed skips nothi
 test "a feed is whole if the log's end lost only a zero" {
   with_database(() => {
     // The last record ends with its transaction's id, which is 0.
-    _ = succeed("run", "subscribe search\nbo: begin\n{put("a", "1")}bo: rollback\n")
+    _ = succeed("run", lines(["subscribe search", "bo: begin"] + put("a", "1") + ["bo: rollback"]))
     expect_only_feed_is_harmed(:cut_short, 0)
   })
 }
 
 fn expect_script_is_refused() {
   before = succeed("status")
-  ended = run_command("db run", input: "subscribe audit\n{put("z", "new")}checkpoint\n")
+  script = lines(["subscribe audit"] + put("z", "new") + ["checkpoint"])
+  ended = run_command("db run", input: script)
   expect ended.exit_code == 3 and ended.stdout == "" and ended.stderr.contains("log")
   expect succeed("status") == before
 }
 
 test "no commit is reported on top of a damaged transaction that was rolled back" {
   with_database(() => {
-    _ = succeed("run", "{put("tea", "3.00")}checkpoint\n")
-    _ = succeed("run", "bo: begin\nbo: put scone 2.50\nbo: rollback\n")
+    _ = succeed("run", lines(put("tea", "3.00") + ["checkpoint"]))
+    _ = succeed("run", lines(rolled_back_put("scone", "2.50")))
     table = succeed("table")
     damage(:change_byte, status("log_end") - 14)
     expect_script_is_refused()
@@ -177,7 +164,7 @@ fn expect_refusal_just_if_needed(harm: Harm, at: Size) {
   last_harmed = if harm is :change_byte {
     at
   } else {
-    min((at + 1).round_up(segment_bytes), end) - 1
+    min((at + 1).round_up(small_segment_bytes), end) - 1
   }
 
   table = succeed("table")
@@ -189,7 +176,8 @@ fn expect_refusal_just_if_needed(harm: Harm, at: Size) {
   expect run_command("db table") == shown
 
   // A checkpoint needs the table, and has to log the end of any transaction that was killed.
-  has_lost_end = harm is not :change_byte and last_harmed == end - 1 and end % segment_bytes != 0
+  has_lost_end =
+    harm is not :change_byte and last_harmed == end - 1 and end % small_segment_bytes != 0
   if shown.exit_code == 0 and not (has_lost_end and saved.head.restart < end) {
     _ = succeed("checkpoint")
     expect_script_works(table)
@@ -222,9 +210,9 @@ test "each byte counts from the start of a transaction that was open at the chec
 test "a script is refused if the log's end is another database's, with every checksum right" {
   with_database(() => {
     expect run_command("other init").exit_code == 0
-    expect run_command("other run", input: put("a", "1")).exit_code == 0
+    expect run_command("other run", input: lines(put("a", "1"))).exit_code == 0
     _ = succeed("run", "w: begin\nw: put a 111\nw: rollback\n")
-    theirs = read_file_bytes("other/{log.segment_name(0)}") else panic("the segment exists")
+    theirs = contents_of("other/{log.segment_name(0)}")
     expect theirs.size == status("log_end")
     write_file(segment_of(0), theirs)
     expect_script_is_refused()
@@ -233,8 +221,8 @@ test "a script is refused if the log's end is another database's, with every che
 
 test "a rewind over damaged log changes nothing, and one that stays after it works" {
   with_database(() => {
-    _ = succeed("run", "subscribe stalled\n{put("a", "1".repeat(200))}{put("a", "2")}")
-    _ = succeed("run", "subscribe audit\n{put("a", "3")}checkpoint\n")
+    _ = succeed("run", lines(["subscribe stalled"] + put("a", "1".repeat(200)) + put("a", "2")))
+    _ = succeed("run", lines(["subscribe audit"] + put("a", "3") + ["checkpoint"]))
     _ = succeed("run", "subscribe search\nack search 3\n")
     damage(each(Harm.all), 100)
     before = succeed("status")
@@ -247,30 +235,22 @@ test "a rewind over damaged log changes nothing, and one that stays after it wor
 
 test "a rewind fails for damage before its position, in log that it reads on the way" {
   with_database(() => {
-    _ = succeed("run", "subscribe stalled\n{put("a", "1".repeat(200))}{put("a", "2")}")
-    _ = succeed("run", "{put("a", "3")}checkpoint\nsubscribe search\nack search 3\n")
+    _ = succeed("run", lines(["subscribe stalled"] + put("a", "1".repeat(200)) + put("a", "2")))
+    _ = succeed("run", lines(put("a", "3") + ["checkpoint", "subscribe search", "ack search 3"]))
     damage(:change_byte, 100)
     before = succeed("status")
     expect run_command("db rewind search 2").exit_code == 3 and succeed("status") == before
   })
 }
 
-// With the usual size of segment, these logs are one file.
-fn with_one_segment(scene: fn()) {
-  scenarios.run(main.main, autostart: false, () => {
-    _ = succeed("init")
-    scene()
-  })
-}
-
 fn cut_last_byte() {
-  saved = read_file_bytes(segment_of(0)) else panic("the segment exists")
+  saved = contents_of(segment_of(0))
   write_file(segment_of(0), saved[..saved.size - 1])
 }
 
 test "a cut in a rolled-back transaction leaves the table readable" {
-  with_one_segment(() => {
-    _ = succeed("run", "{put("tea", "3.00")}bo: begin\nbo: put scone 2.50\nbo: rollback\n")
+  with_database(segment_bytes: usual_segments, () => {
+    _ = succeed("run", lines(put("tea", "3.00") + rolled_back_put("scone", "2.50")))
     cut_last_byte()
     table = succeed("table")
     expect rows_in(table) == [`{"type":"row","key":"tea","value":"3.00"}`]
@@ -281,8 +261,8 @@ test "a cut in a rolled-back transaction leaves the table readable" {
 }
 
 test "a cut in the last of 1,000 commits leaves 999 in the feed" {
-  with_one_segment(() => {
-    commits = List.filled_by(1000, number => put("k{number}", "1")).join("")
+  with_database(segment_bytes: usual_segments, () => {
+    commits = List.filled_by(1000, number => lines(put("k{number}", "1"))).join("")
     write_file("script", "subscribe search\n{commits}checkpoint\n")
     _ = succeed("run script")
     (first, intact) = (succeed("feed search --limit 1"), succeed("feed search --limit 999"))
@@ -298,7 +278,7 @@ test "a cut in the last of 1,000 commits leaves 999 in the feed" {
 fn commit_ends() -> List<Size> {
   end = saved_catalog().head.offset
   main_host().run_function(() => {
-    var reader = log.Reader(log.Segments { folder: "db", size: segment_bytes }, 0, end)
+    var reader = log.Reader(log.Segments { folder: "db", size: small_segment_bytes }, 0, end)
     var ends = List<Size>()
     while reader.next() is some(entry) {
       if entry.record is :commit(_, _, _) { ends.push(entry.end) }
@@ -313,9 +293,12 @@ type Reach = nothing_more | later_bytes | later_files
 
 fn cut_log(at: Size, reach: Reach) {
   end = status("log_end")
-  damage(if reach is :later_files and at % segment_bytes == 0 { :remove } else { :cut_short }, at)
+  damage(
+    if reach is :later_files and at % small_segment_bytes == 0 { :remove } else { :cut_short },
+    at,
+  )
   if reach is :nothing_more { return }
-  for later in (at + 1).round_up(segment_bytes)..end by segment_bytes {
+  for later in (at + 1).round_up(small_segment_bytes)..end by small_segment_bytes {
     damage(if reach is :later_files { :remove } else { :cut_short }, later)
   }
 }

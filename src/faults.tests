@@ -1,7 +1,10 @@
 // The real main under kills, power cuts and a failing disk, and beside other copies of itself.
 import json
 import tasks
-import server/scenarios { check_all_or_nothing, check_concurrent, power_loss, run_command }
+import server/scenarios {
+  check_all_or_nothing, check_concurrent, power_loss, run_command, write_file,
+}
+import ./harness { lines, put, succeed, with_database }
 import ./main
 
 with scenarios
@@ -34,17 +37,11 @@ const one_commit = """
 
 // Starts at position 3, with a subscriber whose snapshot is at 1.
 fn with_history(scene: fn()) {
-  scenarios.run(main.main, autostart: false, files: [("script", one_commit)], () => {
-    _ = succeed("init --segment-bytes 100")
+  with_database(segment_bytes: 100, () => {
+    write_file("script", one_commit)
     _ = succeed("run", earlier_work)
     scene()
   })
-}
-
-fn succeed(command: Str, input: Str = "") -> Text {
-  ended = run_command("db {command}", input: input)
-  expect ended.stderr == "" and ended.exit_code == 0
-  ended.stdout
 }
 
 table Command | arguments: Str {
@@ -91,8 +88,8 @@ test "a watch and any other command at once act as if one ran after the other" {
 // The subscriber has every commit. A checkpoint would free the log of the last two.
 fn with_kept_log(scene: fn()) {
   with_history(() => {
-    _ = succeed("run", "w: begin\nw: put big {"1".repeat(500)}\nw: commit\n")
-    _ = succeed("run", "w: begin\nw: put a 5\nw: commit\nw: begin\nw: put a 6\nw: commit\n")
+    _ = succeed("run", lines(put("big", "1".repeat(500))))
+    _ = succeed("run", lines(put("a", "5") + put("a", "6")))
     _ = succeed("run", "ack search 6\nrewind search 4\nack search 6\n")
     scene()
   })
@@ -161,7 +158,7 @@ test "a checkpoint doesn't free the files from which the table is being read" {
   with_history(() => {
     _ = succeed("unsubscribe search")  // Its snapshot would hold those files anyway.
     _ = succeed("checkpoint")
-    _ = succeed("run", "w: begin\nw: put b 1\nw: commit\n")
+    _ = succeed("run", lines(put("b", "1")))
     check_concurrent("db table", "db checkpoint", reads: ["db table"])
   })
 }
@@ -256,7 +253,7 @@ test "whatever fails, nothing that was reported or seen is lost, and replicas en
     )
 
     // Bytes that only seemed to be saved would show once they are built on and the power fails.
-    _ = succeed("run", "w: begin\nw: put later 1\nw: commit\n")
+    _ = succeed("run", lines(put("later", "1")))
     power_loss()
     truth = replica_of_table()
     has_commit = truth.position == 5

@@ -1,11 +1,11 @@
 // However the disk came to be full, the commands that free log have to get through.
-import io
-import json
 import server/scenarios {
-  HostProcess, becomes_true, main_host, power_loss, remove_file, run_command, start_command,
-  write_file,
+  HostProcess, becomes_true, power_loss, remove_file, run_command, start_command, write_file,
 }
-import ./main
+import ./harness {
+  Route, ask, files_named, filler, leave_room, lines, put, status, succeed, usual_segments,
+  with_database,
+}
 
 with scenarios
 
@@ -13,31 +13,11 @@ const segment_bytes = 8000
 
 // Starts with a subscriber who holds all of the log.
 fn with_subscriber(scene: fn()) {
-  scenarios.run(main.main, autostart: false, () => {
-    _ = succeed("init --segment-bytes {segment_bytes}")
+  with_database(segment_bytes, () => {
     _ = succeed("subscribe search")
-    _ = succeed("run", put("a", 1))
+    _ = succeed("run", lines(put("a", "x")))
     scene()
   })
-}
-
-pub fn succeed(command: Str, input: Str = "") -> Text {
-  ended = run_command("db {command}", input: input)
-  expect ended.stderr == "" and ended.exit_code == 0
-  ended.stdout
-}
-
-// A transaction that gives one key a value of that size.
-pub fn put(key: Str, size: Size) -> Text {
-  "w: begin\nw: put {key} {"x".repeat(size)}\nw: commit\n"
-}
-
-pub fn leave_room(bytes: Int) {
-  main_host().edit_disk(disk => disk.free_bytes = min(disk.free_bytes, bytes))
-}
-
-fn count_files(prefix: Str) -> Int {
-  main_host().run_function(() => io.list_names("db").count(name => name.starts_with(prefix)))
 }
 
 // Gives a running script more lines, and waits until they are durable or it has ended.
@@ -49,10 +29,8 @@ fn type_script(writer: HostProcess, script: Str) {
 
 fn has_ended(writer: HostProcess) -> Bool { writer.wait_for_exit(0s) is not none }
 
-pub fn status(field: Str) -> Int { json.parse(succeed("status")).at(field).int() }
-
 fn is_log_freed() -> Bool {
-  status("log_start") == status("log_end") and count_files("log-") <= 1
+  status("log_start") == status("log_end") and files_named("log-").size <= 1
 }
 
 test "a script frees log on a full disk after a writer was killed" {
@@ -69,7 +47,7 @@ test "a script frees log on a full disk after a writer was killed" {
 test "a script frees log when there's no room for a checkpoint that is due" {
   with_subscriber(() => {
     leave_room(15_000)
-    expect run_command("db run", input: put("a", 10_000)).exit_code == 3
+    expect run_command("db run", input: lines(put("a", filler(10_000)))).exit_code == 3
     _ = succeed("run", "ack search 2\ncheckpoint\n")
     expect is_log_freed()
   })
@@ -78,10 +56,10 @@ test "a script frees log when there's no room for a checkpoint that is due" {
 test "a disk that fills twice under one writer can be emptied both times" {
   with_subscriber(() => {
     writer = start_command("db run")
-    type_script(writer, put("a", 2))
+    type_script(writer, lines(put("a", "xx")))
     leave_room(0)
     _ = succeed("ack search 1")
-    type_script(writer, put("b", 100_000))
+    type_script(writer, lines(put("b", filler(100_000))))
     expect writer.wait_for_exit(1s) == 3
     _ = succeed("ack search 2")
   })
@@ -95,22 +73,10 @@ table Amount | bytes: Size {
 
 type Strain = commit(Amount) | write_open(Amount) | flood | squeeze(room: Amount) | ack | kill
 type Strains = List<Strain> where it.size <= 8
-pub type Route = command_line | piped_script | script_file
 
 // Another program fills the disk. If it took all of a spent reserve's room, nothing could be saved.
 fn squeeze(room: Size) {
-  leave_room(if count_files("reserve") == 1 { room } else { 30_000 })
-}
-
-pub fn ask(route: Route, request: Str) {
-  _ = match route {
-    :command_line => succeed(request)
-    :piped_script => succeed("run", "{request}\n")
-    :script_file => {
-      write_file("script", "{request}\n")
-      succeed("run script")
-    }
-  }
+  leave_room(if files_named("reserve").size == 1 { room } else { 30_000 })
 }
 
 test "whatever filled the disk, its table can be read and its log freed" (
@@ -123,10 +89,10 @@ test "whatever filled the disk, its table can be read and its log freed" (
     var writer = start_command("db run")
     for strain in strains {
       match strain {
-        :commit(size) => type_script(writer, put("a", size.bytes + 1))
+        :commit(size) => type_script(writer, lines(put("a", filler(size.bytes + 1))))
         :write_open(size) =>
-          type_script(writer, "slow: begin\nslow: put s {"x".repeat(15 * size.bytes + 1)}\n")
-        :flood => type_script(writer, put("b", 300_000))
+          type_script(writer, "slow: begin\nslow: put s {filler(15 * size.bytes + 1)}\n")
+        :flood => type_script(writer, lines(put("b", filler(300_000))))
         :squeeze(room) => squeeze(room.bytes)
         :ack => {
           squeeze(0)
@@ -153,8 +119,8 @@ test "whatever filled the disk, its table can be read and its log freed" (
 test "a checkpoint frees a killed transaction that there's no room to spill" {
   with_subscriber(() => {
     writer = start_command("db run")
-    type_script(writer, "slow: begin\nslow: put s {"x".repeat(150_000)}\n{put("a", 2)}")
-    type_script(writer, put("a", 3))
+    type_script(writer, lines(["slow: begin", "slow: put s {filler(150_000)}"] + put("a", "xx")))
+    type_script(writer, lines(put("a", "xxx")))
     writer.signal(:kill)
     leave_room(0)
     _ = succeed("ack search 3")
@@ -167,8 +133,8 @@ test "a checkpoint frees a killed transaction that there's no room to spill" {
 // log to make room for another.
 fn with_large_table(scene: fn()) {
   with_subscriber(() => {
-    _ = succeed("run", put("a", 10_000) + put("a", 80_000))
-    _ = succeed("run", put("b", 1))
+    _ = succeed("run", lines(put("a", filler(10_000)) + put("a", filler(80_000))))
+    _ = succeed("run", lines(put("b", "x")))
     scene()
   })
 }
@@ -188,11 +154,11 @@ test "whatever fails as a subscriber lets go, a checkpoint gets the room that it
   set_time_limit(300s)
   request = each("db ack search 4", "db unsubscribe search")
   with_large_table(() => {
-    held = count_files("log-")
+    held = files_named("log-").size
     if simulate(() => run_command(request)).exit_code != 0 { _ = run_command(request) }
 
     // Other programs take all the room but what the old log has given back.
-    leave_room(segment_bytes * (held - count_files("log-")))
+    leave_room(segment_bytes * (held - files_named("log-").size))
     _ = succeed("checkpoint")
 
     // The power may fail again here, and bring back files that this checkpoint has swept.
@@ -204,7 +170,7 @@ test "whatever fails as a subscriber lets go, a checkpoint gets the room that it
 fn expect_ack_on_full_disk(name_sizes: [Size]) {
   with_subscriber(() => {
     for number, size in name_sizes {
-      _ = succeed("run", "subscribe {number}{"x".repeat(size)}\n{put("a", 1)}")
+      _ = succeed("run", lines(["subscribe {number}{filler(size)}"] + put("a", "x")))
     }
 
     leave_room(0)
@@ -218,7 +184,8 @@ test "an acknowledgment is saved on a full disk when the catalog is over 64 KiB"
 
 test "a small table is saved on a full disk, even if the catalog needs half of the reserve" {
   with_subscriber(() => {
-    _ = succeed("run", "subscribe {"x".repeat(each(32_000, 32_600, 70_000))}\n{put("a", 1)}")
+    name = filler(each(32_000, 32_600, 70_000))
+    _ = succeed("run", lines(["subscribe {name}"] + put("a", "x")))
     leave_room(0)
     _ = succeed("checkpoint")
     leave_room(0)
@@ -238,7 +205,7 @@ test "prefixes can't outgrow the reserve, even if no script runs after them" {
     request = each("subscribe audit", "watch search")
     (room, exit_code) = each((100_000, 3), (1_000_000, 0))
     leave_room(room)
-    expect run_command("db {request} {"x".repeat(90_000)}").exit_code == exit_code
+    expect run_command("db {request} {filler(90_000)}").exit_code == exit_code
     expect succeed("status").contains("xxx") == (exit_code == 0)
     leave_room(0)
     _ = succeed("ack search 1")
@@ -251,15 +218,14 @@ test "a rewind on a full disk changes nothing, and leaves the reserve for freein
     before = succeed("status")
     leave_room(0)
     expect run_command("db rewind search 0").exit_code == 3
-    expect succeed("status") == before and count_files("reserve") == 1
+    expect succeed("status") == before and files_named("reserve").size == 1
   })
 }
 
 // No checkpoint comes by itself, since the log is less than a segment.
 fn with_one_value(size: Size, scene: fn()) {
-  scenarios.run(main.main, autostart: false, () => {
-    _ = succeed("init")
-    _ = succeed("run", "subscribe s\n{put("k", size)}")
+  with_database(segment_bytes: usual_segments, () => {
+    _ = succeed("run", lines(["subscribe s"] + put("k", filler(size))))
     scene()
   })
 }
@@ -276,10 +242,10 @@ test "a subscriber can let go after a checkpoint whose table only just fit" {
 test "a disk that an older build's checkpoint left stuck can be emptied" {
   with_one_value(65_500, () => {
     remove_file("db/reserve")
-    write_file("db/table-000000000001", "x".repeat(65_530))
+    write_file("db/table-000000000001", filler(65_530))
     leave_room(0)
     ask(each(Route.command_line, :piped_script), each("ack s 1", "unsubscribe s"))
-    expect count_files("table-") == 0 and succeed("table").contains("x".repeat(65_500))
+    expect files_named("table-").size == 0 and succeed("table").contains(filler(65_500))
   })
 }
 

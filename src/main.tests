@@ -1,40 +1,18 @@
 // These tests run the real main on a simulated machine.
 import file_changes
 import io
-import json
 import server/scenarios {
-  CommandResult, HostProcess, becomes_true, main_host, power_loss, read_file_bytes, run_command,
-  start_command, write_file,
+  CommandResult, becomes_true, main_host, power_loss, run_command, start_command, write_file,
 }
 import ./expected { committed, snapshot, subscribed, transaction }
+import ./harness {
+  contents_of, files_named, lines, put, set_room, shop_script, status, succeed, type_lines,
+  usual_segments, with_database,
+}
 import ./model { Model, Turn, long_story }
 import ./sessions { Step }
 
 with scenarios
-
-// Starts with an empty database in db, whose segments hold only a few records each.
-pub fn with_database(scene: fn()) {
-  scenarios.run(main, autostart: false, () => {
-    expect succeed("init --segment-bytes 64") == ""
-    scene()
-  })
-}
-
-// Runs a command on db that has to succeed, and returns what it printed.
-pub fn succeed(command: Str, input: Str = "") -> Text {
-  ended = run_command("db {command}", input: input)
-  expect ended.stderr == "" and ended.exit_code == 0
-  ended.stdout
-}
-
-pub fn lines(all: [Text]) -> Text { all.map(line => "{line}\n").join("") }
-
-// Gives a running script more lines, and waits until they are durable.
-pub fn type_lines(writer: HostProcess, typed: [Text]) {
-  replies = writer.stdout().count("probe")
-  writer.type_text(lines(typed) + lines(["probe: begin", "probe: rollback"]))
-  expect becomes_true(1m, () => writer.stdout().count("probe") > replies)
-}
 
 test "sessions mix their steps, and only what they commit is kept" {
   with_database(() => {
@@ -141,7 +119,7 @@ test "a damaged file is reported, and no table is made up" {
   with_database(() => {
     _ = succeed("run", lines(["ann: begin", "ann: put a 1", "ann: commit"]))
     name = each("db/catalog", "db/log-000000000000")
-    var saved = read_file_bytes(name) else panic("the file exists")
+    var saved = contents_of(name)
     saved[each(0, 3, 10, 20)] ^= 1
     write_file(name, saved)
     ended = run_command("db table")
@@ -157,22 +135,13 @@ test "a table isn't rebuilt from a log that belongs to another" {
 
     // Every checksum is right, so only the change's "before" can tell.
     name = "table-000000000001"
-    write_file("db/{name}", read_file_bytes("other/{name}") else panic("the file exists"))
+    write_file("db/{name}", contents_of("other/{name}"))
     expect run_command("db {each("table", "feed search", "run", "checkpoint")}") == CommandResult {
       exit_code: 3,
       stderr: "changefeed: the database is damaged: the log doesn't match the table\n",
     }
   })
 }
-
-pub fn files_named(prefix: Str) -> List<Text> {
-  main_host().run_function(() => io.list_names("db").filter(name => name.starts_with(prefix)))
-}
-
-pub fn status(field: Str) -> Int { json.parse(succeed("status")).at(field).int() }
-
-// A transaction that sets one key.
-pub fn put(key: Str, value: Str) -> List<Text> { ["w: begin", "w: put {key} {value}", "w: commit"] }
 
 test "the log is freed as it grows, without being asked" {
   with_database(() => {
@@ -336,11 +305,11 @@ test "a follower stops, and leaves no gap, if its subscriber is moved past it or
 test "a stalled subscriber can let go of the log even when the disk is full" {
   with_database(() => {
     _ = succeed("run", lines(["subscribe search"] + put("a", "1".repeat(500)) + ["checkpoint"]))
-    main_host().edit_disk(disk => disk.free_bytes = 0)
+    set_room(0)
     stopped = run_command("db run", input: lines(put("a", "2")))
     expect stopped.exit_code == 3 and stopped.stdout == ""
 
-    main_host().edit_disk(disk => disk.free_bytes = 0)
+    set_room(0)
     _ = succeed(each("ack search 1", "unsubscribe search"))
     expect files_named("log-").size <= 1
     _ = succeed("run", lines(put("b", "3")))
@@ -356,7 +325,7 @@ test "a checkpoint can free log even when the disk is full" {
     _ = succeed("run", lines(put("b", "2".repeat(300))))
     expect status("checkpoint") == 1 and files_named("log-").size > 4
 
-    main_host().edit_disk(disk => disk.free_bytes = 0)
+    set_room(0)
     _ = if each(true, false) { succeed("checkpoint") } else { succeed("run", "checkpoint\n") }
     expect status("checkpoint") == 2 and files_named("log-").size <= 1
     expect succeed("table") == snapshot(2, [("a", "1".repeat(1000)), ("b", "2".repeat(300))])
@@ -369,7 +338,7 @@ test "a checkpoint frees a killed transaction's log even when the disk is full" 
     type_lines(writer, ["slow: begin", "slow: put s {"1".repeat(500)}"])
     writer.signal(:kill)
 
-    main_host().edit_disk(disk => disk.free_bytes = 0)
+    set_room(0)
     _ = succeed("checkpoint")
     expect status("log_start") == status("log_end") and files_named("log-").size <= 1
   })
@@ -466,11 +435,11 @@ test "a feed needs room to spill only the transactions that are open together" {
     expected = snapshot(0, [])
       + transaction(1, "w", [("a", none, "1")])
       + transaction(2, "w", [("a", "1", "2")])
-    main_host().edit_disk(disk => disk.free_bytes = 0)
+    set_room(0)
     expect succeed("--spill-bytes 2000 feed search") == expected
     expect run_command("db --spill-bytes 100 feed search").stderr.contains("the disk is full")
 
-    main_host().edit_disk(disk => disk.free_bytes = 1500)
+    set_room(1500)
     expect succeed("--spill-bytes 100 feed search") == expected
   })
 }
@@ -487,8 +456,6 @@ test "a sweep removes a temporary file that a kill left, and no file of the user
   })
 }
 
-pub const shop_script: [u8] = embed "../examples/shop.script"
-
 test "the README's example, and a script that is its own subscriber" {
   with_database(() => {
     write_file("script", shop_script)
@@ -503,8 +470,7 @@ test "the README's example, and a script that is its own subscriber" {
 }
 
 test "a shop gets past damage and two cut-off scripts, and then feeds a large value" {
-  scenarios.run(main, autostart: false, () => {
-    _ = succeed("init")
+  with_database(segment_bytes: usual_segments, () => {
     _ = succeed(
       "run",
       lines(put("tea", "3.00") + ["checkpoint", "bo: begin", "bo: put scone 2.50", "bo: rollback"]),
@@ -546,8 +512,7 @@ test "large keys and values are whole in every feed and snapshot" {
   (key_size, value_size) = each((large, 1), (1, large), (large, large))
   key = long_word("k", key_size)
   (first, second) = (long_word("a", value_size), long_word("b", value_size))
-  scenarios.run(main, autostart: false, () => {
-    _ = succeed("init")
+  with_database(segment_bytes: usual_segments, () => {
     _ = succeed("run", lines(["subscribe early"] + put(key, first) + ["subscribe from_log"]))
     expect succeed("table") == snapshot(1, [(key, first)])
     _ = succeed("run", lines(["checkpoint", "subscribe from_checkpoint"]))

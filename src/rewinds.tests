@@ -4,7 +4,9 @@ import server/scenarios {
   CommandResult, HostProcess, power_loss, run_command, start_command, write_file,
 }
 import ./expected { committed, progress, rewound, snapshot, subscribed, transaction, watched }
-import ./main { lines, put, shop_script, status, succeed, type_lines, with_database }
+import ./harness {
+  lines, put, shop_script, status, succeed, type_lines, usual_segments, with_database,
+}
 
 with scenarios
 
@@ -55,8 +57,7 @@ const going_on = """
   """
 
 test "a search team goes back over log that another held, and a late one to before it came" {
-  scenarios.run(main.main, autostart: false, () => {
-    expect succeed("init") == ""
+  with_database(segment_bytes: usual_segments, () => {
     expect succeed("run", opening)
       == subscribed("search", 0)
         + subscribed("audit", 0)
@@ -259,8 +260,9 @@ test "in a database from before rewinds, a watch counts as made at the acknowled
 }
 
 test "the README's example of a rewind" {
-  scenarios.run(main.main, autostart: false, files: [("script", shop_script)], () => {
-    for command in ["init", "run script", "ack search 3"] { _ = succeed(command) }
+  with_database(segment_bytes: usual_segments, () => {
+    write_file("script", shop_script)
+    for command in ["run script", "ack search 3"] { _ = succeed(command) }
     expect succeed("rewind search 2") == rewound("search", 2) and succeed("ack search 2 0") == ""
     expect succeed("feed search") == transaction(3, "bo", [("scone", none, "2.50")])
   })

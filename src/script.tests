@@ -1,6 +1,6 @@
 import server/scenarios { CommandResult, run_command }
 import ./expected { committed, rewound, snapshot, subscribed, transaction, watching }
-import ./main { lines, succeed, with_database }
+import ./harness { lines, succeed, with_database }
 
 with scenarios
 

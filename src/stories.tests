@@ -1,8 +1,8 @@
 // Stories that were given with tickets, and a database from before prefixes and watches.
 import codec
-import server/scenarios { read_file_bytes, remove_file, run_command, write_file }
+import server/scenarios { run_command, write_file }
 import ./expected { committed, progress, snapshot, subscribed, transaction, watched, watching }
-import ./main { files_named, lines, put, succeed, with_database }
+import ./harness { copy_database, lines, put, restore_database, succeed, with_database }
 
 with scenarios
 
@@ -106,8 +106,7 @@ test "a search team follows its products, and changes its mind three times" {
 }
 
 test "a shop gets past a cut log, and two comments that aren't on lines of their own" {
-  scenarios.run(main.main, autostart: false, () => {
-    _ = succeed("init --segment-bytes 200")
+  with_database(segment_bytes: 200, () => {
     scone = "2.50 with jam and cream, or 2.00 plain, until the end of the month"
     _ = succeed(
       "run",
@@ -154,11 +153,9 @@ test "a shop gets past a cut log, and two comments that aren't on lines of their
 test "a subscriber who starts anew after the database is restored gets just its rows" {
   with_database(() => {
     _ = succeed("run", lines(["subscribe s"] + put("a", "1") + ["ack s 1"]))
-    backup =
-      files_named("").map(name => (name, read_file_bytes("db/{name}") else panic("it's listed")))
+    backup = copy_database()
     _ = succeed("run", lines(put("lost", "1") + ["ack s 2"]))
-    for name in files_named("") { remove_file("db/{name}") }
-    for (name, contents) in backup { write_file("db/{name}", contents) }
+    restore_database(backup)
     _ = succeed("run", lines(put("b", "1") + put("c", "1")))
 
     // The old position is believed, which is why README.md rules it out.
