@@ -1,13 +1,13 @@
 // The real main on a log that a bad disk has harmed between two commands.
 import server/scenarios {
-  becomes_true, main_host, power_loss, read_file_bytes, remove_file, run_command, start_command,
-  write_file,
+  main_host, power_loss, read_file_bytes, remove_file, run_command, start_command, write_file,
 }
 import ./catalog { Catalog }
 import ./database { Database }
 import ./expected { committed }
 import ./harness {
-  contents_of, lines, put, small_segment_bytes, status, succeed, usual_segments, with_database,
+  contents_of, lines, put, restart, small_segment_bytes, status, succeed, type_lines,
+  usual_segments, with_database,
 }
 import ./log
 
@@ -54,24 +54,18 @@ fn with_story(events: [Event], scene: fn()) {
     _ = succeed("run", lines(["subscribe search"] + put("large", "1".repeat(300))))
     var writer = start_command("db run"), is_slow_open = false
     for number, event in events {
-      begin_slow = if is_slow_open { "" } else { "slow: begin\n" }
-      typed: Text = match event {
-        :commit => lines(put("a", "{number}"))
-        :roll_back => lines(rolled_back_put("never", "1".repeat(40)))
-        :write_slowly => "{begin_slow}slow: put s {number}\n"
-        :commit_slowly => "{begin_slow}slow: commit\n"
-        :checkpoint => "checkpoint\n"
-        :kill => {
-          writer.signal(:kill)
-          writer = start_command("db run")
-          ""
-        }
-      }
+      if event is :kill { restart(edit writer, :kill) }
+      begin_slow: List<Text> = if is_slow_open { [] } else { ["slow: begin"] }
+      type_lines(writer, match event {
+        :commit => put("a", "{number}")
+        :roll_back => rolled_back_put("never", "1".repeat(40))
+        :write_slowly => begin_slow + ["slow: put s {number}"]
+        :commit_slowly => begin_slow + ["slow: commit"]
+        :checkpoint => ["checkpoint"]
+        :kill => []
+      })
 
       if event is :write_slowly | :commit_slowly | :kill { is_slow_open = event is :write_slowly }
-      replies = writer.stdout().count("log_end")
-      writer.type_text("{typed}status\n")
-      expect becomes_true(1m, () => writer.stdout().count("log_end") > replies)
     }
 
     writer.signal(:kill)

@@ -1,10 +1,8 @@
 // However the disk came to be full, the commands that free log have to get through.
-import server/scenarios {
-  HostProcess, becomes_true, power_loss, remove_file, run_command, start_command, write_file,
-}
+import server/scenarios { power_loss, remove_file, run_command, start_command, write_file }
 import ./harness {
-  Route, ask, files_named, filler, leave_room, lines, put, status, succeed, usual_segments,
-  with_database,
+  Route, ask, files_named, filler, leave_room, lines, put, restart, status, succeed, survives_lines,
+  type_lines, usual_segments, with_database,
 }
 
 with scenarios
@@ -20,15 +18,6 @@ fn with_subscriber(scene: fn()) {
   })
 }
 
-// Gives a running script more lines, and waits until they are durable or it has ended.
-fn type_script(writer: HostProcess, script: Str) {
-  replies = writer.stdout().count("log_end")
-  writer.type_text("{script}status\n")
-  expect becomes_true(1m, () => writer.stdout().count("log_end") > replies or has_ended(writer))
-}
-
-fn has_ended(writer: HostProcess) -> Bool { writer.wait_for_exit(0s) is not none }
-
 fn is_log_freed() -> Bool {
   status("log_start") == status("log_end") and files_named("log-").size <= 1
 }
@@ -36,7 +25,7 @@ fn is_log_freed() -> Bool {
 test "a script frees log on a full disk after a writer was killed" {
   with_subscriber(() => {
     writer = start_command("db run")
-    type_script(writer, "slow: begin\nslow: put s 1\n")
+    type_lines(writer, ["slow: begin", "slow: put s 1"])
     writer.signal(:kill)
     leave_room(0)
     _ = succeed("run", "ack search 1\ncheckpoint\n")
@@ -56,10 +45,10 @@ test "a script frees log when there's no room for a checkpoint that is due" {
 test "a disk that fills twice under one writer can be emptied both times" {
   with_subscriber(() => {
     writer = start_command("db run")
-    type_script(writer, lines(put("a", "xx")))
+    type_lines(writer, put("a", "xx"))
     leave_room(0)
     _ = succeed("ack search 1")
-    type_script(writer, lines(put("b", filler(100_000))))
+    expect not survives_lines(writer, put("b", filler(100_000)))
     expect writer.wait_for_exit(1s) == 3
     _ = succeed("ack search 2")
   })
@@ -89,19 +78,18 @@ test "whatever filled the disk, its table can be read and its log freed" (
     var writer = start_command("db run")
     for strain in strains {
       match strain {
-        :commit(size) => type_script(writer, lines(put("a", filler(size.bytes + 1))))
+        :commit(size) => _ = survives_lines(writer, put("a", filler(size.bytes + 1)))
         :write_open(size) =>
-          type_script(writer, "slow: begin\nslow: put s {filler(15 * size.bytes + 1)}\n")
-        :flood => type_script(writer, lines(put("b", filler(300_000))))
+          _ = survives_lines(writer, ["slow: begin", "slow: put s {filler(15 * size.bytes + 1)}"])
+        :flood => _ = survives_lines(writer, put("b", filler(300_000)))
         :squeeze(room) => squeeze(room.bytes)
         :ack => {
           squeeze(0)
           _ = succeed("ack search 1")
         }
         :kill => {
-          writer.signal(:kill)
-          writer = start_command("db run")
-          type_script(writer, "")
+          restart(edit writer, :kill)
+          _ = survives_lines(writer, [])
         }
       }
     }
@@ -119,8 +107,8 @@ test "whatever filled the disk, its table can be read and its log freed" (
 test "a checkpoint frees a killed transaction that there's no room to spill" {
   with_subscriber(() => {
     writer = start_command("db run")
-    type_script(writer, lines(["slow: begin", "slow: put s {filler(150_000)}"] + put("a", "xx")))
-    type_script(writer, lines(put("a", "xxx")))
+    type_lines(writer, ["slow: begin", "slow: put s {filler(150_000)}"] + put("a", "xx"))
+    type_lines(writer, put("a", "xxx"))
     writer.signal(:kill)
     leave_room(0)
     _ = succeed("ack search 3")

@@ -2,7 +2,8 @@
 import io
 import json
 import server/scenarios {
-  HostProcess, becomes_true, main_host, read_file_bytes, remove_file, run_command, write_file,
+  HostProcess, becomes_true, main_host, power_loss, read_file_bytes, remove_file, run_command,
+  start_command, write_file,
 }
 import ./main
 
@@ -55,10 +56,32 @@ pub fn ask(route: Route, request: Str) {
 }
 
 // Gives a running script more lines, and waits until they are durable.
-pub fn type_lines(writer: HostProcess, typed: [Text]) {
-  replies = writer.stdout().count("probe")
-  writer.type_text(lines(typed) + lines(["probe: begin", "probe: rollback"]))
-  expect becomes_true(1m, () => writer.stdout().count("probe") > replies)
+pub fn type_lines(writer: HostProcess, typed: [Text]) { expect survives_lines(writer, typed) }
+
+// The same for a script that may end first, as on a full disk. It waits for the reply to a
+// `status`, which logs nothing and needs no room.
+pub fn survives_lines(writer: HostProcess, typed: [Text]) -> Bool {
+  earlier = status_replies(writer)
+  writer.type_text(lines(typed + ["status"]))
+  expect becomes_true(
+    1m,
+    () => status_replies(writer) > earlier or writer.wait_for_exit(0s) is not none,
+  )
+  status_replies(writer) > earlier
+}
+
+fn status_replies(writer: HostProcess) -> Int { writer.stdout().count("log_end") }
+
+pub type Crash = kill | cut_power
+
+// Ends a running script in that way and starts another, without waiting for it to recover.
+pub fn restart(edit writer: HostProcess, crash: Crash) {
+  match crash {
+    :kill => writer.signal(:kill)
+    :cut_power => power_loss()
+  }
+
+  writer = start_command("db run")
 }
 
 // The names in db that start with that prefix.

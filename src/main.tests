@@ -9,8 +9,6 @@ import ./harness {
   contents_of, files_named, lines, put, set_room, shop_script, status, succeed, type_lines,
   usual_segments, with_database,
 }
-import ./model { Model, Turn, long_story }
-import ./sessions { Step }
 
 with scenarios
 
@@ -526,84 +524,5 @@ test "large keys and values are whole in every feed and snapshot" {
     for name in ["from_log", "from_checkpoint"] {
       expect succeed("feed {name}") == snapshot(1, [(key, first)]) + later
     }
-  })
-}
-
-type Team = search | audit
-
-// A subscriber's first action subscribes it, and later ones acknowledge some of its feed.
-type Action = work(seed: u64) | visit(Team, u8) | checkpoint | kill | cut_power
-type Actions = List<Action> where it.size <= 14
-
-data Place { position: Int, needs_snapshot: Bool }
-
-pub fn script_line(session: Str, step: Step) -> Text {
-  words = match step {
-    :put(key, value) => "put {key} {value}"
-    :get(word) | :delete(word) | :savepoint(word) | :release(word) => "{step.name} {word}"
-    :rollback_to(name) => "rollback to {name}"
-    :begin | :commit | :rollback => "{step.name}"
-  }
-
-  "{session}: {words}"
-}
-
-fn model_snapshot(model: Model, position: Int) -> Text {
-  table = model.table_at(position)
-  keys = table.keys().sorted()
-  snapshot(position, keys.map(key => (key[..], table[key][..])))
-}
-
-fn model_feed(model: Model, place: Place) -> Text {
-  var text = if place.needs_snapshot { model_snapshot(model, place.position) } else { "" }
-  for index in place.position..model.history.size {
-    commit = model.history[index]
-    changes =
-      commit.changes.map(it => (it.key[..], it.before.map(v => v[..]), it.after.map(v => v[..])))
-    text.add(transaction(index + 1, commit.session, changes))
-  }
-
-  text
-}
-
-test "the table and every feed agree with the model" (actions: Actions) {
-  set_time_limit(300s)
-  with_database(() => {
-    var model = Model(), places = Map<Team, Place>(), writer = start_command("db run")
-    for action in actions {
-      match action {
-        :work(seed) => {
-          var typed = List<Text>()
-          for turn in long_story(seed).first_items(30) {
-            for step in model.steps_for(turn) {
-              _ = model.run(turn.who.name, step)
-              typed.push(script_line(turn.who.name, step))
-            }
-          }
-
-          type_lines(writer, typed)
-        }
-        :visit(team, luck) => if places.get(team) is some(place) {
-          position = place.position + Int(luck) % (model.history.size - place.position + 1)
-          _ = succeed("ack {team.name} {position}")
-          places[team] = Place { position, needs_snapshot: false }
-        } else {
-          _ = succeed("subscribe {team.name}")
-          places[team] = Place { position: model.history.size, needs_snapshot: true }
-        }
-        :checkpoint => type_lines(writer, ["checkpoint"])
-        :kill | :cut_power => {
-          if action is :kill { writer.signal(:kill) } else { power_loss() }
-          model.crash()
-          writer = start_command("db run")
-        }
-      }
-
-      for team, place in places {
-        expect succeed("--spill-bytes 30 feed {team.name}") == model_feed(model, place)
-      }
-    }
-
-    expect succeed("table") == model_snapshot(model, model.history.size)
   })
 }

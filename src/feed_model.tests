@@ -1,22 +1,71 @@
-// Feeds with prefixes, watches and rewinds, against a plain model. It lists all that a subscriber
-// is ever to be sent, and an acknowledgment is a place in that list.
+// Feeds against a plain model: first of every key, and then with prefixes, watches and rewinds.
 import json
 import random
-import server/scenarios { CommandResult, HostProcess, power_loss, run_command, start_command }
+import server/scenarios { CommandResult, run_command }
 import ./expected { progress, rewound, snapshot, transaction, watched }
-import ./harness { files_named, status, succeed, type_lines, with_database }
-import ./main { script_line }
-import ./model { Model, long_story }
-import ./sessions { Step }
+import ./harness { Crash, files_named, status, succeed, type_lines, with_database }
+import ./model { Model }
+import ./modeled_script { Begins, ModeledScript }
 
 with scenarios
 
-// In order. The model's keys x, y and z are renamed a, ab and b, so that prefixes overlap.
-const all_prefixes: List<Text> = ["a", "ab", "abc", "b"]
+type Reader = search | audit
 
-fn renamed(key: Str) -> Text {
-  if key == "x" { "a" } else if key == "y" { "ab" } else { "b" }
+// A subscriber's first action subscribes it, and later ones acknowledge some of its feed.
+type Action = work(seed: u64) | visit(Reader, u8) | checkpoint | kill | cut_power
+type Actions = List<Action> where it.size <= 14
+
+data Place { position: Int, needs_snapshot: Bool }
+
+fn model_snapshot(model: Model, position: Int) -> Text {
+  table = model.table_at(position)
+  keys = table.keys().sorted()
+  snapshot(position, keys.map(key => (key[..], table[key][..])))
 }
+
+fn model_feed(model: Model, place: Place) -> Text {
+  var text = if place.needs_snapshot { model_snapshot(model, place.position) } else { "" }
+  for index in place.position..model.history.size {
+    commit = model.history[index]
+    changes =
+      commit.changes.map(it => (it.key[..], it.before.map(v => v[..]), it.after.map(v => v[..])))
+    text.add(transaction(index + 1, commit.session, changes))
+  }
+
+  text
+}
+
+test "the table and every feed agree with the model" (actions: Actions) {
+  set_time_limit(300s)
+  with_database(() => {
+    var script = ModeledScript(), places = Map<Reader, Place>()
+    for action in actions {
+      match action {
+        :work(seed) => script.play(seed, 30)
+        :visit(reader, luck) => if places.get(reader) is some(place) {
+          position = place.position + Int(luck) % (script.model.history.size - place.position + 1)
+          _ = succeed("ack {reader.name} {position}")
+          places[reader] = Place { position, needs_snapshot: false }
+        } else {
+          _ = succeed("subscribe {reader.name}")
+          places[reader] = Place { position: script.model.history.size, needs_snapshot: true }
+        }
+        :checkpoint => type_lines(script.writer, ["checkpoint"])
+        :kill => script.crash(:kill)
+        :cut_power => script.crash(:cut_power)
+      }
+
+      for reader, place in places {
+        expect succeed("--spill-bytes 30 feed {reader.name}") == model_feed(script.model, place)
+      }
+    }
+
+    expect succeed("table") == model_snapshot(script.model, script.model.history.size)
+  })
+}
+
+// In order. The script's keys are a, ab and b.
+const all_prefixes: List<Text> = ["a", "ab", "abc", "b"]
 
 fn is_followed(prefixes: [Text], key: Str) -> Bool {
   prefixes.is_empty() or prefixes.any(prefix => key.strip_prefix(prefix) is not none)
@@ -25,7 +74,8 @@ fn is_followed(prefixes: [Text], key: Str) -> Bool {
 // A snapshot, a watch or a commit. A commit with no followed change has no text.
 data Item { position: Int, revision: Int, is_commit: Bool, text: Text }
 
-// `acknowledged` is how many of its items are.
+// It lists all that a subscriber is ever to be sent. An acknowledgment is a place in that list, and
+// `acknowledged` is how many items lie before it.
 data Team {
   first_prefixes: List<Text>,
   prefixes: List<Text>,
@@ -105,59 +155,33 @@ fn Team.try_ack(edit self, name: Str, edit rng: random.Rng) {
   }
 }
 
-fn with_renamed_key(drawn: Step) -> Step {
-  match drawn {
-    :put(key, value) => :put(renamed(key), value)
-    :delete(key) => :delete(renamed(key))
-    else => drawn
-  }
-}
-
-fn work(writer: HostProcess, edit model: Model, seed: u64) {
-  var typed = List<Text>()
-  for turn in long_story(seed).first_items(25) {
-    for drawn in model.steps_for(turn) {
-      step = with_renamed_key(drawn)
-      _ = model.run(turn.who.name, step)
-      typed.push(script_line(turn.who.name, step))
-    }
-  }
-
-  type_lines(writer, typed)
-}
-
 test "every feed agrees with the model, whatever its own subscriber and the other one do" (
   seed: u64,
 ) {
   set_time_limit(300s)
   with_database(() => {
-    var rng = random.new(seed), model = Model(), teams = Map<Text, Team>()
-    var writer = start_command("db run")
+    var rng = random.new(seed), script = ModeledScript(), teams = Map<Text, Team>()
     for _ in 0..30 {
       name = if rng.below(3) == 0 { "audit" } else { "search" }
       match rng.below(12) {
-        0..=3 => work(writer, edit model, u64(rng.below(1 << 32)))
+        0..=3 => script.play(u64(rng.below(1 << 32)), 25)
         4..=6 => {
           prefixes = all_prefixes.filter(_ => rng.below(3) == 0)
           operands = "{name} {prefixes.reversed().join(" ")}"
           if edit teams.get(name) is some(team) {
             _ = succeed("watch {operands}")
-            team.add_watch(model, prefixes)
+            team.add_watch(script.model, prefixes)
           } else {
             _ = succeed("subscribe {operands}")
-            teams[name] = Team(model, prefixes)
+            teams[name] = Team(script.model, prefixes)
           }
         }
         7..=9 => if edit teams.get(name) is some(team) { team.try_ack(name, edit rng) }
-        10 => type_lines(writer, ["checkpoint"])
-        else => {
-          if rng.below(2) == 0 { writer.signal(:kill) } else { power_loss() }
-          model.crash()
-          writer = start_command("db run")
-        }
+        10 => type_lines(script.writer, ["checkpoint"])
+        else => script.crash(Crash.all[rng.below(2)])
       }
 
-      for _, edit team in teams { team.add_commits(model) }
+      for _, edit team in teams { team.add_commits(script.model) }
       if teams.get(name) is some(team) {
         limit = if rng.below(3) == 0 { rng.below(3) } else { 1000 }
         expect succeed("--spill-bytes 30 feed {name} --limit {limit}") == team.feed(limit)
@@ -165,7 +189,7 @@ test "every feed agrees with the model, whatever its own subscriber and the othe
     }
 
     // Once all is acknowledged, nothing is kept.
-    writer.signal(:kill)
+    script.writer.signal(:kill)
     _ = succeed("checkpoint")
     for name, team in teams {
       expect succeed("feed {name}") == team.feed(1000)
@@ -174,28 +198,6 @@ test "every feed agrees with the model, whatever its own subscriber and the othe
 
     expect status("log_start") == status("log_end") and files_named("table-").size <= 1
   })
-}
-
-// The byte of the log at which each session's transaction began, and each commit's in order.
-data Begins { open: Map<Text, Int> = Map(), committed: List<Int> = [] }
-
-// Like `work`, but it asks `status` where each transaction will begin.
-fn Begins.work(edit self, writer: HostProcess, edit model: Model, seed: u64) {
-  for turn in long_story(seed).first_items(25) {
-    session = turn.who.name
-    for drawn in model.steps_for(turn) {
-      step = with_renamed_key(drawn)
-      if model.run(session, step) is some(:committed(some(_))) { @committed.push(@open[session]) }
-      if step is :begin {
-        type_lines(writer, [])
-        @open[session] = status("log_end")
-      }
-
-      writer.type_text("{script_line(session, step)}\n")
-    }
-  }
-
-  type_lines(writer, [])
 }
 
 // Starts its list at an earlier position, with the commits from before it subscribed.
@@ -209,7 +211,8 @@ fn Team.extend_back(edit self, model: Model, position: Int) {
 
 // A rewind is accepted just if it has acknowledged its snapshot, it goes back over commits alone,
 // and none of those began before `log_start`.
-fn Team.try_rewind(edit self, name: Str, position: Int, model: Model, begins: Begins) {
+fn Team.try_rewind(edit self, name: Str, position: Int, script: ModeledScript) {
+  begins = script.begins else panic("the script has kept them")
   before = succeed("status")
   log_start = json.parse(before).at("log_start").int()
   ended = run_command("db rewind {name} {position}")
@@ -226,7 +229,7 @@ fn Team.try_rewind(edit self, name: Str, position: Int, model: Model, begins: Be
 
   expect ended == CommandResult { exit_code: 0, stdout: rewound(name, position) }
   expect status("log_start") == log_start
-  if position < @items[0].position { @extend_back(model, position) }
+  if position < @items[0].position { @extend_back(script.model, position) }
   @acknowledged -= reached.position - position
 }
 
@@ -235,24 +238,21 @@ test "a rewind is accepted just when its feed is still there, and changes no oth
 ) {
   set_time_limit(300s)
   with_database(() => {
-    var rng = random.new(seed), model = Model(), teams = Map<Text, Team>(), begins = Begins {}
-    var writer = start_command("db run")
+    var rng = random.new(seed), script = ModeledScript(Begins {}), teams = Map<Text, Team>()
     for _ in 0..40 {
       name = if rng.below(4) == 0 { "audit" } else { "search" }
       prefixes = all_prefixes.filter(_ => rng.below(4) == 0)
       match rng.below(16) {
-        0..=3 => begins.work(writer, edit model, u64(rng.below(1 << 32)))
-        4 => type_lines(writer, ["checkpoint"])
+        0..=3 => script.play(u64(rng.below(1 << 32)), 25)
+        4 => type_lines(script.writer, ["checkpoint"])
         5 => {
-          if rng.below(2) == 0 { writer.signal(:kill) } else { power_loss() }
-          model.crash()
-          writer = start_command("db run")
-          type_lines(writer, [])
+          script.crash(Crash.all[rng.below(2)])
+          type_lines(script.writer, [])
         }
         luck => if edit teams.get(name) is some(team) {
           if luck == 6 {
             _ = succeed("watch {name} {prefixes.join(" ")}")
-            team.add_watch(model, prefixes)
+            team.add_watch(script.model, prefixes)
           } else if luck == 7 {
             team.try_ack(name, edit rng)
           } else {
@@ -262,16 +262,16 @@ test "a rewind is accepted just when its feed is still there, and changes no oth
             }
 
             near = team.items[max(team.acknowledged - 1, 0)].position
-            team.try_rewind(name, max(near + 1 - rng.below(5), 0), model, begins)
+            team.try_rewind(name, max(near + 1 - rng.below(5), 0), script)
           }
         } else {
           _ = succeed("subscribe {name} {prefixes.join(" ")}")
-          teams[name] = Team(model, prefixes)
+          teams[name] = Team(script.model, prefixes)
         }
       }
 
       for other, edit team in teams {
-        team.add_commits(model)
+        team.add_commits(script.model)
         expect succeed("--spill-bytes 30 feed {other}") == team.feed(1000)
       }
     }
