@@ -3,7 +3,7 @@ import tasks
 import server/scenarios { remove_file, run_command, write_file }
 import ./harness {
   Route, add_room, ask, copy_database, files_named, filler, leave_room, lines, put,
-  restore_database, set_room, status, succeed, with_database,
+  restore_database, set_room, status, succeed, usual_segments, with_database,
 }
 
 with scenarios
@@ -184,5 +184,39 @@ test "a checkpoint that's due has room for the table, whatever happened to the o
     write_file("script", commits)
     _ = succeed("run script")
     expect status("checkpoint") == 4
+  })
+}
+
+// No checkpoint comes by itself, since the log is less than a segment.
+fn with_one_value(size: Size, scene: fn()) {
+  with_database(segment_bytes: usual_segments, () => {
+    _ = succeed("run", lines(["subscribe s"] + put("k", filler(size))))
+    scene()
+  })
+}
+
+test "a subscriber can let go after a checkpoint whose table only just fit" {
+  with_one_value(each(65_500, 70_000), () => {
+    leave_room(0)
+    expect run_command("db checkpoint").exit_code == 3
+    _ = succeed("ack s 1")
+    _ = succeed("unsubscribe s")
+  })
+}
+
+test "a disk that an older build's checkpoint left stuck can be emptied" {
+  with_one_value(65_500, () => {
+    remove_file("db/reserve")
+    write_file("db/table-000000000001", filler(65_530))
+    leave_room(0)
+    ask(each(Route.command_line, :piped_script), each("ack s 1", "unsubscribe s"))
+    expect files_named("table-").size == 0 and succeed("table").contains(filler(65_500))
+  })
+}
+
+test "a checkpoint succeeds with a little more room than its table takes" {
+  with_one_value(1_000_000, () => {
+    leave_room(each(999_000, 1_000_030))
+    _ = succeed("checkpoint")
   })
 }

@@ -1,9 +1,7 @@
 // Subscribers who follow only some keys, and change their choice.
-import server/scenarios { CommandResult, run_command, start_command, write_file }
-import ./expected { progress, snapshot, subscribed, transaction, watched, watching }
-import ./harness {
-  files_named, lines, put, shop_script, status, succeed, type_lines, with_database,
-}
+import server/scenarios { CommandResult, run_command, start_command }
+import ./expected { committed, progress, snapshot, subscribed, transaction, watched, watching }
+import ./harness { files_named, lines, put, status, succeed, type_lines, with_database }
 
 with scenarios
 
@@ -182,20 +180,101 @@ test "a follower stops if its watch is acknowledged past it, or its name gets an
   })
 }
 
-test "the README's example of a watch" {
-  with_database(() => {
-    write_file("script", shop_script)
-    _ = succeed("run script")
-    _ = succeed(
-      "run",
-      lines(["subscribe menu tea", "ack menu 3", "watch menu scone"] + put("tea", "3.40")),
-    )
-    expect succeed("feed menu")
-      == watched(3, 1, ["scone"], [("scone", "2.50"), ("tea", none)]) + progress(4)
+const opening = """
+  subscribe audit user: order: user:
+  watch audit order: cart: order:
+  status
+  unsubscribe audit
+  ann: begin
+  ann: put product:tea 3.00
+  ann: put brand:acme Acme
+  ann: put order:1 tea
+  ann: put Product:old 9.00
+  ann: commit
+  subscribe search product:t product:
+  bo: begin
+  bo: put order:2 tea
+  bo: savepoint s
+  bo: put product:jam 4.00
+  bo: rollback to s
+  bo: commit
+  ann: begin
+  ann: put product:tea 3.20
+  ann: put brand:zest Zest
+  ann: put product:scone 2.50
+  ann: commit
+  bo: begin
+  bo: delete order:1
+  bo: commit
+  feed search
 
-    expect run_command("db ack menu 4").exit_code == 1
-    _ = succeed("ack menu 4 1")
-    expect succeed("feed menu") == ""
-    expect succeed("watch menu -- -x") != "" and succeed("status").contains(`"prefixes":["-x"]`)
+  """
+
+const first_watch = """
+  ack search 4
+  feed search
+  cy: begin
+  cy: put brand:acme Acme Ltd
+  cy: put product:scone 2.60
+  ann: begin
+  ann: put brand:zest Zest Co
+  ann: commit
+  watch search product:t brand:
+  cy: commit
+  checkpoint
+  feed search
+
+  """
+
+test "a search team follows its products, and changes its mind three times" {
+  with_database(() => {
+    start = snapshot(1, [("product:tea", "3.00")])
+      + transaction(3, "ann", [("product:tea", "3.00", "3.20"), ("product:scone", none, "2.50")])
+    expect succeed("run", opening)
+      == subscribed("audit", 0)
+        + watching("audit", 0, 1)
+        + `{"type":"status","position":0,"checkpoint":0,"log_start":0,"log_end":0,"open_since":null,`
+        + `"subscribers":[{"name":"audit","position":0,"needs_snapshot":true,"needs_log_from":0,`
+        + lines([`"prefixes":["cart:","order:"],"revision":0}]}`])
+        + committed("ann", 1)
+        + subscribed("search", 1)
+        + committed("bo", 2)
+        + committed("ann", 3)
+        + committed("bo", 4)
+        + start
+        + progress(4)
+    expect succeed("feed search --limit 1") == start
+
+    brands = watched(
+      5,
+      1,
+      ["brand:", "product:t"],
+      [("brand:acme", "Acme"), ("brand:zest", "Zest Co"), ("product:scone", none)],
+    ) + transaction(6, "cy", [("brand:acme", "Acme", "Acme Ltd")])
+    expect succeed("run", first_watch)
+      == committed("ann", 5) + watching("search", 5, 1) + committed("cy", 6) + brands
+
+    refused = run_command("db ack search 6")
+    expect refused.exit_code == 1 and refused.stdout == ""
+    expect succeed("watch search") == watching("search", 6, 2)
+
+    everything =
+      watched(6, 2, [], [("Product:old", "9.00"), ("order:2", "tea"), ("product:scone", "2.60")])
+    dropped: [Str] = ["Product:old", "brand:acme", "brand:zest", "product:scone"]
+    orders = watched(6, 3, ["order:", "product:tea"], dropped.map(key => (key, none))) + progress(7)
+    expect succeed("run", lines([
+      "watch search order: product:tea",
+      "bo: begin",
+      "bo: delete brand:zest",
+      "bo: commit",
+      "ack search 5",
+      "checkpoint",
+      "feed search",
+    ])) == watching("search", 6, 3) + committed("bo", 7) + brands + everything + orders
+
+    last =
+      lines(["ack search 6 2", "ack search 6 2", "feed search", "ack search 7 3", "feed search"])
+    cut = run_command("db run", input: last + "watch search")
+    expect cut.exit_code == 2 and cut.stdout == orders and cut.stderr.contains("break")
   })
 }

@@ -1,6 +1,8 @@
 // A script's writer may be killed at any byte, and only the start of the script arrives.
 import json
-import server/scenarios { becomes_true, run_command, start_command, write_file }
+import server/scenarios { CommandResult, becomes_true, run_command, start_command, write_file }
+import ./expected { snapshot }
+import ./harness { lines, put, succeed, with_database }
 import ./main
 
 with scenarios
@@ -8,7 +10,7 @@ with scenarios
 // Each of these subscribers has a name that starts another's, and position 1 starts position 12.
 // No start of a `watch` below asks for the prefix that they have.
 fn create(folder: Str) {
-  commits = "w: begin\nw: put a 1\nw: commit\n".repeat(12)
+  commits = lines(put("a", "1")).repeat(12)
   expect run_command("{folder} init").exit_code == 0
   expect run_command("{folder} run", input: "subscribe a x\nsubscribe ab x\n{commits}").exit_code
     == 0
@@ -28,7 +30,7 @@ fn subscribers_in(folder: Str) -> List<(Text, Int, Bool, List<Text>, Int)> {
   })
 }
 
-const lines: List<Text> = [
+const whole_script: List<Text> = [
   "watch ab ab c",
   "ack ab 12 1",
   "ack a 12",
@@ -53,7 +55,7 @@ table Style | start: Str | line_break: Str | command: Str {
 test "wherever a script is cut, only its whole lines add, drop, move or change a subscriber" {
   set_time_limit(300s)
   style = each(Style.all)
-  script = concat([style.start, lines.join(style.line_break), style.line_break])
+  script = concat([style.start, whole_script.join(style.line_break), style.line_break])
   arrived = script[..each(0..=script.size)]
   whole_lines = arrived[..(arrived.find_last('\n') else -1) + 1]
   scenarios.run(main.main, autostart: false, () => {
@@ -88,5 +90,24 @@ test "a line that arrives in pieces is waited for" {
     expect becomes_true(1s, () => subscribers_in("db") == [("a", 0, true, ["x"], 0)])
     writer.close_input()
     expect writer.wait_for_exit(1s) == 0
+  })
+}
+
+test "a last line that was cut off drops no subscriber, and what was open is rolled back" {
+  with_database(() => {
+    script =
+      "subscribe search\nsubscribe search2\nann: begin\nann: put jam 1.00\nunsubscribe search"
+    write_file("script", script)
+    expect run_command(each("db run", "db run script"), input: script) == CommandResult {
+      exit_code: 2,
+      stdout: lines([
+        `{"type":"subscribed","name":"search","position":0}`,
+        `{"type":"subscribed","name":"search2","position":0}`,
+        `{"type":"rolled_back","session":"ann"}`,
+      ]),
+      stderr: "changefeed: line 5: it needs a line break, since it may have been cut short\n",
+    }
+
+    expect succeed("feed search") == snapshot(0, [])
   })
 }

@@ -1,10 +1,11 @@
-// The real main on a log that a bad disk has harmed between two commands.
+// Files that a bad disk has harmed between two commands, and the ways past that.
 import server/scenarios {
-  main_host, power_loss, read_file_bytes, remove_file, run_command, start_command, write_file,
+  CommandResult, main_host, power_loss, read_file_bytes, remove_file, run_command, start_command,
+  write_file,
 }
 import ./catalog { Catalog }
 import ./database { Database }
-import ./expected { committed }
+import ./expected { committed, snapshot, subscribed, transaction }
 import ./harness {
   contents_of, lines, put, restart, small_segment_bytes, status, succeed, type_lines,
   usual_segments, with_database,
@@ -32,6 +33,34 @@ fn damage(harm: Harm, at: Size) {
   }
 
   write_file(name, saved)
+}
+
+test "a damaged file is reported, and no table is made up" {
+  with_database(() => {
+    _ = succeed("run", lines(["ann: begin", "ann: put a 1", "ann: commit"]))
+    name = each("db/catalog", "db/log-000000000000")
+    var saved = contents_of(name)
+    saved[each(0, 3, 10, 20)] ^= 1
+    write_file(name, saved)
+    ended = run_command("db table")
+    expect ended.exit_code == 3 and ended.stdout == "" and ended.stderr.contains("is damaged")
+  })
+}
+
+test "a table isn't rebuilt from a log that belongs to another" {
+  with_database(() => {
+    expect run_command("other init").exit_code == 0
+    expect run_command("other run", input: lines(put("a", "9") + ["checkpoint"])).exit_code == 0
+    _ = succeed("run", lines(put("a", "1") + ["checkpoint"] + put("a", "2") + ["subscribe search"]))
+
+    // Every checksum is right, so only the change's "before" can tell.
+    name = "table-000000000001"
+    write_file("db/{name}", contents_of("other/{name}"))
+    expect run_command("db {each("table", "feed search", "run", "checkpoint")}") == CommandResult {
+      exit_code: 3,
+      stderr: "changefeed: the database is damaged: the log doesn't match the table\n",
+    }
+  })
 }
 
 test "a script runs again once a checkpoint has got past the loss of the log's end" {
@@ -336,5 +365,79 @@ test "a cut at any byte of two mixed commits and a rollback costs only what it t
   with_story([:write_slowly, :commit, :commit_slowly, :roll_back], () => {
     at = each(commit_ends()[0] - 1..status("log_end"))
     expect_cut_costs_only_what_it_took(at, :later_files)
+  })
+}
+
+test "a shop gets past damage and two cut-off scripts, and then feeds a large value" {
+  with_database(segment_bytes: usual_segments, () => {
+    _ = succeed(
+      "run",
+      lines(put("tea", "3.00") + ["checkpoint", "bo: begin", "bo: put scone 2.50", "bo: rollback"]),
+    )
+    write_file("db/log-000000000000", "x".repeat(200))
+    refused = run_command("db run", input: lines(put("tea", "9.99")))
+    expect refused.exit_code == 3 and refused.stdout == "" and refused.stderr.contains("damaged")
+
+    expect succeed("checkpoint") == ""
+    start = snapshot(2, [("tea", "3.20")])
+    expect succeed("run", lines(put("tea", "3.20")) + "table") == committed("w", 2) + start
+
+    expect run_command("db run", input: "subscribe search\nunsubscribe search").exit_code == 2
+    write_file("cut.script", lines(put("jam", "4.00")) + "ack search 3")
+    cut = run_command("db run cut.script")
+    expect cut.exit_code == 2 and cut.stderr.contains("break")
+    expect cut.stdout == committed("w", 3)
+
+    menu = "m".repeat(70_001)
+    expect succeed("run", lines(put("menu", menu) + ["feed search"]))
+      == committed("w", 4)
+        + start
+        + transaction(3, "w", [("jam", none, "4.00")])
+        + transaction(4, "w", [("menu", none, menu)])
+  })
+}
+
+test "a shop gets past a cut log, and two comments that aren't on lines of their own" {
+  with_database(segment_bytes: 200, () => {
+    scone = "2.50 with jam and cream, or 2.00 plain, until the end of the month"
+    _ = succeed(
+      "run",
+      lines(
+        ["subscribe search", "ack search 0"]
+          + ["ann: begin", "ann: put tea 3.00", "ann: commit"]
+          + ["ann: begin", "ann: put jam 4.00", "ann: commit", "checkpoint"]
+          + ["ann: begin", "ann: put tea 3.20", "ann: commit"]
+          + ["bo: begin", "bo: put scone {scone}", "bo: rollback"]
+      ),
+    )
+    write_file("db/log-000000000001", "")
+    expect succeed("table") == snapshot(3, [("jam", "4.00"), ("tea", "3.20")])
+    expect succeed("checkpoint") == ""
+
+    special: List<Text> = [
+      "cy: begin",
+      "cy: put #special soup # today only",
+      "cy: commit",
+      "checkpoint",
+    ]
+    late = run_command("db run", input: lines(special + ["subscribe late # all keys", "table"]))
+    expect late.exit_code == 2 and late.stderr.contains("line 5")
+    expect late.stdout == committed("cy", 4)
+
+    write_file("db/log-000000000001", "")
+    fed = run_command("db feed search")
+    expect fed.exit_code == 3 and fed.stderr.contains("damaged")
+    expect fed.stdout
+      == transaction(1, "ann", [("tea", none, "3.00")])
+        + transaction(2, "ann", [("jam", none, "4.00")])
+        + transaction(3, "ann", [("tea", "3.00", "3.20")])
+
+    expect succeed("subscribe tags #") == subscribed("tags", 4)
+    tags = run_command(
+      "db run",
+      input: "subscribe late\nfeed tags\nwatch tags tea #and jam\nfeed tags\n",
+    )
+    expect tags.exit_code == 2 and tags.stderr.contains("line 3")
+    expect tags.stdout == subscribed("late", 4) + snapshot(4, [("#special", "soup # today only")])
   })
 }

@@ -1,8 +1,9 @@
 // However the disk came to be full, the commands that free log have to get through.
-import server/scenarios { power_loss, remove_file, run_command, start_command, write_file }
+import server/scenarios { power_loss, run_command, start_command }
+import ./expected { snapshot, transaction }
 import ./harness {
-  Route, ask, files_named, filler, leave_room, lines, put, restart, status, succeed, survives_lines,
-  type_lines, usual_segments, with_database,
+  Route, ask, files_named, filler, leave_room, lines, put, restart, set_room, status, succeed,
+  survives_lines, type_lines, with_database,
 }
 
 with scenarios
@@ -20,6 +21,48 @@ fn with_subscriber(scene: fn()) {
 
 fn is_log_freed() -> Bool {
   status("log_start") == status("log_end") and files_named("log-").size <= 1
+}
+
+test "a stalled subscriber can let go of the log even when the disk is full" {
+  with_database(() => {
+    _ = succeed("run", lines(["subscribe search"] + put("a", "1".repeat(500)) + ["checkpoint"]))
+    set_room(0)
+    stopped = run_command("db run", input: lines(put("a", "2")))
+    expect stopped.exit_code == 3 and stopped.stdout == ""
+
+    set_room(0)
+    _ = succeed(each("ack search 1", "unsubscribe search"))
+    expect files_named("log-").size <= 1
+    _ = succeed("run", lines(put("b", "3")))
+    expect succeed("table") == snapshot(2, [("a", "1".repeat(500)), ("b", "3")])
+    expect files_named("reserve").size == 1
+  })
+}
+
+test "a checkpoint can free log even when the disk is full" {
+  with_database(() => {
+    // The table is larger than the second transaction's log, so no checkpoint follows that.
+    _ = succeed("run", lines(put("a", "1".repeat(1000))))
+    _ = succeed("run", lines(put("b", "2".repeat(300))))
+    expect status("checkpoint") == 1 and files_named("log-").size > 4
+
+    set_room(0)
+    _ = if each(true, false) { succeed("checkpoint") } else { succeed("run", "checkpoint\n") }
+    expect status("checkpoint") == 2 and files_named("log-").size <= 1
+    expect succeed("table") == snapshot(2, [("a", "1".repeat(1000)), ("b", "2".repeat(300))])
+  })
+}
+
+test "a checkpoint frees a killed transaction's log even when the disk is full" {
+  with_database(() => {
+    writer = start_command("db run")
+    type_lines(writer, ["slow: begin", "slow: put s {"1".repeat(500)}"])
+    writer.signal(:kill)
+
+    set_room(0)
+    _ = succeed("checkpoint")
+    expect status("log_start") == status("log_end") and files_named("log-").size <= 1
+  })
 }
 
 test "a script frees log on a full disk after a writer was killed" {
@@ -210,36 +253,26 @@ test "a rewind on a full disk changes nothing, and leaves the reserve for freein
   })
 }
 
-// No checkpoint comes by itself, since the log is less than a segment.
-fn with_one_value(size: Size, scene: fn()) {
-  with_database(segment_bytes: usual_segments, () => {
-    _ = succeed("run", lines(["subscribe s"] + put("k", filler(size))))
-    scene()
-  })
-}
+test "a feed needs room to spill only the transactions that are open together" {
+  with_database(() => {
+    _ = succeed("run", lines(["subscribe search"] + put("a", "1")))
+    is_killed = each(true, false)
+    for _ in 0..3 {
+      writer = start_command("db run")
+      type_lines(writer, ["big: begin", "big: put never {"1".repeat(1000)}"])
+      if not is_killed { type_lines(writer, ["big: rollback"]) }
+      writer.signal(:kill)
+    }
 
-test "a subscriber can let go after a checkpoint whose table only just fit" {
-  with_one_value(each(65_500, 70_000), () => {
-    leave_room(0)
-    expect run_command("db checkpoint").exit_code == 3
-    _ = succeed("ack s 1")
-    _ = succeed("unsubscribe s")
-  })
-}
+    _ = succeed("run", lines(put("a", "2")))
+    expected = snapshot(0, [])
+      + transaction(1, "w", [("a", none, "1")])
+      + transaction(2, "w", [("a", "1", "2")])
+    set_room(0)
+    expect succeed("--spill-bytes 2000 feed search") == expected
+    expect run_command("db --spill-bytes 100 feed search").stderr.contains("the disk is full")
 
-test "a disk that an older build's checkpoint left stuck can be emptied" {
-  with_one_value(65_500, () => {
-    remove_file("db/reserve")
-    write_file("db/table-000000000001", filler(65_530))
-    leave_room(0)
-    ask(each(Route.command_line, :piped_script), each("ack s 1", "unsubscribe s"))
-    expect files_named("table-").size == 0 and succeed("table").contains(filler(65_500))
-  })
-}
-
-test "a checkpoint succeeds with a little more room than its table takes" {
-  with_one_value(1_000_000, () => {
-    leave_room(each(999_000, 1_000_030))
-    _ = succeed("checkpoint")
+    set_room(1500)
+    expect succeed("--spill-bytes 100 feed search") == expected
   })
 }

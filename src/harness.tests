@@ -39,7 +39,13 @@ pub fn put(key: Str, value: Str) -> List<Text> { ["w: begin", "w: put {key} {val
 // A value or a name that's only there to take room.
 pub fn filler(size: Size) -> Text { "x".repeat(size) }
 
-pub const shop_script: [u8] = embed "../examples/shop.script"
+// A rewind has to be refused for that reason, and change nothing.
+pub fn expect_no_rewind(operands: Str, reason: Str) {
+  before = succeed("status")
+  ended = run_command("db rewind {operands}")
+  expect ended.exit_code == 1 and ended.stdout == "" and ended.stderr.contains(reason)
+  expect succeed("status") == before
+}
 
 pub type Route = command_line | piped_script | script_file
 

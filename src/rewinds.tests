@@ -1,21 +1,11 @@
 // Subscribers who go back a few commits.
-import codec
-import server/scenarios {
-  CommandResult, HostProcess, power_loss, run_command, start_command, write_file,
-}
+import server/scenarios { CommandResult, HostProcess, power_loss, run_command, start_command }
 import ./expected { committed, progress, rewound, snapshot, subscribed, transaction, watched }
 import ./harness {
-  lines, put, shop_script, status, succeed, type_lines, usual_segments, with_database,
+  expect_no_rewind, lines, put, status, succeed, type_lines, usual_segments, with_database,
 }
 
 with scenarios
-
-fn expect_refusal(operands: Str, reason: Str) {
-  before = succeed("status")
-  ended = run_command("db rewind {operands}")
-  expect ended.exit_code == 1 and ended.stdout == "" and ended.stderr.contains(reason)
-  expect succeed("status") == before
-}
 
 const opening = """
   subscribe search product:
@@ -66,9 +56,9 @@ test "a search team goes back over log that another held, and a late one to befo
         + committed("ann", 3)
         + committed("bo", 4)
 
-    expect_refusal("search 1", "subscribe anew")  // Its file is still there.
+    expect_no_rewind("search 1", "subscribe anew")  // Its file is still there.
     expect succeed("rewind search 2") == rewound("search", 2)
-    expect_refusal("search 3", "later than the one acknowledged")
+    expect_no_rewind("search 3", "later than the one acknowledged")
 
     jam = transaction(5, "cy", [("product:jam", "4.00", "4.50")])
     expect succeed("run", going_on)
@@ -80,7 +70,7 @@ test "a search team goes back over log that another held, and a late one to befo
         + jam
         + subscribed("late", 5)
 
-    expect_refusal("late 4", "hasn't acknowledged its snapshot")
+    expect_no_rewind("late 4", "hasn't acknowledged its snapshot")
     expect succeed("run", "ack late 5\nrewind late 4\nfeed late\nack late 5\nfeed late\n")
       == rewound("late", 4) + jam
   })
@@ -89,8 +79,8 @@ test "a search team goes back over log that another held, and a late one to befo
 test "a wrong rewind changes nothing, and a script goes on after a refused one" {
   with_database(() => {
     _ = succeed("run", lines(["subscribe search"] + put("a", "1")))
-    expect_refusal("nobody 0", "no such subscriber")
-    expect_refusal("search 0", "hasn't acknowledged its snapshot")
+    expect_no_rewind("nobody 0", "no such subscriber")
+    expect_no_rewind("search 0", "hasn't acknowledged its snapshot")
     _ = succeed("ack search 1")
     before = succeed("status")
     for position in ["-1", "0.5", "x", "''"] {
@@ -118,7 +108,7 @@ test "a rewind uses the log that recovery holds, survives a power cut, and then 
     _ = succeed("ack search 3")
     expect succeed("rewind search 2") == rewound("search", 2) and succeed("status") == before
 
-    expect_refusal("search 0", "subscribe anew")
+    expect_no_rewind("search 0", "subscribe anew")
     _ = succeed("rewind search 1")
     power_loss()
     _ = succeed("checkpoint")
@@ -147,14 +137,14 @@ fn with_straddler(slow_ends: Str, scene: fn(HostProcess)) {
 test "a rewind is refused if the start of a transaction that committed later is gone" {
   with_straddler("commit", _ => {
     _ = succeed("ack search 4")
-    expect_refusal("search {each(0..=3)}", "subscribe anew")
+    expect_no_rewind("search {each(0..=3)}", "subscribe anew")
   })
 }
 
 test "a rewind needs nothing of a transaction that was rolled back later, and nor does an ack" {
   with_straddler("rollback", writer => {
     _ = succeed("ack search 3")
-    expect_refusal("search 0", "subscribe anew")
+    expect_no_rewind("search 0", "subscribe anew")
     _ = succeed("rewind search 1")
     last = transaction(3, "w", [("a", "2", "3")])
     expect succeed("feed search") == transaction(2, "w", [("a", "1", "2")]) + last
@@ -175,7 +165,7 @@ test "a rewind keeps a waiting watch in its place, and can't pass one that was a
       == transaction(1, "w", [("a", none, "1")]) + watched(1, 1, ["b"], [("a", none)]) + later
 
     _ = succeed("run", "ack search 2 1\nack search 3 1\n")
-    expect_refusal("search 0", "subscribe anew")
+    expect_no_rewind("search 0", "subscribe anew")
     _ = succeed("rewind search 1")
     expect succeed("feed search") == later
 
@@ -219,51 +209,5 @@ test "a running feed goes on even if the log at which it began was freed before 
     type_lines(writer, ["held: commit"])
     expect follower.wait_for_exit(1s) == 0
     expect follower.stdout() == transaction(3, "held", [("h", none, "1")])
-  })
-}
-
-// As the last build wrote them. `all` holds the whole log. `plain` and `search` are at position 2,
-// and `search` has acknowledged a watch of b at position 1.
-const old_files: List<(Text, Text)> = [
-  (
-    "catalog",
-    "8901df03347c859b52ed63aa79f7a075ae8302c745dd70ef1856021856008302c745dd70ef185602"
-      + "18566643616c6c856941e6440e798eb939d1e06060008302c745dd70ef0000004673656172636885"
-      + "6941e6440e798eb939d1e060614162018302c745dd70ef185602185645706c61696e856941e6440e"
-      + "798eb939d1e06060008302c745dd70ef18560218561840",
-  ),
-  (
-    "log-000000000000",
-    "052c5ab294c14ae2417710c4318670c220730083a76679a07bc741314161e006294624eec3b7e300"
-      + "01e005b9a54570c14ae2417711ded991d7c22073182a83a7",
-  ),
-  ("log-000000000001", "6679a07bc741324162e0079cc58596c3b7e3182a02e0"),
-  ("table-000000000002", "0755425384c2755941614131073c80b9d4c275594162413204da5275dec1241f02"),
-]
-
-test "in a database from before rewinds, a watch counts as made at the acknowledged position" {
-  with_database(() => {
-    for (name, digits) in old_files {
-      write_file("db/{name}", codec.from_hex(digits) else panic("those are hex digits"))
-    }
-
-    _ = succeed("rewind plain 0")
-    expect succeed("feed plain")
-      == transaction(1, "w", [("a", none, "1")]) + transaction(2, "w", [("b", none, "2")])
-
-    expect_refusal("search 0", "subscribe anew")
-    _ = succeed("run", lines(put("b", "3") + ["ack search 3 1"]))
-    expect_refusal("search 1", "subscribe anew")
-    _ = succeed("rewind search 2")
-    expect succeed("feed search") == transaction(3, "w", [("b", "2", "3")])
-  })
-}
-
-test "the README's example of a rewind" {
-  with_database(segment_bytes: usual_segments, () => {
-    write_file("script", shop_script)
-    for command in ["run script", "ack search 3"] { _ = succeed(command) }
-    expect succeed("rewind search 2") == rewound("search", 2) and succeed("ack search 2 0") == ""
-    expect succeed("feed search") == transaction(3, "bo", [("scone", none, "2.50")])
   })
 }

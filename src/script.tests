@@ -1,6 +1,7 @@
-import server/scenarios { CommandResult, run_command }
+// The parser, and then what a whole script does with a refused or a malformed line.
+import server/scenarios { CommandResult, run_command, write_file }
 import ./expected { committed, rewound, snapshot, subscribed, transaction, watching }
-import ./harness { lines, succeed, with_database }
+import ./harness { lines, put, succeed, with_database }
 
 with scenarios
 
@@ -68,6 +69,49 @@ test "no command takes a comment for its operands" {
   _ = parse(line) catch _ { return }
   commented = "{line}{each(" ", "\t")}{each("#", "#note", "# all keys")}"
   expect parse(commented) fails _
+}
+
+test "a refused line lets the script go on, and a malformed one stops it" {
+  with_database(() => {
+    expect run_command("db run", input: "ann: put a 1\nann: begin\nann: put a 2\nann: commit")
+      == CommandResult {
+        exit_code: 1,
+        stdout: lines([
+          `{"type":"refused","line":1,"reason":"no transaction is open"}`,
+          `{"type":"committed","session":"ann","position":1}`,
+        ]),
+        stderr: "changefeed: refused 1 line\n",
+      }
+
+    stopped = run_command("db run", input: "ann: begin\nann: put a 3\nann: pu b 3\nann: commit\n")
+    expect stopped.exit_code == 2 and stopped.stderr.starts_with("changefeed: line 3: expected")
+    expect succeed("table") == snapshot(1, [("a", "2")])
+  })
+}
+
+test "a script's file keeps what it committed before a malformed line" {
+  with_database(() => {
+    write_file("script", lines(put("a", "1") + ["nonsense"] + put("a", "2")))
+    stopped = run_command("db run script")
+    expect stopped.exit_code == 2
+    expect stopped.stdout == committed("w", 1)
+    expect succeed("table") == snapshot(1, [("a", "1")])
+  })
+}
+
+test "a comment after `subscribe` or `watch` ends the script, and changes no prefixes" {
+  with_database(() => {
+    _ = succeed("subscribe tags #")
+    before = succeed("status")
+    expect before.contains(`"prefixes":["#"]`)
+    line = each("subscribe s # all keys", "watch tags tea #and jam")
+    expect run_command("db run", input: lines(["# a comment", line, "table"])) == CommandResult {
+      exit_code: 2,
+      stderr: "changefeed: line 2: a prefix can't start with #, and a comment needs a line of its own\n",
+    }
+
+    expect succeed("status") == before
+  })
 }
 
 // Every kind of step and most ways to refuse one, with keys and a value that JSON has to escape.
