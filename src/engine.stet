@@ -113,7 +113,7 @@ pub fn Engine.end_batch(edit self) {
   if has_logged { @checkpoint_if_due() }
 }
 
-// No step may be waiting to be saved.
+// Every step has to be saved first.
 pub fn Engine.checkpoint_if_due(edit self) {
   proved require @published.position == @sessions.position
 
@@ -184,9 +184,8 @@ fn Engine.save_and_reply(edit self) {
   if not @replies.is_empty() { io.write_stdout(replace(edit @replies, "")) }
 }
 
-// Syncs the log and moves the catalog's head to its end, which is what commits it. This alone
-// leaves the reserve as it is, so that recovery can end a dead writer's transactions on a full
-// disk.
+// Syncs the log and moves the catalog's head to its end, which is what commits it. It doesn't fill
+// the reserve first, so recovery can call it to end a dead writer's transactions on a full disk.
 fn Engine.save_log(edit self) {
   claim before Database.update(_, _) { log.Writer.sync returned _ }
 

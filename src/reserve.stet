@@ -12,13 +12,13 @@ import ./frames { Damaged }
 const step_bytes = 1 << 16
 const disk_block_bytes = 4096
 
-// With the whole reserve goes whatever a crash left behind, since that takes room too.
+// How much of the reserve is given up. A whole loan also removes whatever a crash left behind.
 pub type Loan = spare | whole
 
 // Who may take what, on finding the disk full. The work gets each loan in turn, until it succeeds.
 pub table Borrower     | for_table: [Loan] | for_rest: [Loan] {
   // An `ack`, an `unsubscribe`, or the recovery that starts a script, which may have one of those.
-  // It puts nothing back, since `fill_before_logging` will.
+  // It puts nothing back, since `fill_before_logging` will do that.
   letting_go           | []                | [:whole]
 
   // A checkpoint that a script's steps made due takes nothing.
@@ -30,7 +30,7 @@ pub table Borrower     | for_table: [Loan] | for_rest: [Loan] {
   requested_checkpoint | [:spare]          | [:spare, :whole]
 }
 
-// Runs any work but saving a table. It has to be safe to repeat after a failure.
+// Runs work other than saving a table. That work has to be safe to repeat after a failure.
 pub fn lend<T, E>(
   store: Database,
   borrower: Borrower,
@@ -50,8 +50,8 @@ pub fn lend_for_table<E>(
   grow_to_least(store)
 }
 
-// Runs a checkpoint. Even if the disk fails it, the reserve then goes back to the size that it had,
-// or else to its least size, if there's room.
+// Runs a checkpoint. Whether that succeeds or the disk fails it, the reserve is then filled to its
+// least size, and on to the size that it had, as far as there's room for each.
 pub fn repaying<E>(store: Database, checkpoint: fn() fails E | io.Error | Damaged | FolderProblem) {
   held = size(store)
   checkpoint() catch io.Error(error) {
@@ -100,11 +100,15 @@ pub fn fill_before_logging(store: Database) { grow_to(store, full_size(store.cat
 // Call this during the turn in which a `subscribe` or a `watch` is about to save a larger catalog.
 pub fn fill_before_catalog_grows(store: Database, grown: Catalog) {
   full = full_size(bytes.encode(grown).size)
-  grow_to(store, match level_to_keep(size(store), full) {
+  held = size(store)
+  wanted = match level_to_keep(held, full) {
     :empty => 0
     :least => least_size(store, grown)
     :full => full
-  })
+  }
+
+  // This goes by `held`, so that it doesn't take back room that an `ack` has borrowed since.
+  if wanted > held { grow_to(store, wanted) }
 }
 
 type Level = empty | least | full
