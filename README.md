@@ -1,17 +1,30 @@
 # changefeed
 
-A table of keys and values, kept in a folder, with a feed of its committed changes. Scripted
-sessions mix their steps in one log. Each subscriber gets a snapshot, and then every later
-transaction, whole and in commit order. It can follow just some keys, and change its choice later.
+changefeed keeps a table of keys and values in a folder, and tells other programs about every change
+that's committed to it. Use it to keep a copy of that table, such as a search index, exactly up to date.
+
+You change the table with scripts, in which several sessions can each have a transaction open. A
+program that wants the changes is a *subscriber*. It first gets a *snapshot* of the table, and then a
+*feed* of every later transaction, whole and in commit order, with nothing that was rolled back. Each
+commit that changes something has a *position*, counted from 1. A subscriber acknowledges the position
+that it has reached, and its feed resumes there, even after a kill or a power cut.
+
+[The last section](#whats-proved-and-whats-only-tested) says how much of that is proved, and how much is
+only tested.
 
 ## Try it
+
+From the top of this project, build the program, create a database, and run
+[a script](examples/shop.script) in which two sessions change a shop's prices while `search` subscribes.
+Then print that subscriber's feed:
 
     stet build -o tmp/changefeed
     tmp/changefeed tmp/shop init
     tmp/changefeed tmp/shop run examples/shop.script
     tmp/changefeed tmp/shop feed search
 
-The last command prints:
+The last command prints the table as it was when `search` subscribed, and the two commits since. The
+jam that `bo` rolled back isn't there.
 
     {"type":"snapshot_begin","position":1}
     {"type":"row","key":"tea","value":"3.00"}
@@ -23,11 +36,18 @@ The last command prints:
     {"type":"change","key":"scone","before":null,"after":"2.50"}
     {"type":"commit","position":3}
 
-After `tmp/changefeed tmp/shop ack search 2`, the feed has only the last three lines.
+A feed repeats itself until it's acknowledged. Acknowledge position 2, and it has only the last three
+lines:
+
+    tmp/changefeed tmp/shop ack search 2
+    tmp/changefeed tmp/shop feed search
 
 ## Commands
 
-`changefeed DIR COMMAND` prints one JSON object on each line.
+`changefeed DIR COMMAND` works on the database in the folder DIR, and prints one JSON object on each line.
+Every step of a script goes into a *log*, and a *checkpoint* saves the table so that old log can be
+freed. A subscriber can follow just the keys with some *prefixes*. A *watch* changes those, and each
+watch takes the next *revision* number.
 
 | Command | What it does |
 |-|-|
@@ -50,7 +70,8 @@ longer if several run at once. So does `rewind` while it reads the log: about 0.
 A prefix is one word, and is compared byte for byte. On the command line, put `--` before any that
 starts with a dash.
 
-`--spill-bytes N` sets how much of a transaction the decoder keeps in memory (64 KiB).
+`--spill-bytes N` sets how much of a transaction is kept in memory as it's read from the log (64 KiB).
+The rest goes to a temporary file.
 
 The exit code is 1 if a request or a script's line was refused, 2 for a wrong argument, folder or
 malformed line, and 3 if a file can't be read or written, or is damaged. A feed or a table whose
@@ -69,8 +90,8 @@ except that a line that starts with it is a comment.
 
 A session reads its own writes, and otherwise the latest commit. A write to a key that another open
 transaction has written is refused. After any refused step, the transaction can only be rolled back,
-wholly or to a savepoint, and the script goes on. A malformed line ends the script, and what's open
-is rolled back.
+wholly or to a savepoint, and the script goes on. A malformed line ends the script. What's open is
+rolled back, and what was committed stays.
 
 A `subscribe`, `watch`, `unsubscribe`, `ack` or `rewind` needs a line break after it, even on the last
 line, in a file as on standard input. Without one it may have been cut short, so it's malformed: it
@@ -178,6 +199,7 @@ more.
 run. It saves the table, which then no longer needs that log, and `run` works again. It exits with 3
 too if `table` does, or if the log's end is lost while a killed writer's transaction is open. Then
 the folder has to be restored from a copy, or filled anew from what `table` prints, if it still can.
+Read [Limits](#limits) before you make or restore a copy.
 
 **After a restore, every subscriber has to `unsubscribe` and `subscribe` anew,** as it does if the
 folder was filled anew. A saved position or a backup is good only for the subscription that it came
@@ -191,12 +213,25 @@ It mustn't `ack` past the damage, which would skip changes that it never got.
 Damage that's done while a script is running isn't noticed by that script. It goes on reporting
 commits, which may then be unreadable.
 
+## Limits
+
+- **A long open transaction makes catching up in small batches slow.** Each `feed` reads the log again
+  from where that transaction began, even if it wrote nothing. Behind one that stayed open for 600,000
+  commits, repeating `feed --limit 200` and `ack` took six minutes, where one `feed` took 2 s.
+- **Don't copy the folder with hard links,** as `cp -al` does, **and don't replace it while a script is
+  running.** Either can lose commits that were reported. Make an ordinary copy, while no command is running.
+- **A damaged checkpoint makes the table unreadable,** even if all the log is still there.
+- **An older build calls a newer database damaged.** Try the newer build before you restore anything.
+- **A stalled subscriber can fill the disk,** since its log is kept until it acknowledges or is
+  unsubscribed.
+
 ## How it works
 
 The file `catalog` has the end of the durable log, the checkpoint and each subscriber's place. Saving
 it is what commits a batch, so a torn end of the log is never read. Each place also says where the
-oldest transaction that was open there began. The decoder starts from that byte, and the log is
-freed only before the earliest of them. Recovery and snapshots use the same decoder as the feed.
+oldest transaction that was open there began. The *decoder*, which gathers the log's mixed records into
+whole transactions, starts from that byte, and the log is freed only before the earliest of those
+places. Recovery and snapshots use the same decoder as the feed.
 
 A watch's rows aren't stored. Like a snapshot's, they're rebuilt from a checkpoint and the log after
 it, which are kept until it's acknowledged. So each waiting watch costs a feed one pass over those:
@@ -218,110 +253,69 @@ holds no rows: it decoded a transaction of 2 million changes and 230 MB in under
 
 ## What's proved, and what's only tested
 
-src/history.stet says what a log means: which transactions it has open, and which have committed,
-with which changes. The writer and the decoder are each proved against that.
-`stet prove --list-claims` has the exact words.
+You can rely on the promises in bold below. Part of each is proved, for every input, and the rest is only
+tested. `stet prove --list-claims` prints the exact words of what's proved.
 
-All the proofs below share two gaps, which only tests cover. They're about records, so they stop where
-bytes go to a file or come from one. And they start from a request that has been understood, so they
-cover neither reading the command line or a script's words (but for the rule on `#`), nor what a printed
-reply or `status` says.
+No proof covers the bytes in the files, so it's only tested that they read back as they were written, with
+keys and values of up to about 20 MB. Reading a command or a script's words is also only tested, and so are
+the form of the JSON, what a reply or `status` says, and the locks that keep commands apart.
 
-Proved of that meaning:
-- A feed has only changes that were logged by a transaction that committed, and a rollback to a
-  savepoint leaves none of those that were made since.
-- Wherever the log is cut, the table there plus the feed from there is the table at the end.
-- The changes under some prefixes are enough to keep the rows under them right, and touch no other.
-- Dropping the log before the oldest open transaction changes no later transaction.
+**Your feed has whole transactions, in commit order, and nothing that was rolled back.** It's proved that
+the log gains a committed transaction just when a `commit` is given a position, with just the changes that
+survived. It's also proved that a feed which doesn't fail prints the transactions in the log that it
+reads, in order, with each change to your keys once and in full, and no other change. That proof supposes
+that a transaction's changes come back unchanged from memory or the temporary file, which is only tested.
+It's also only tested that a feed accepts every sound log, prints nothing wrong before it fails, and
+doesn't stop before your `--limit`.
 
-Proved of the writer, for any mix of sessions' steps in one run:
-- A step is refused just when it has no transaction, begins a second one, names no savepoint, writes
-  another's key, or follows a refusal without rolling back. Otherwise it does what it says. No step
-  changes another session's transaction.
-- The feed gains a transaction just when a `commit` is given a position. That transaction has the
-  session's surviving changes, and the next position.
-- Its table is the one that it started from plus that feed, and every "before" there is right. That
-  is the table which it hands over to be saved as a checkpoint, under its own position.
-- Each commit record names the oldest transaction that's still open, and the catalog is always told
-  to keep the log of every open transaction.
-- If steps logged anything, their replies are printed only after the calls to sync the log and to
-  save its new end in the catalog have succeeded. Each piece of log that's written is synced.
-- It saves no step until its call to set the reserve aside has succeeded. The reserve is the disk
-  space that's kept for freeing log on a full disk.
-- After each step, less than 1 MiB of log and replies waits in memory.
+**Your snapshot plus your feed is the table.** It's proved that the table at any point in the log, plus
+the commits after that point, is the table at the end, and that the writer logs the right `before` for
+each change. It's also proved that `feed` asks for the snapshot at your position, and goes on from that
+same position. Rebuilding the snapshot from the files is only tested, and so is this promise as a whole.
 
-Proved of a script:
-- No line is run until the decoder has read the log from the checkpoint's oldest open transaction
-  to the end of the durable log, without a failure. That the decoder fails on damage is only tested.
-- It adds, drops or moves a subscriber, or changes its prefixes, only if a line break was waiting in
-  its input as it read the line.
-- The parser gives a `subscribe` or a `watch` no prefix that starts with `#`. That it refuses such a
-  line, and accepts the others, is only tested.
+**A session's step does what it says, and leaves other sessions' transactions alone.** This is proved for
+any mix of steps in one run. So is the rule that a step is refused just when it has no transaction,
+begins a second one, names an unknown savepoint, writes another's key, or follows a refusal without
+rolling back.
 
-Proved of the decoder, in calls that succeed:
-- It emits just the transactions that commit after its start in the records that it reads: each
-  in order, with each surviving change to a wanted key once, and no other. It leaves out only those
-  with no such change, and the positions that it reads have no gap. This supposes that a list of
-  changes reads back as it was written, spilled or not, which is only tested.
-- `feed` asks for the snapshot at the subscriber's position, under its prefixes, and prints it before
-  any transaction. It decodes from that same position and revision, and each poll goes on from where
-  the last one ended.
-- `feed` decodes each commit under the prefixes of its revision, and prints each watch in its turn,
-  right after the commit at its position. For a watch it asks for the rows at that position whose
-  keys are under just one of the two sets of prefixes, and prints each as a `row` or a `drop`.
-- A `progress` line comes only once the commits through its position, and the watches that were
-  waiting, have been printed.
-- Each poll gets to the latest commit and the last watch, unless it reaches its limit. That this limit
-  is your `--limit`, and so that a feed doesn't end early, is only tested.
-- `feed` prints each event that the decoder emits, as one line, with its key and values in full,
-  however large. A table that's rebuilt gets each emitted change in full, and a subscriber's
-  snapshot has every row of that table in full. This takes the JSON library's encoding as right.
+**A commit that was reported survives a kill, a power cut or a failing disk.** It's proved that its reply
+is printed only after the calls to save it have succeeded, and that a script runs no line until it has
+read the log that a commit would need. That commits and acknowledgments do survive is only tested. It's also
+only tested that damage is noticed, and that a cut in the log costs only what it took.
 
-Proved of what's kept:
-- The catalog never lets go of a segment or a checkpoint that it records as needed by recovery, an
-  open transaction, a subscriber or a watch, and never takes back what it has let go. After a
-  checkpoint, an `ack` or an `unsubscribe`, one of those needs the first byte that it keeps.
-- Freeing space removes only leftover temporary files, and segments and checkpoints that a saved
-  catalog doesn't need. A new writer cuts the log by removing only segments beyond its durable end.
-- A table that's removed as unrecorded is not the checkpoint's, a snapshot's or a watch's, in the
-  catalog that was just read. That no writer is about to record it is only tested.
-- In the catalog, a new subscriber starts at the latest commit. No commit, checkpoint or other
-  subscriber's request changes its position, its prefixes or its watches, or drops its snapshot. If
-  it's behind, they don't move its place in the log either.
-- An `ack` moves just that subscriber, to just that position and revision. It neither changes nor
-  skips a later watch.
+**Nothing moves your place in the feed but a command that names you.** It's proved that no commit,
+checkpoint or other subscriber's command changes your position, your prefixes or your waiting watches.
+It's also proved that an `ack` moves you to just the position and revision that you gave, and skips no
+later watch. That every valid `ack` is accepted is only tested.
 
-Proved of a rewind:
-- It moves just that subscriber, to just that position, and leaves its revision, its prefixes and its
-  waiting watches alone. A rewind to the acknowledged position leaves it at the same place in the log.
-- It's accepted only after the snapshot was acknowledged, never forward, and never to before the last
-  acknowledged watch. It has read each commit that it goes back over, and none of those transactions
-  began before the byte from which the subscriber then holds the log.
-- It changes no file but the catalog, saves nothing if it's refused, and is reported only after its
-  call to save the catalog has succeeded.
+**A watch takes effect at its position.** It's proved that the feed prints each watch right after the
+commit at its position, and each commit under the prefixes that applied to it. It's also proved that a
+`progress` line never comes before a commit or a watch that it would skip. It's only tested that
+a watch's rows are rebuilt correctly, and that a `progress` line comes whenever it's due.
 
-Checked at run time: every record's checksum, that the log's records fit together, that a place in
-the catalog moves back only by a rewind, and, whenever a table is rebuilt, that each change's
-"before" matches it.
+**A rewind takes you back to just that position, or else is refused and changes nothing.** It's proved
+that it moves nobody else, never goes forward or past an acknowledged watch, goes back only over
+transactions whose log is still kept, and is reported only after the call to save it has succeeded. It's
+only tested that every valid rewind is accepted, and that the feed then starts at the right place.
 
-Only tested:
-- That the log, the checkpoints, the catalog and the spill file read back what was written, with
-  keys and values of up to about 20 MB, and that commits, acknowledgments and rewinds survive a
-  kill, a power cut or a failing disk.
-- That a table which is rebuilt from a checkpoint and the decoder's changes is the right one. So
-  "snapshot plus feed is the table" is proved of the log and the writer, but only tested from end to end.
-- That the decoder accepts every log that the writer makes, and that it prints nothing wrong before
-  it fails.
-- That the locks keep commands that run at once apart, and that unneeded files really go.
-- That a `progress` line comes whenever it's due, that every `ack` and `rewind` that should be
-  accepted is, and that older databases open.
-- That the feed after a rewind starts at the right record, and that a running feed goes on through one.
-- That a cut in the log costs only what it took.
-- That the JSON that's printed has the right form.
-- That a full disk can be emptied, whatever became of a checkpoint, and that an unfinished one doesn't
-  add to the room that the next needs. The tests' disk counts bytes, where a real one counts blocks.
-- That spilling writes at most twice what it is given, however often a transaction rolls back.
+**Log that somebody still needs is never freed.** It's proved that freeing space removes no log and no
+checkpoint that's recorded as needed by recovery, an open transaction, a subscriber or a watch, and that
+the writer records every open transaction. It's only tested that unneeded files really go, and that a
+checkpoint which is still being saved is left alone.
 
-The tests compare against a plain model, simulate kills, power cuts, a failing disk and commands that
-run at once, damage the log, cut scripts short at every byte, kill the built program under load, and
-run copies of it side by side.
+**A script that's cut short changes no subscriber by mistake.** It's proved that a script adds, drops,
+moves or changes a subscriber only if a line break had arrived as it read that line, and that it never
+takes a word that starts with `#` for a prefix. That it accepts the lines which it should is only tested.
+
+**A full disk can be emptied with `ack` or `unsubscribe`.** This is only tested, on a simulated disk that
+counts bytes where a real one counts blocks. All that's proved is that a script saves no step until its
+call to set room aside has succeeded.
+
+As it runs, the program also checks each record's checksum, that the log's records fit together, and that
+each `before` matches the table that it's rebuilding.
+
+The tests compare the program against a plain model. They also simulate kills, power cuts, a failing disk
+and commands that run at once, damage the log, cut scripts short at every byte, open databases from
+older builds, and kill the built program under load. `stet test --scripts` runs them. Each `.tests` file
+in src/ is named for its subject, or for the module that it tests, and their helpers are in
+harness.tests, expected.tests, model.tests and modeled_script.tests.
