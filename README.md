@@ -253,35 +253,35 @@ holds no rows: it decoded a transaction of 2 million changes and 230 MB in under
 
 ## What's proved, and what's only tested
 
-You can rely on the promises in bold below. Part of each is proved, for every input, and the rest is only
-tested. `stet prove --list-claims` prints the exact words of what's proved.
+You can rely on the promises in bold below. Part of each is proved, for every input, and the rest is
+only tested. `stet prove --list-claims` prints the exact words of what's proved.
 
-No proof covers the bytes in the files, so it's only tested that they read back as they were written, with
-keys and values of up to about 20 MB. Reading a command or a script's words is also only tested, and so are
-the form of the JSON, what a reply or `status` says, and the locks that keep commands apart.
+No proof covers the bytes in the files, so it's only tested that they read back as they were written,
+with keys and values of up to about 20 MB. Reading a command or a script's words is also only tested,
+and so are the form of the JSON, what a reply or `status` says, and the locks that keep commands apart.
 
-**Your feed has whole transactions, in commit order, and nothing that was rolled back.** It's proved that
-the log gains a committed transaction just when a `commit` is given a position, with just the changes that
-survived. It's also proved that a feed which doesn't fail prints the transactions in the log that it
-reads, in order, with each change to your keys once and in full, and no other change. That proof supposes
-that a transaction's changes come back unchanged from memory or the temporary file, which is only tested.
-It's also only tested that a feed accepts every sound log, prints nothing wrong before it fails, and
-doesn't stop before your `--limit`.
+**Your feed has whole transactions, in commit order, and nothing that was rolled back.** It's proved
+that the log gains a committed transaction just when a `commit` is given a position, with just the
+changes that survived. It's also proved that a feed which doesn't fail prints the transactions in the
+log that it reads, in order, with each change to your keys once and in full, and no other change. That
+proof supposes that a transaction's changes come back unchanged from memory or the temporary file, which
+is only tested. It's also only tested that a feed accepts every sound log, prints nothing wrong before
+it fails, and doesn't stop before your `--limit`.
 
 **Your snapshot plus your feed is the table.** It's proved that the table at any point in the log, plus
 the commits after that point, is the table at the end, and that the writer logs the right `before` for
 each change. It's also proved that `feed` asks for the snapshot at your position, and goes on from that
 same position. Rebuilding the snapshot from the files is only tested, and so is this promise as a whole.
 
-**A session's step does what it says, and leaves other sessions' transactions alone.** This is proved for
-any mix of steps in one run. So is the rule that a step is refused just when it has no transaction,
+**A session's step does what it says, and leaves other sessions' transactions alone.** This is proved
+for any mix of steps in one run. So is the rule that a step is refused just when it has no transaction,
 begins a second one, names an unknown savepoint, writes another's key, or follows a refusal without
 rolling back.
 
-**A commit that was reported survives a kill, a power cut or a failing disk.** It's proved that its reply
-is printed only after the calls to save it have succeeded, and that a script runs no line until it has
-read the log that a commit would need. That commits and acknowledgments do survive is only tested. It's also
-only tested that damage is noticed, and that a cut in the log costs only what it took.
+**A commit that was reported survives a kill or a power cut.** It's proved that its reply is printed
+only after the calls to save it have succeeded, and that a script runs no line until it has read the log
+that a commit would need. That commits and acknowledgments do survive is only tested. It's also only
+tested that damage is noticed, and that a cut in the log costs only what it took.
 
 **Nothing moves your place in the feed but a command that names you.** It's proved that no commit,
 checkpoint or other subscriber's command changes your position, your prefixes or your waiting watches.
@@ -290,13 +290,14 @@ later watch. That every valid `ack` is accepted is only tested.
 
 **A watch takes effect at its position.** It's proved that the feed prints each watch right after the
 commit at its position, and each commit under the prefixes that applied to it. It's also proved that a
-`progress` line never comes before a commit or a watch that it would skip. It's only tested that
-a watch's rows are rebuilt correctly, and that a `progress` line comes whenever it's due.
+`progress` line never comes before a commit or a watch that it would skip. It's only tested that a
+watch's rows are rebuilt correctly, and that a `progress` line comes whenever it's due.
 
 **A rewind takes you back to just that position, or else is refused and changes nothing.** It's proved
 that it moves nobody else, never goes forward or past an acknowledged watch, goes back only over
-transactions whose log is still kept, and is reported only after the call to save it has succeeded. It's
-only tested that every valid rewind is accepted, and that the feed then starts at the right place.
+transactions whose log is still kept, saves nothing if it's refused, and is reported only after the call
+to save it has succeeded. It's only tested that every valid rewind is accepted, and that the feed then
+starts at the right place.
 
 **Log that somebody still needs is never freed.** It's proved that freeing space removes no log and no
 checkpoint that's recorded as needed by recovery, an open transaction, a subscriber or a watch, and that
@@ -305,17 +306,18 @@ checkpoint which is still being saved is left alone.
 
 **A script that's cut short changes no subscriber by mistake.** It's proved that a script adds, drops,
 moves or changes a subscriber only if a line break had arrived as it read that line, and that it never
-takes a word that starts with `#` for a prefix. That it accepts the lines which it should is only tested.
+takes a word that starts with `#` for a prefix. That it accepts the lines which it should is only
+tested.
 
-**A full disk can be emptied with `ack` or `unsubscribe`.** This is only tested, on a simulated disk that
-counts bytes where a real one counts blocks. All that's proved is that a script saves no step until its
-call to set room aside has succeeded.
+**A full disk can be emptied with `ack` or `unsubscribe`,** unless another program takes the room that
+they borrow. This is only tested, on a simulated disk that counts bytes where a real one counts blocks.
+All that's proved is that a script saves no step until its call to set room aside has succeeded.
 
-As it runs, the program also checks each record's checksum, that the log's records fit together, and that
-each `before` matches the table that it's rebuilding.
+As it runs, the program also checks each record's checksum, that the log's records fit together, and
+that each `before` matches the table that it's rebuilding.
 
-The tests compare the program against a plain model. They also simulate kills, power cuts, a failing disk
-and commands that run at once, damage the log, cut scripts short at every byte, open databases from
+The tests compare the program against a plain model. They also simulate kills, power cuts, a failing
+disk and commands that run at once, damage the log, cut scripts short at every byte, open databases from
 older builds, and kill the built program under load. `stet test --scripts` runs them. Each `.tests` file
 in src/ is named for its subject, or for the module that it tests, and their helpers are in
 harness.tests, expected.tests, model.tests and modeled_script.tests.
